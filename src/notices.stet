@@ -1,0 +1,96 @@
+// Reads payroll notices from CSV, and applies their corrections.
+import csv
+import time
+import ./calendar { Day }
+
+pub type Kind = start | stop
+
+// `day` is the first day of the job for a start, and the last day for a stop.
+pub data Notice { id: Text, kind: Kind, worker: Text, employer: Text, day: Day }
+
+pub data BadInput { file: Text, line: Int, reason: Text }
+
+pub fn BadInput.message(self) -> Text { "{@file}: line {@line}: {@reason}" }
+
+const columns: List<Text> = ["notice", "revision", "kind", "worker", "employer", "date"]
+
+// One row of the input. A row that cancels its notice has none.
+type Revision { number: u64, notice: Notice? }
+
+// `conflict` is about another row with the same revision number, which says something else. It only
+// becomes a failure if no later revision settles the matter.
+type Latest { revision: Revision, conflict: Box<BadInput>? = none }
+
+// The latest revision of each notice that has been read so far, by the notice's id.
+pub type Register { latest: Map<Text, Latest> }
+
+pub fn Register.new() -> Register { Register { latest: Map() } }
+
+// Adds the rows of a CSV file. Its name is only for messages.
+pub fn Register.read(edit self, file: Str, text: Str) {
+  {
+    var rows = csv.named_reader(text, ',')
+    if columns.first_where(name => not rows.names.has(name)) is some(missing) {
+      fail BadInput { file, line: 1, reason: "the header has no column named {missing}" }
+    }
+
+    while rows.next() {
+      (id, revision) = parse_row(rows) catch e {
+        fail BadInput { file, line: rows.line, reason: e.reason }
+      }
+
+      @add(id, revision, file, rows.line)
+    }
+  } catch csv.ParseError(e) {
+    fail BadInput { file, line: e.line, reason: "{e.kind.message()}" }
+  }
+}
+
+fn Register.add(edit self, id: Str, take revision: Revision, file: Str, line: Int) {
+  if edit @latest.get(id) is some(latest) and revision.number <= latest.revision.number {
+    if revision.number == latest.revision.number and revision != latest.revision {
+      reason = "notice {id} has another, different row with revision {revision.number}"
+      latest.conflict = Box.of(BadInput { file, line, reason })
+    }
+
+    return
+  }
+
+  @latest[id] = Latest { revision }
+}
+
+// Returns the latest revision of each notice that hasn't been canceled.
+pub fn Register.into_notices(take self) -> List<Notice> {
+  var notices = List<Notice>()
+  for _, latest in take @latest {
+    if latest.conflict is some(conflict) { fail conflict.value }
+    if take latest.revision.notice is some(notice) { notices.push(notice) }
+  }
+
+  notices
+}
+
+type BadRow { reason: Text }
+
+fn parse_row(row: csv.Reader) -> (Text, Revision) {
+  id = cell(row, "notice")
+  number = cell(row, "revision").to_u64()
+    else fail BadRow { reason: "the revision should be a whole number from 0 to 2^64 - 1" }
+  kind_name = cell(row, "kind")
+  if kind_name == "cancel" { return (id, Revision { number, notice: none }) }
+
+  kind = Kind.from_name(kind_name)
+    else fail BadRow { reason: "the kind should be start, stop or cancel" }
+  worker = cell(row, "worker")
+  employer = cell(row, "employer")
+  date = time.Date.parse(cell(row, "date"))
+    else fail BadRow { reason: "the date should be a real day, written as YYYY-MM-DD" }
+  (id, Revision { number, notice: Notice { id, kind, worker, employer, day: date.day_number() } })
+}
+
+// A stray space mustn't turn one employer into two, so cells are trimmed.
+fn cell(row: csv.Reader, column: Str) -> Str {
+  text = (row.get(column) else panic("the header was checked")).trim()
+  if text.is_empty() { fail BadRow { reason: "the {column} is blank" } }
+  text
+}

@@ -4,6 +4,13 @@ import time
 
 pub type Day = time.DayNumber
 
+// These are 0000-01-01 and 9999-12-31.
+pub const earliest_day = -719_528
+pub const latest_day = 2_932_896
+
+// A length of time, up to that of the whole calendar.
+pub type Days = Int where 0 <= it <= latest_day - earliest_day
+
 pub fn date_text(day: Day) -> Text { "{time.Date.from_day_number(day)}" }
 
-expect date_text(0) == "1970-01-01"
+expect date_text(earliest_day) == "0000-01-01" and date_text(latest_day) == "9999-12-31"

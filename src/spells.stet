@@ -1,0 +1,35 @@
+// A spell is one worker's unbroken time under one employer number.
+import ./calendar { Day, earliest_day, latest_day }
+
+// Each day here is the spell's first.
+pub type Start =
+  | unknown  // There's only a stop notice, so the job is taken to be older than the records.
+  | hire(Day)
+
+// Each day here is the spell's last.
+pub type End =
+  | open
+  | stop(Day)
+  | inferred_from_restart(Day)  // The worker started at the same employer again, with no stop.
+
+pub data Spell { worker: Text, employer: Text, start: Start, end: End }
+
+pub fn Spell.first_day(self) -> Day? {
+  match @start {
+    :unknown => none
+    :hire(day) => day
+  }
+}
+
+pub fn Spell.last_day(self) -> Day? {
+  match @end {
+    :open => none
+    :stop(day) | :inferred_from_restart(day) => day
+  }
+}
+
+// The day on which the job joins this employer's books. If that's unknown, it's before every day.
+pub fn Spell.enters(self) -> Int { @first_day() else (earliest_day - 1) }
+
+// The day on which the job leaves this employer's books. If it's open, that's after every day.
+pub fn Spell.leaves(self) -> Int { @last_day() else (latest_day + 1) }

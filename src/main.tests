@@ -1,0 +1,55 @@
+// These tests run the real main on a simulated machine.
+import server/scenarios { CommandResult, run_command, write_file }
+
+const header = "notice,revision,kind,worker,employer,date\n"
+
+const notices_csv = """
+  notice,revision,kind,worker,employer,date
+  1,0,start,ann,"Mill, Ltd",2024-01-10
+  2,0,stop,ann,"Mill, Ltd",2024-03-31
+  3,0,stop,bob,farm,2024-02-29
+  4,0,start,cat,farm,2024-01-01
+  5,0,start,cat,farm,2024-03-01
+  """
+
+fn with_tool(scene: fn()) {
+  scenarios.run(main, autostart: false, files: [("in", notices_csv)], scene)
+}
+
+fn printed(lines: Str) -> CommandResult { CommandResult { stdout: "{lines}\n" } }
+
+test "histories lists the spells, with corrections from a second file" with scenarios {
+  with_tool(() => {
+    write_file("fixes", header + "3,1,stop,bob,farm,2024-02-20\n")
+    expect run_command("histories in fixes") == printed("""
+      worker,employer,first_day,last_day,began,ended
+      ann,"Mill, Ltd",2024-01-10,2024-03-31,hire,stop
+      bob,farm,,2024-02-20,unknown,stop
+      cat,farm,2024-01-01,2024-02-29,hire,inferred_from_restart
+      cat,farm,2024-03-01,,hire,open
+      """)
+  })
+}
+
+test "a notice that's ignored is listed, and the other commands warn of it" with scenarios {
+  with_tool(() => {
+    write_file("late", header + "6,0,stop,bob,farm,2024-03-20\n")
+    expect run_command("ignored in late") == printed("""
+      notice,worker,employer,date,reason
+      6,bob,farm,2024-03-20,repeated_stop
+      """)
+    expect run_command("histories in late").stderr
+      == "realjobs: ignored 1 notice; `realjobs ignored` says which and why\n"
+  })
+}
+
+test "bad input exits with 1, a missing file with 2, and neither prints a table" with scenarios {
+  with_tool(() => {
+    write_file("bad", header + "6,0,stop,,farm,2024-03-20\n")
+    expect run_command("histories in bad")
+      == CommandResult { exit_code: 1, stderr: "realjobs: bad: line 2: the worker is blank\n" }
+    expect run_command("histories in x")
+      == CommandResult { exit_code: 2, stderr: "realjobs: \"x\": no such file or folder\n" }
+    expect run_command("histories").exit_code == 2
+  })
+}

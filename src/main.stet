@@ -2,7 +2,10 @@
 import cli
 import io
 import system
+import time { YearMonth }
 import ./calendar { Days }
+import ./counts
+import ./months
 import ./notices { Notice, Register }
 import ./pairing
 import ./tables
@@ -16,12 +19,23 @@ data Options {
 }
 
 type Command =
-  | histories(files: Files)  // each worker's repaired spells
-  | ignored(files: Files)    // the notices that fit no spell
+  | months(files: Files, Range)  // each month's jobs, hires and departures
+  | histories(files: Files)      // each worker's repaired spells
+  | ignored(files: Files)        // the notices that fit no spell
+
+data Range {
+  from: YearMonth?,  // the first month to print, in place of the earliest notice's
+  to: YearMonth?,    // the last month to print, in place of the latest notice's
+} where is_in_order(from, to), "--from is after --to"
+
+fn is_in_order(from: YearMonth?, to: YearMonth?) -> Bool {
+  not (from is some(first) and to is some(last) and first > last)
+}
 
 type Files = List<cli.File> where it.size > 0
 
 Options is cli.Cli { command as "COMMAND" }
+Range is cli.Cli { from as "--from YYYY-MM", to as "--to YYYY-MM" }
 
 fn read_notices(files: [cli.File]) -> List<Notice> {
   var register = Register.new()
@@ -30,9 +44,16 @@ fn read_notices(files: [cli.File]) -> List<Notice> {
 }
 
 fn run(options: Options) {
-  (:histories(files) | :ignored(files)) = options.command
-  paired = pairing.pair(read_notices(files), options.max_gap)
+  (:months(files, _) | :histories(files) | :ignored(files)) = options.command
+  all_notices = read_notices(files)
+  span = months.span(all_notices)
+  paired = pairing.pair(all_notices, options.max_gap)
   io.with_stdout(add => match options.command {
+    :months(_, range) => {
+      chosen = months.choose(span, range.from, range.to)
+      periods = chosen.map(month => months.period(month))
+      tables.write_months(chosen, counts.count(paired.spells, periods), add)
+    }
     :histories(_) => tables.write_histories(paired.spells, add)
     :ignored(_) => tables.write_ignored(paired.ignored, add)
   })

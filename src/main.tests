@@ -31,6 +31,25 @@ test "histories lists the spells, with corrections from a second file" with scen
   })
 }
 
+test "months covers the notices' months, or those that are asked for" with scenarios {
+  with_tool(() => {
+    columns = "month,opening,hires,departures,closing"
+    expect run_command("months in") == printed("""
+      {columns}
+      2024-01,1,2,0,3
+      2024-02,3,0,2,1
+      2024-03,1,1,1,1
+      """)
+    expect run_command("months in --from 2024-03 --to 2024-04")
+      == printed("{columns}\n2024-03,1,1,1,1\n2024-04,1,0,0,1")
+    expect run_command("months in --from 2024-04") == printed(columns)
+    expect run_command("months in --from 2024-04 --to 2024-03").exit_code == 2
+
+    write_file("empty", header)
+    expect run_command("months empty") == printed(columns)
+  })
+}
+
 test "a notice that's ignored is listed, and the other commands warn of it" with scenarios {
   with_tool(() => {
     write_file("late", header + "6,0,stop,bob,farm,2024-03-20\n")

@@ -13,6 +13,7 @@ pub type End =
   | inferred_from_restart(Day)  // The worker started at the same employer again, with no stop.
 
 pub data Spell { worker: Text, employer: Text, start: Start, end: End }
+  where entry_day(start) <= exit_day(end)
 
 pub fn Spell.first_day(self) -> Day? {
   match @start {
@@ -29,7 +30,25 @@ pub fn Spell.last_day(self) -> Day? {
 }
 
 // The day on which the job joins this employer's books. If that's unknown, it's before every day.
-pub fn Spell.enters(self) -> Int { @first_day() else (earliest_day - 1) }
+pub fn Spell.enters(self) -> Int { entry_day(@start) }
 
 // The day on which the job leaves this employer's books. If it's open, that's after every day.
-pub fn Spell.leaves(self) -> Int { @last_day() else (latest_day + 1) }
+pub fn Spell.leaves(self) -> Int { exit_day(@end) }
+
+fn entry_day(start: Start) -> Int {
+  match start {
+    :unknown => earliest_day - 1
+    :hire(day) => day
+  }
+}
+
+fn exit_day(end: End) -> Int {
+  match end {
+    :open => latest_day + 1
+    :stop(day) | :inferred_from_restart(day) => day
+  }
+}
+
+pub fn Spell.is_hire(self) -> Bool { @start is :hire(_) }
+
+pub fn Spell.is_departure(self) -> Bool { @end is :stop(_) | :inferred_from_restart(_) }

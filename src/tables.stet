@@ -1,7 +1,9 @@
 // Writes the results as CSV.
 import csv
 import io
+import time { YearMonth }
 import ./calendar { Day, date_text }
+import ./counts { Counts }
 import ./pairing { Flaw, Ignored }
 import ./spells { End, Spell, Start }
 
@@ -16,6 +18,15 @@ pub fn write_histories(spells: [Spell], add: fn([u8]) fails io.Error) {
       start_name(spell.start),
       end_name(spell.end),
     ]))
+  }
+}
+
+pub fn write_months(months: [YearMonth], all_counts: [Counts], add: fn([u8]) fails io.Error) {
+  require months.size == all_counts.size
+
+  add("month,opening,hires,departures,closing\n")
+  for at, Counts { opening, hires, departures, closing } in all_counts {
+    add("{months[at]},{opening},{hires},{departures},{closing}\n")
   }
 }
 

@@ -1,0 +1,136 @@
+// Counts the jobs, hires and departures in periods of time.
+import ./calendar { Day }
+import ./spells { Spell }
+
+// The days from `first` to `last`, including both.
+pub data Period { first: Day, last: Day } where first <= last
+
+pub data Counts { opening: Int, hires: Int, departures: Int, closing: Int }
+
+// Jobs are counted at the midnight that begins `day`, so a job whose last day is 31 January is a
+// departure in January, and isn't among January's closing jobs.
+spec fn jobs_at(spells: [Spell], day: Int) -> Int {
+  spells.count(spell => spell.enters() < day <= spell.leaves())
+}
+
+spec fn hires_in(spells: [Spell], period: Period) -> Int {
+  spells.count(spell => spell.start is :hire(day) and period.first <= day <= period.last)
+}
+
+spec fn departures_in(spells: [Spell], period: Period) -> Int {
+  spells.count(
+    spell => spell.end is :stop(day) | :inferred_from_restart(day)
+      and period.first <= day <= period.last
+  )
+}
+
+spec fn are_true_counts(counts: Counts, spells: [Spell], period: Period) -> Bool {
+  counts.opening == jobs_at(spells, period.first)
+    and counts.hires == hires_in(spells, period)
+    and counts.departures == departures_in(spells, period)
+    and counts.closing == jobs_at(spells, period.last + 1)
+}
+
+spec fn is_balanced(counts: Counts) -> Bool {
+  counts.opening + counts.hires - counts.departures == counts.closing
+}
+
+// The stocks and the flows are counted separately, so that the balance isn't true by definition.
+pub fn count(spells: [Spell], periods: [Period]) -> List<Counts> {
+  claim result.size == periods.size
+  claim every at, counts in result { are_true_counts(counts, spells, periods[at]) }
+  claim every counts in result { is_balanced(counts) }
+
+  entered = Tally.new(spells.map(spell => spell.enters()))
+  left = Tally.new(spells.map(spell => spell.leaves()))
+  hired = Tally.new(hire_days(spells))
+  departed = Tally.new(departure_days(spells))
+
+  var rows = List<Counts>()
+  for at, period in periods {
+    invariant rows.size == at
+    invariant every i, counts in rows {
+      are_true_counts(counts, spells, periods[i]) and is_balanced(counts)
+    }
+
+    next_day = period.last + 1
+    counts = Counts {
+      opening: entered.before(period.first) - left.before(period.first),
+      hires: hired.before(next_day) - hired.before(period.first),
+      departures: departed.before(next_day) - departed.before(period.first),
+      closing: entered.before(next_day) - left.before(next_day),
+    }
+
+    proof jobs_from_days(spells, period.first)
+    proof jobs_from_days(spells, next_day)
+    proof flows_from_days(spells, period)
+    proof flows_explain_stocks(spells, period)
+    prove are_true_counts(counts, spells, period)
+    rows.push(counts)
+  }
+
+  rows
+}
+
+fn hire_days(spells: [Spell]) -> List<Int> {
+  claim every limit: Int { count_before(result, limit) == hires_before(spells, limit) }
+
+  spells.filter_map(spell => if spell.is_hire() { spell.enters() } else { none })
+}
+
+fn departure_days(spells: [Spell]) -> List<Int> {
+  claim every limit: Int {
+    count_before(result, limit) == departures_before(spells, limit)
+  }
+
+  spells.filter_map(spell => if spell.is_departure() { spell.leaves() } else { none })
+}
+
+spec fn count_before(days: [Int], limit: Int) -> Int { days.count(day => day < limit) }
+
+spec fn hires_before(spells: [Spell], limit: Int) -> Int {
+  spells.count(spell => spell.is_hire() and spell.enters() < limit)
+}
+
+spec fn departures_before(spells: [Spell], limit: Int) -> Int {
+  spells.count(spell => spell.is_departure() and spell.leaves() < limit)
+}
+
+proof fn jobs_from_days(spells: [Spell], day: Int) {
+  claim jobs_at(spells, day)
+    == count_before(spells.map(spell => spell.enters()), day)
+      - count_before(spells.map(spell => spell.leaves()), day)
+}
+
+proof fn flows_from_days(spells: [Spell], period: Period) {
+  claim hires_in(spells, period)
+    == hires_before(spells, period.last + 1) - hires_before(spells, period.first)
+  claim departures_in(spells, period)
+    == departures_before(spells, period.last + 1) - departures_before(spells, period.first)
+}
+
+proof fn flows_explain_stocks(spells: [Spell], period: Period) {
+  claim jobs_at(spells, period.first) + hires_in(spells, period) - departures_in(spells, period)
+    == jobs_at(spells, period.last + 1)
+}
+
+// The days on which something happened, once for each time.
+type Tally { days: List<Int> }
+  claim every i in 0..@days.size {
+    every j in i..@days.size { @days[i] <= @days[j] }
+  }
+
+fn Tally.new(take days: List<Int>) -> Tally {
+  claim every limit: Int {
+    count_before(result.days, limit) == count_before(old days, limit)
+  }
+
+  days.sort_by_int(day => day)
+  Tally { days }
+}
+
+fn Tally.before(self, limit: Int) -> Size {
+  claim result == count_before(@days, limit)
+
+  @days.partition_point(day => day < limit)
+}

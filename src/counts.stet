@@ -1,5 +1,6 @@
 // Counts the jobs, hires and departures in periods of time.
 import ./calendar { Day }
+import ./history { History, transfers_in, transfers_out }
 import ./spells { Spell }
 
 // The days from `first` to `last`, including both.
@@ -36,11 +37,12 @@ spec fn is_balanced(counts: Counts) -> Bool {
 }
 
 // The stocks and the flows are counted separately, so that the balance isn't true by definition.
-pub fn count(spells: [Spell], periods: [Period]) -> List<Counts> {
+pub fn count(history: History, periods: [Period]) -> List<Counts> {
   claim result.size == periods.size
-  claim every at, counts in result { are_true_counts(counts, spells, periods[at]) }
+  claim every at, counts in result { are_true_counts(counts, history.spells, periods[at]) }
   claim every counts in result { is_balanced(counts) }
 
+  spells = history.spells
   entered = Tally.new(spells.map(spell => spell.enters()))
   left = Tally.new(spells.map(spell => spell.leaves()))
   hired = Tally.new(hire_days(spells))
@@ -110,8 +112,11 @@ proof fn flows_from_days(spells: [Spell], period: Period) {
 }
 
 proof fn flows_explain_stocks(spells: [Spell], period: Period) {
-  claim jobs_at(spells, period.first) + hires_in(spells, period) - departures_in(spells, period)
-    == jobs_at(spells, period.last + 1)
+  claim jobs_at(spells, period.last + 1) - jobs_at(spells, period.first)
+    == hires_in(spells, period)
+      - departures_in(spells, period)
+      + (transfers_in(spells, period.last + 1) - transfers_in(spells, period.first))
+      - (transfers_out(spells, period.last + 1) - transfers_out(spells, period.first))
 }
 
 // The days on which something happened, once for each time.

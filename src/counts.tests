@@ -2,7 +2,8 @@ import ./calendar { earliest_day, latest_day }
 import ./spells { End, Start }
 
 fn counts_of(start: Start, end: End, first: Day, last: Day) -> (Int, Int, Int, Int) {
-  row = count([Spell { worker: "ann", employer: "A", start, end }], [Period { first, last }])[0]
+  history = History.new([Spell { worker: "ann", employer: "A", start, end }])
+  row = count(history, [Period { first, last }])[0]
   (row.opening, row.hires, row.departures, row.closing)
 }
 

@@ -5,6 +5,7 @@ import system
 import time { YearMonth }
 import ./calendar { Days }
 import ./counts
+import ./history { History }
 import ./months
 import ./notices { Notice, Register }
 import ./pairing
@@ -47,19 +48,20 @@ fn run(options: Options) {
   (:months(files, _) | :histories(files) | :ignored(files)) = options.command
   all_notices = read_notices(files)
   span = months.span(all_notices)
-  paired = pairing.pair(all_notices, options.max_gap)
+  pairing.Paired { spells, ignored } = pairing.pair(all_notices, options.max_gap)
+  repaired = History.new(spells)
   io.with_stdout(add => match options.command {
     :months(_, range) => {
       chosen = months.choose(span, range.from, range.to)
       periods = chosen.map(month => months.period(month))
-      tables.write_months(chosen, counts.count(paired.spells, periods), add)
+      tables.write_months(chosen, counts.count(repaired, periods), add)
     }
-    :histories(_) => tables.write_histories(paired.spells, add)
-    :ignored(_) => tables.write_ignored(paired.ignored, add)
+    :histories(_) => tables.write_histories(repaired, add)
+    :ignored(_) => tables.write_ignored(ignored, add)
   })
 
-  if not paired.ignored.is_empty() and options.command is not :ignored(_) {
-    count = paired.ignored.size.with_noun("notice", "notices")
+  if not ignored.is_empty() and options.command is not :ignored(_) {
+    count = ignored.size.with_noun("notice", "notices")
     io.print_error("realjobs: ignored {count}; `realjobs ignored` says which and why")
   }
 }

@@ -22,11 +22,11 @@ test "histories lists the spells, with corrections from a second file" with scen
   with_tool(() => {
     write_file("fixes", header + "3,1,stop,bob,farm,2024-02-20\n")
     expect run_command("histories in fixes") == printed("""
-      worker,employer,first_day,last_day,began,ended
-      ann,"Mill, Ltd",2024-01-10,2024-03-31,hire,stop
-      bob,farm,,2024-02-20,unknown,stop
-      cat,farm,2024-01-01,2024-02-29,hire,inferred_from_restart
-      cat,farm,2024-03-01,,hire,open
+      worker,job,employer,first_day,last_day,began,ended,reported_stop
+      ann,1,"Mill, Ltd",2024-01-10,2024-03-31,hire,stop,2024-03-31
+      bob,1,farm,,2024-02-20,unknown,stop,2024-02-20
+      cat,1,farm,2024-01-01,2024-02-29,hire,inferred_from_restart,
+      cat,2,farm,2024-03-01,,hire,open,
       """)
   })
 }

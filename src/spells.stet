@@ -5,12 +5,14 @@ import ./calendar { Day, earliest_day, latest_day }
 pub type Start =
   | unknown  // There's only a stop notice, so the job is taken to be older than the records.
   | hire(Day)
+  | transfer(Day, previous: Size)  // The job continues the spell at that position.
 
 // Each day here is the spell's last.
 pub type End =
   | open
   | stop(Day)
   | inferred_from_restart(Day)  // The worker started at the same employer again, with no stop.
+  | transfer(Day, reported_stop: Day?)
 
 pub data Spell { worker: Text, employer: Text, start: Start, end: End }
   where entry_day(start) <= exit_day(end)
@@ -18,14 +20,23 @@ pub data Spell { worker: Text, employer: Text, start: Start, end: End }
 pub fn Spell.first_day(self) -> Day? {
   match @start {
     :unknown => none
-    :hire(day) => day
+    :hire(day) | :transfer(day, _) => day
   }
 }
 
 pub fn Spell.last_day(self) -> Day? {
   match @end {
     :open => none
-    :stop(day) | :inferred_from_restart(day) => day
+    :stop(day) | :inferred_from_restart(day) | :transfer(day, _) => day
+  }
+}
+
+// The last day according to the employer's stop notice, if there was one.
+pub fn Spell.reported_stop(self) -> Day? {
+  match @end {
+    :open | :inferred_from_restart(_) => none
+    :stop(day) => day
+    :transfer(_, day) => day
   }
 }
 
@@ -38,7 +49,7 @@ pub fn Spell.leaves(self) -> Int { exit_day(@end) }
 fn entry_day(start: Start) -> Int {
   match start {
     :unknown => earliest_day - 1
-    :hire(day) => day
+    :hire(day) | :transfer(day, _) => day
   }
 }
 
@@ -46,6 +57,8 @@ fn exit_day(end: End) -> Int {
   match end {
     :open => latest_day + 1
     :stop(day) | :inferred_from_restart(day) => day
+    // It leaves as it enters the next employer's books, so at any midnight it's on exactly one's.
+    :transfer(day, _) => day + 1
   }
 }
 

@@ -4,19 +4,23 @@ import io
 import time { YearMonth }
 import ./calendar { Day, date_text }
 import ./counts { Counts }
+import ./history { History }
 import ./pairing { Flaw, Ignored }
-import ./spells { End, Spell, Start }
+import ./spells { End, Start }
 
-pub fn write_histories(spells: [Spell], add: fn([u8]) fails io.Error) {
-  add("worker,employer,first_day,last_day,began,ended\n")
-  for spell in spells {
+pub fn write_histories(history: History, add: fn([u8]) fails io.Error) {
+  add("worker,job,employer,first_day,last_day,began,ended,reported_stop\n")
+  job_numbers = history.job_numbers()
+  for at, spell in history.spells {
     add(row([
       spell.worker,
+      "{job_numbers[at]}",
       spell.employer,
       optional_date(spell.first_day()),
       optional_date(spell.last_day()),
       start_name(spell.start),
       end_name(spell.end),
+      optional_date(spell.reported_stop()),
     ]))
   }
 }
@@ -38,14 +42,16 @@ pub fn write_ignored(all_ignored: [Ignored], add: fn([u8]) fails io.Error) {
 }
 
 table start_name(start: Start) -> Str {
-  :unknown => "unknown"
-  :hire(_) => "hire"
+  :unknown        => "unknown"
+  :hire(_)        => "hire"
+  :transfer(_, _) => "transfer"
 }
 
 table end_name(end: End) -> Str {
   :open                     => "open"
   :stop(_)                  => "stop"
   :inferred_from_restart(_) => "inferred_from_restart"
+  :transfer(_, _)           => "transfer"
 }
 
 fn optional_date(day: Day?) -> Text {

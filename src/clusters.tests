@@ -1,0 +1,45 @@
+import ./spells { End, Start }
+
+fn continues(end: End, day: Day, new_end: End = :open) -> Bool {
+  leaving = Spell { worker: "ann", employer: "A", start: :hire(0), end }
+  joining = Spell { worker: "ann", employer: "B", start: :hire(day), end: new_end }
+  can_continue(leaving, joining, max_gap: 14)
+}
+
+test "a move may have a gap or an overlap of up to max_gap days" {
+  expect continues(:stop(100), each(87, 100, 101, 115))
+  expect not continues(:stop(100), 86) and not continues(:stop(100), 116)
+}
+
+test "a job that starts no later than another, or ends before it, doesn't continue it" {
+  expect not continues(:stop(5), 0)
+  expect not continues(:stop(100), 95, :stop(99)) and continues(:stop(100), 95, :stop(100))
+}
+
+// One worker moves from A to B on each of the days. Returns each cluster's day and size.
+fn clusters_of(days: [Day]) -> List<(Int, Int)> {
+  var spells = List<Spell>()
+  for at, day in days {
+    spells.push(Spell { worker: "w{at}", employer: "A", start: :unknown, end: :stop(day - 1) })
+    spells.push(Spell { worker: "w{at}", employer: "B", start: :hire(day), end: :open })
+  }
+
+  find(spells, Criteria {}).map(cluster => (Int(cluster.day), Int(cluster.moves.size)))
+}
+
+fn on(day: Day, workers: Size) -> List<Day> { List.filled(workers, day) }
+
+test "a cluster needs min_group moves within the window, and is dated by its busiest day" {
+  expect clusters_of(on(100, 9)) == []
+  expect clusters_of(on(100, 4) + on(130, 6)) == [(130, 10)]
+  expect clusters_of(on(100, 4) + on(131, 6)) == []
+}
+
+test "a steady trickle is no cluster, however long it lasts" {
+  expect clusters_of(List.filled_by(200, week => Day(week * 7))) == []
+}
+
+test "an early mover doesn't split a group, and other waves are found on both sides" {
+  days = on(0, 10) + on(75, 1) + on(100, 8) + on(110, 7) + on(200, 11)
+  expect clusters_of(days) == [(0, 10), (100, 15), (200, 11)]
+}

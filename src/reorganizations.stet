@@ -1,0 +1,76 @@
+// Judges each large group of movers, and links the employers if it was a reorganization.
+import ./calendar { Day }
+import ./clusters { Cluster, can_continue }
+import ./criteria { Criteria }
+import ./history { Group, History, Move }
+import ./payroll { Payroll }
+import ./verdicts { Evidence, Verdict }
+
+// A large group, and what was made of it. `day` is when most of its workers started.
+pub data Finding { day: Day, from: Text, to: Text, verdict: Verdict, evidence: Evidence }
+
+// Groups are judged in order of time, so each is judged on a history whose past has been repaired.
+pub fn recognize(edit history: History, criteria: Criteria) -> List<Finding> {
+  candidates = clusters.find(history.spells, criteria)
+  var payrolls = payrolls_of(history, candidates), findings = List<Finding>()
+  for cluster in candidates {
+    group = unclaimed_moves(history, cluster, criteria)
+    evidence = weigh(group, payrolls, criteria) else continue
+    verdict = verdicts.classify(evidence, criteria) else continue
+    findings.push(Finding { day: cluster.day, from: group.from, to: group.to, verdict, evidence })
+    if not verdict.is_reorganization { continue }
+
+    edit source = payrolls[group.from]
+    for _, move in group.moves { source.remove(history.spells[move.leaving]) }
+    history.link(group)
+    for _, move in group.moves { source.add(history.spells[move.leaving]) }
+  }
+
+  findings
+}
+
+fn payrolls_of(history: History, candidates: [Cluster]) -> Map<Text, Payroll> {
+  var payrolls = Map<Text, Payroll>()
+  for cluster in candidates {
+    payrolls[cluster.from] = Payroll.new()
+    payrolls[cluster.to] = Payroll.new()
+  }
+
+  for spell in history.spells {
+    if edit payrolls.get(spell.employer) is some(payroll) { payroll.add(spell) }
+  }
+
+  payrolls
+}
+
+// Takes each worker's first move whose spells no earlier group has used.
+fn unclaimed_moves(history: History, cluster: Cluster, criteria: Criteria) -> Group {
+  var moves = Map<Text, Move>()
+  for move in cluster.moves {
+    leaving = history.spells[move.leaving]
+    if can_continue(leaving, history.spells[move.joining], criteria.max_gap)
+        and not moves.has(leaving.worker) {
+      moves[leaving.worker] = move
+    }
+  }
+
+  Group { from: cluster.from, to: cluster.to, moves }
+}
+
+// Returns none if nobody is left in the group.
+fn weigh(group: Group, payrolls: Map<Text, Payroll>, criteria: Criteria) -> Evidence? {
+  claim if result is some(evidence) { evidence.workers == group.moves.size }
+
+  days = group.moves.map((_, move) => Int(move.day))
+  first = try days.min()
+  last = try days.max()
+
+  // Jobs are counted over a stretch of days. On any one day, the last few to leave a firm that's
+  // closing, or the first few to join one that's opening, could pass for its whole workforce.
+  Evidence {
+    workers: group.moves.size,
+    source_jobs: payrolls[group.from].jobs_during(first - 1 - criteria.max_gap, last),
+    target_jobs: payrolls[group.to].jobs_during(first, last + criteria.max_gap),
+    target_jobs_before: payrolls[group.to].jobs_during(first - 1, first - 1),
+  }
+}

@@ -1,0 +1,101 @@
+import ./economy { Economy }
+import ./repair
+
+// Workers 0 to 99 are at A, and 100 to 199 at B.
+fn two_firms() -> Economy {
+  var economy = Economy.new()
+  economy.start(0, 100, "A", 0)
+  economy.start(100, 200, "B", 0)
+  economy
+}
+
+test "a renaming hides no real hire or departure, and makes none" {
+  var economy = two_firms()
+  economy.move(0, 97, "A", "C", 500)
+  economy.stop(97, 100, "A", 499)
+  economy.start(200, 202, "C", 500)
+  expect economy.findings() == ["A>C renaming 97"]
+  expect economy.flows() == (2, 3)
+}
+
+test "a merger into an employer that's already there" {
+  var economy = two_firms()
+  economy.move(0, 100, "A", "B", 500)
+  expect economy.findings() == ["A>B merger 100"]
+  expect economy.flows() == (0, 0)
+}
+
+test "a merger of two employers under a new number" {
+  var economy = two_firms()
+  economy.move(0, 100, "A", "C", 500)
+  economy.move(100, 200, "B", "C", 500)
+  expect economy.findings() == ["A>C merger 100", "B>C merger 100"]
+  expect economy.flows() == (0, 0)
+}
+
+test "a split is a spin-off for each part" {
+  var economy = two_firms()
+  economy.move(0, 40, "A", "C", 500)
+  economy.move(40, 100, "A", "D", 500)
+  expect economy.findings() == ["A>D spin_off 60", "A>C spin_off 40"]
+  expect economy.flows() == (0, 0)
+}
+
+test "a team that goes to a competitor really changes jobs" {
+  var economy = two_firms()
+  economy.move(0, 20, "A", "B", 500)
+  expect economy.findings() == ["A>B job_changes 20"]
+  expect economy.flows() == (20, 20)
+}
+
+test "the last staff of a plant that has just closed aren't a merger" {
+  var economy = two_firms()
+  economy.stop(12, 100, "A", 490)
+  economy.move(0, 12, "A", "B", 500)
+  expect economy.findings() == ["A>B job_changes 12"]
+}
+
+test "the first staff of a plant that's opening aren't a spin-off" {
+  var economy = two_firms()
+  economy.move(0, 12, "A", "C", 500)
+  economy.start(200, 300, "C", 510)
+  expect economy.findings() == ["A>C job_changes 12"]
+}
+
+test "a handful links nothing, even if it's the whole firm and moves again and again" {
+  var economy = Economy.new()
+  economy.start(0, 5, "A", 0)
+  for day in 100..130 by 4 {
+    economy.move(0, 5, "A", "B", day)
+    economy.move(0, 5, "B", "A", day + 2)
+  }
+
+  expect repair.repair(economy.notices, Criteria { min_group: 6, max_gap: 0 }).findings.is_empty()
+}
+
+test "a job stays one job through renamings, even back to its first number" {
+  var economy = two_firms()
+  economy.move(0, 100, "A", "C", 500)
+  economy.move(0, 100, "C", "D", 505)
+  economy.move(0, 100, "D", "A", 900)
+  expect economy.findings() == ["A>C renaming 100", "C>D renaming 100", "D>A renaming 100"]
+  expect economy.flows() == (0, 0)
+  expect economy.repaired().history.job_numbers().all(number => number == 1)
+}
+
+test "someone with a job at each of two merging employers loses one" {
+  var economy = two_firms()
+  economy.start(0, 1, "B", 0)
+  economy.move(0, 100, "A", "C", 500)
+  economy.move(100, 200, "B", "C", 500)
+  economy.stop(0, 1, "B", 499)
+  expect economy.findings() == ["B>C merger 101", "A>C merger 99"]
+  expect economy.flows() == (0, 1)
+}
+
+test "workers whose starts are older than the records are transferred too" {
+  var economy = Economy.new()
+  economy.move(0, 10, "A", "B", 500)
+  expect economy.findings() == ["A>B renaming 10"]
+  expect economy.flows() == (0, 0)
+}

@@ -1,0 +1,46 @@
+// Decides what a large group's move was, from the numbers alone.
+import ./criteria { Criteria }
+import ./history { handful }
+
+pub table Verdict | is_reorganization: Bool {
+  renaming        | true
+  merger          | true
+  spin_off        | true
+  job_changes     | false
+}
+
+pub data Evidence {
+  workers: Size,
+  source_jobs: Size,  // At the old employer around the time of the move, with the group's own.
+  target_jobs: Size,  // The same, at the new employer.
+  target_jobs_before: Size,  // At the new employer the day before the first of the group starts.
+}
+
+// Returns none if the group isn't large.
+pub fn classify(evidence: Evidence, criteria: Criteria) -> Verdict? {
+  claim (result is none) == (evidence.workers < criteria.min_group)
+  claim if result is not none { evidence.workers > handful }
+
+  // Two going concerns are never linked just because a lot of people move between them.
+  claim if result is some(verdict) and verdict.is_reorganization {
+    2 * evidence.workers > min(evidence.source_jobs, evidence.target_jobs)
+  }
+
+  // An employer that keeps half of its jobs is never taken to be gone.
+  claim if result is some(:renaming | :merger) { 2 * evidence.workers > evidence.source_jobs }
+
+  if evidence.workers < criteria.min_group { return none }
+  verdict_for(
+    empties_source: evidence.workers * 100 >= evidence.source_jobs * criteria.min_share,
+    fills_target: evidence.workers * 100 >= evidence.target_jobs * criteria.min_share,
+    // A few managers often start under a new number ahead of the rest.
+    is_target_new: evidence.target_jobs_before <= handful,
+  )
+}
+
+table verdict_for(empties_source: Bool, fills_target: Bool, is_target_new: Bool) -> Verdict {
+  true  | true  | true => :renaming
+  true  | _     | _    => :merger
+  false | true  | _    => :spin_off
+  false | false | _    => :job_changes
+}

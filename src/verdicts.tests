@@ -1,0 +1,14 @@
+fn verdict_on(workers: Size, source_jobs: Size, target_jobs: Size, before: Size = 0) -> Verdict? {
+  classify(Evidence { workers, source_jobs, target_jobs, target_jobs_before: before }, Criteria {})
+}
+
+test "each verdict, on both sides of its thresholds" {
+  expect verdict_on(80, 100, 100) == :renaming
+  expect verdict_on(80, 100, 101) == :merger
+  expect verdict_on(80, 101, 100) == :spin_off
+  expect verdict_on(80, 101, 101) == :job_changes
+  expect verdict_on(80, 100, 100, before: 5) == :renaming
+  expect verdict_on(80, 100, 100, before: 6) == :merger
+  expect verdict_on(10, 10, 10) == :renaming
+  expect verdict_on(9, 9, 9) is none
+}

@@ -6,9 +6,15 @@ pub type GroupSize = Int where it > handful, "should be at least 6: a handful ne
 pub type Majority = Int where 51 <= it <= 100
 pub type Window = Days where it >= 1
 
+pub const default_min_group = 10
+pub const default_window = 31
+pub const default_min_share = 80
+pub const default_max_gap = 14
+
+// main's Options says what each of these means.
 pub data Criteria {
-  min_group: GroupSize = 10,  // the fewest workers who make a large group
-  min_share: Majority = 80,  // the percentage of an employer's jobs that counts as its workforce
-  window: Window = 31,  // a group's workers all start within this many days
-  max_gap: Days = 14,  // the longest break, or overlap in a move, that doesn't end a job, in days
+  min_group: GroupSize = default_min_group,
+  window: Window = default_window,
+  min_share: Majority = default_min_share,
+  max_gap: Days = default_max_gap,
 }

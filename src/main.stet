@@ -5,23 +5,31 @@ import system
 import time { YearMonth }
 import ./calendar { Days }
 import ./counts
-import ./history { History }
+import ./criteria { Criteria, GroupSize, Majority, Window }
 import ./months
 import ./notices { Notice, Register }
-import ./pairing
+import ./repair { Repaired }
 import ./tables
 
 // Builds job histories from CSV files of payroll notices, and prints a CSV table.
 // The files need the columns notice, revision, kind (start, stop or cancel), worker, employer and
 // date.
 data Options {
-  max_gap: Days = 14,  // the longest break, in days, that doesn't end a job
+  // the fewest workers who make a large group
+  min_group: GroupSize = criteria.default_min_group,
+  // a group's workers all start within this many days
+  window: Window = criteria.default_window,
+  // the percentage of an employer's jobs that a group needs to be its workforce
+  min_share: Majority = criteria.default_min_share,
+  // the longest break, or overlap in a move, that doesn't end a job, in days
+  max_gap: Days = criteria.default_max_gap,
   command: Command,
 }
 
 type Command =
   | months(files: Files, Range)  // each month's jobs, hires and departures
   | histories(files: Files)      // each worker's repaired spells
+  | groups(files: Files)         // each large group that moved together, and what it was
   | ignored(files: Files)        // the notices that fit no spell
 
 data Range {
@@ -38,6 +46,10 @@ type Files = List<cli.File> where it.size > 0
 Options is cli.Cli { command as "COMMAND" }
 Range is cli.Cli { from as "--from YYYY-MM", to as "--to YYYY-MM" }
 
+fn Options.criteria(self) -> Criteria {
+  Criteria { min_group: @min_group, window: @window, min_share: @min_share, max_gap: @max_gap }
+}
+
 fn read_notices(files: [cli.File]) -> List<Notice> {
   var register = Register.new()
   for file in files { register.read(file.text(), io.read_text(file.path())) }
@@ -45,18 +57,18 @@ fn read_notices(files: [cli.File]) -> List<Notice> {
 }
 
 fn run(options: Options) {
-  (:months(files, _) | :histories(files) | :ignored(files)) = options.command
+  (:months(files, _) | :histories(files) | :groups(files) | :ignored(files)) = options.command
   all_notices = read_notices(files)
   span = months.span(all_notices)
-  pairing.Paired { spells, ignored } = pairing.pair(all_notices, options.max_gap)
-  repaired = History.new(spells)
+  Repaired { history, findings, ignored } = repair.repair(all_notices, options.criteria())
   io.with_stdout(add => match options.command {
     :months(_, range) => {
       chosen = months.choose(span, range.from, range.to)
       periods = chosen.map(month => months.period(month))
-      tables.write_months(chosen, counts.count(repaired, periods), add)
+      tables.write_months(chosen, counts.count(history, periods), add)
     }
-    :histories(_) => tables.write_histories(repaired, add)
+    :histories(_) => tables.write_histories(history, add)
+    :groups(_) => tables.write_groups(findings, add)
     :ignored(_) => tables.write_ignored(ignored, add)
   })
 

@@ -72,3 +72,50 @@ test "bad input exits with 1, a missing file with 2, and neither prints a table"
     expect run_command("histories").exit_code == 2
   })
 }
+
+// Seven of the mill's eight workers stop on 28 June, and start at the works on 1 or 2 July.
+fn write_renumbering() {
+  var text = copy header
+  for number in 1..=8 {
+    text.add("a{number},0,start,w{number},mill,2024-01-01\n")
+    text.add("b{number},0,stop,w{number},mill,2024-06-28\n")
+    day = if number <= 3 { "01" } else { "02" }
+    if number <= 7 {
+      text.add("c{number},0,start,w{number},works,2024-07-{day}\n")
+    }
+  }
+
+  write_file("mill", text)
+}
+
+test "a renumbering shows in each table" with scenarios {
+  with_tool(() => {
+    write_renumbering()
+    expect run_command("groups mill --min-group 6") == printed("""
+      date,from,to,kind,workers,from_jobs,to_jobs,to_jobs_before
+      2024-07-02,mill,works,renaming,7,8,7,0
+      """)
+    expect run_command("months mill --min-group 6 --from 2024-06") == printed("""
+      month,opening,hires,departures,closing
+      2024-06,8,0,1,7
+      2024-07,7,0,0,7
+      """)
+    expect run_command("histories mill --min-group 6").stdout.lines()[1..3] == [
+      "w1,1,mill,2024-01-01,2024-06-30,hire,transfer,2024-06-28",
+      "w1,1,works,2024-07-01,,transfer,open,",
+    ]
+  })
+}
+
+test "each threshold can be changed, but never so that a handful is enough" with scenarios {
+  with_tool(() => {
+    write_renumbering()
+    for options in ["", "--min-group 6 --window 1", "--min-group 6 --max-gap 2"] {
+      expect run_command("groups mill {options}").stdout.lines().size == 1
+    }
+
+    expect run_command("groups mill --min-group 6 --min-share 90").stdout.contains(",spin_off,")
+    refused = run_command("groups mill --min-group 5")
+    expect refused.exit_code == 2 and refused.stderr.contains("a handful never links employers")
+  })
+}

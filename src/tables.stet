@@ -6,6 +6,7 @@ import ./calendar { Day, date_text }
 import ./counts { Counts }
 import ./history { History }
 import ./pairing { Flaw, Ignored }
+import ./reorganizations { Finding }
 import ./spells { End, Start }
 
 pub fn write_histories(history: History, add: fn([u8]) fails io.Error) {
@@ -31,6 +32,22 @@ pub fn write_months(months: [YearMonth], all_counts: [Counts], add: fn([u8]) fai
   add("month,opening,hires,departures,closing\n")
   for at, Counts { opening, hires, departures, closing } in all_counts {
     add("{months[at]},{opening},{hires},{departures},{closing}\n")
+  }
+}
+
+pub fn write_groups(findings: [Finding], add: fn([u8]) fails io.Error) {
+  add("date,from,to,kind,workers,from_jobs,to_jobs,to_jobs_before\n")
+  for Finding { day, from, to, verdict, evidence } in findings {
+    add(row([
+      date_text(day),
+      from,
+      to,
+      verdict.name,
+      "{evidence.workers}",
+      "{evidence.source_jobs}",
+      "{evidence.target_jobs}",
+      "{evidence.target_jobs_before}",
+    ]))
   }
 }
 

@@ -8,8 +8,8 @@ pub type Day = time.DayNumber
 pub const earliest_day = -719_528
 pub const latest_day = 2_932_896
 
-// A length of time, up to that of the whole calendar.
-pub type Days = Int where 0 <= it <= latest_day - earliest_day
+pub const max_days = latest_day - earliest_day
+pub type Days = Int where 0 <= it <= max_days
 
 pub fn date_text(day: Day) -> Text { "{time.Date.from_day_number(day)}" }
 

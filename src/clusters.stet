@@ -18,7 +18,10 @@ pub fn can_continue(leaving: Spell, joining: Spell, max_gap: Days) -> Bool {
   match leaving.end {
     // A job that's over before the old one is was only a second job.
     :stop(last_day) => (day - last_day - 1).abs() <= max_gap and joining.leaves() >= last_day
-    :open | :inferred_from_restart(_) | :transfer(_, _) => false
+    // With no stop notice, the job may have ended at any time. The group's verdict decides.
+    :open => true
+    :inferred_from_restart(last_day) => day <= last_day + 1
+    :transfer(_, _) => false
   }
 }
 

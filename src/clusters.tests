@@ -16,6 +16,12 @@ test "a job that starts no later than another, or ends before it, doesn't contin
   expect not continues(:stop(100), 95, :stop(99)) and continues(:stop(100), 95, :stop(100))
 }
 
+test "a job with no stop notice can be continued until the worker starts it again" {
+  expect continues(:open, 5000)
+  expect continues(:inferred_from_restart(100), each(1, 101))
+  expect not continues(:inferred_from_restart(100), 102)
+}
+
 // One worker moves from A to B on each of the days. Returns each cluster's day and size.
 fn clusters_of(days: [Day]) -> List<(Int, Int)> {
   var spells = List<Spell>()

@@ -1,10 +1,10 @@
 // The thresholds that a statistician can choose.
-import ./calendar { Days }
+import ./calendar { Days, max_days }
 import ./history { handful }
 
 pub type GroupSize = Int where it > handful, "should be at least 6: a handful never links employers"
 pub type Majority = Int where 51 <= it <= 100
-pub type Window = Days where it >= 1
+pub type Window = Int where 1 <= it <= max_days
 
 pub const default_min_group = 10
 pub const default_window = 31

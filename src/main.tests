@@ -92,8 +92,8 @@ test "a renumbering shows in each table" with scenarios {
   with_tool(() => {
     write_renumbering()
     expect run_command("groups mill --min-group 6") == printed("""
-      date,from,to,kind,workers,from_jobs,to_jobs,to_jobs_before
-      2024-07-02,mill,works,renaming,7,8,7,0
+      date,from,to,kind,workers,reported_stops,from_jobs,to_jobs,to_jobs_before
+      2024-07-02,mill,works,renaming,7,7,8,7,0
       """)
     expect run_command("months mill --min-group 6 --from 2024-06") == printed("""
       month,opening,hires,departures,closing

@@ -15,7 +15,7 @@ pub fn recognize(edit history: History, criteria: Criteria) -> List<Finding> {
   var payrolls = payrolls_of(history, candidates), findings = List<Finding>()
   for cluster in candidates {
     group = unclaimed_moves(history, cluster, criteria)
-    evidence = weigh(group, payrolls, criteria) else continue
+    evidence = weigh(group, history, payrolls, criteria) else continue
     verdict = verdicts.classify(evidence, criteria) else continue
     findings.push(Finding { day: cluster.day, from: group.from, to: group.to, verdict, evidence })
     if not verdict.is_reorganization { continue }
@@ -58,7 +58,12 @@ fn unclaimed_moves(history: History, cluster: Cluster, criteria: Criteria) -> Gr
 }
 
 // Returns none if nobody is left in the group.
-fn weigh(group: Group, payrolls: Map<Text, Payroll>, criteria: Criteria) -> Evidence? {
+fn weigh(
+  group: Group,
+  history: History,
+  payrolls: Map<Text, Payroll>,
+  criteria: Criteria,
+) -> Evidence? {
   claim if result is some(evidence) { evidence.workers == group.moves.size }
 
   days = group.moves.map((_, move) => Int(move.day))
@@ -69,8 +74,10 @@ fn weigh(group: Group, payrolls: Map<Text, Payroll>, criteria: Criteria) -> Evid
   // closing, or the first few to join one that's opening, could pass for its whole workforce.
   Evidence {
     workers: group.moves.size,
+    reported_stops: group.moves.count((_, move) => history.spells[move.leaving].end is :stop(_)),
     source_jobs: payrolls[group.from].jobs_during(first - 1 - criteria.max_gap, last),
     target_jobs: payrolls[group.to].jobs_during(first, last + criteria.max_gap),
     target_jobs_before: payrolls[group.to].jobs_during(first - 1, first - 1),
+    source_hires_again: payrolls[group.from].has_start_after(last + criteria.max_gap),
   }
 }

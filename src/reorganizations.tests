@@ -99,3 +99,39 @@ test "workers whose starts are older than the records are transferred too" {
   expect economy.findings() == ["A>B renaming 10"]
   expect economy.flows() == (0, 0)
 }
+
+test "an old number that files no stops is still renamed, and its jobs move only once" {
+  var economy = two_firms()
+  economy.start(0, 100, "C", 500)
+  economy.start(0, 100, "D", 900)
+  expect economy.findings() == ["A>C renaming 100", "C>D renaming 100"]
+  expect economy.flows() == (0, 0)
+}
+
+test "staff who take second jobs together link nothing, while their employer goes on hiring" {
+  var economy = two_firms()
+  economy.start(0, 90, "camp", 500)
+  economy.stop(0, 90, "camp", 530)
+  economy.start(200, 201, "A", 600)
+  expect economy.findings() == ["A>camp unconfirmed 90"]
+  expect economy.flows() == (91, 90)
+}
+
+test "enough stop notices confirm a spin-off for the workers who have none" {
+  var economy = two_firms()
+  economy.start(0, 30, "C", 500)
+  economy.start(200, 201, "A", 600)
+  economy.stop(0, 9, "A", 499)
+  expect economy.findings() == ["A>C unconfirmed 30"]
+
+  economy.stop(9, 10, "A", 499)
+  expect economy.findings() == ["A>C spin_off 30"]
+  expect economy.flows() == (1, 0)
+}
+
+test "jobs that left with no stop notice don't count as staff in a later move" {
+  var economy = two_firms()
+  economy.start(0, 50, "C", 500)
+  economy.move(50, 100, "A", "B", 900)
+  expect economy.findings() == ["A>C spin_off 50", "A>B merger 50"]
+}

@@ -36,7 +36,7 @@ pub fn write_months(months: [YearMonth], all_counts: [Counts], add: fn([u8]) fai
 }
 
 pub fn write_groups(findings: [Finding], add: fn([u8]) fails io.Error) {
-  add("date,from,to,kind,workers,from_jobs,to_jobs,to_jobs_before\n")
+  add("date,from,to,kind,workers,reported_stops,from_jobs,to_jobs,to_jobs_before\n")
   for Finding { day, from, to, verdict, evidence } in findings {
     add(row([
       date_text(day),
@@ -44,6 +44,7 @@ pub fn write_groups(findings: [Finding], add: fn([u8]) fails io.Error) {
       to,
       verdict.name,
       "{evidence.workers}",
+      "{evidence.reported_stops}",
       "{evidence.source_jobs}",
       "{evidence.target_jobs}",
       "{evidence.target_jobs_before}",
@@ -68,7 +69,8 @@ table end_name(end: End) -> Str {
   :open                     => "open"
   :stop(_)                  => "stop"
   :inferred_from_restart(_) => "inferred_from_restart"
-  :transfer(_, _)           => "transfer"
+  :transfer(_, some(_))     => "transfer"
+  :transfer(_, none)        => "inferred_from_transfer"
 }
 
 fn optional_date(day: Day?) -> Text {

@@ -7,13 +7,16 @@ pub table Verdict | is_reorganization: Bool {
   merger          | true
   spin_off        | true
   job_changes     | false
+  unconfirmed     | false
 }
 
 pub data Evidence {
   workers: Size,
+  reported_stops: Size,  // How many of them have a stop notice from the old employer.
   source_jobs: Size,  // At the old employer around the time of the move, with the group's own.
   target_jobs: Size,  // The same, at the new employer.
   target_jobs_before: Size,  // At the new employer the day before the first of the group starts.
+  source_hires_again: Bool,
 }
 
 // Returns none if the group isn't large.
@@ -30,6 +33,12 @@ pub fn classify(evidence: Evidence, criteria: Criteria) -> Verdict? {
   claim if result is some(:renaming | :merger) { 2 * evidence.workers > evidence.source_jobs }
 
   if evidence.workers < criteria.min_group { return none }
+
+  // Workers with no stop notice may only have taken second jobs, if the old employer carries on.
+  if evidence.reported_stops < criteria.min_group and evidence.source_hires_again {
+    return :unconfirmed
+  }
+
   verdict_for(
     empties_source: evidence.workers * 100 >= evidence.source_jobs * criteria.min_share,
     fills_target: evidence.workers * 100 >= evidence.target_jobs * criteria.min_share,

@@ -1,5 +1,14 @@
 fn verdict_on(workers: Size, source_jobs: Size, target_jobs: Size, before: Size = 0) -> Verdict? {
-  classify(Evidence { workers, source_jobs, target_jobs, target_jobs_before: before }, Criteria {})
+  evidence = Evidence {
+    workers,
+    reported_stops: workers,
+    source_jobs,
+    target_jobs,
+    target_jobs_before: before,
+    source_hires_again: true,
+  }
+
+  classify(evidence, Criteria {})
 }
 
 test "each verdict, on both sides of its thresholds" {

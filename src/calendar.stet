@@ -11,6 +11,14 @@ pub const latest_day = 2_932_896
 pub const max_days = latest_day - earliest_day
 pub type Days = Int where 0 <= it <= max_days
 
+// The days from `first` to `last`, including both.
+pub data Period { first: Day, last: Day } where first <= last
+
+// The shortest period that has all these days, or none if there are none.
+pub fn Period.around(days: [Day]) -> Period? {
+  Period { first: try days.min(), last: try days.max() }
+}
+
 pub fn date_text(day: Day) -> Text { "{time.Date.from_day_number(day)}" }
 
 expect date_text(earliest_day) == "0000-01-01" and date_text(latest_day) == "9999-12-31"

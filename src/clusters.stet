@@ -21,7 +21,7 @@ pub fn can_continue(leaving: Spell, joining: Spell, max_gap: Days) -> Bool {
     // With no stop notice, the job may have ended at any time. The group's verdict decides.
     :open => true
     :inferred_from_restart(last_day) => day <= last_day + 1
-    :transfer(_, _) => false
+    :inferred_from_closure(_) | :transfer(_, _) => false
   }
 }
 

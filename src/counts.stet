@@ -1,10 +1,7 @@
 // Counts the jobs, hires and departures in periods of time.
-import ./calendar { Day }
+import ./calendar { Period }
 import ./history { History, transfers_in, transfers_out }
 import ./spells { Spell }
-
-// The days from `first` to `last`, including both.
-pub data Period { first: Day, last: Day } where first <= last
 
 pub data Counts { opening: Int, hires: Int, departures: Int, closing: Int }
 
@@ -20,7 +17,7 @@ spec fn hires_in(spells: [Spell], period: Period) -> Int {
 
 spec fn departures_in(spells: [Spell], period: Period) -> Int {
   spells.count(
-    spell => spell.end is :stop(day) | :inferred_from_restart(day)
+    spell => spell.end is :stop(day) | :inferred_from_restart(day) | :inferred_from_closure(day)
       and period.first <= day <= period.last
   )
 }

@@ -1,4 +1,4 @@
-import ./calendar { earliest_day, latest_day }
+import ./calendar { Day, earliest_day, latest_day }
 import ./spells { End, Start }
 
 fn counts_of(start: Start, end: End, first: Day, last: Day) -> (Int, Int, Int, Int) {

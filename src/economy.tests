@@ -1,6 +1,6 @@
 // Helps tests to make up an economy's notices, and to sum up what the program finds in them.
-import ./calendar { Day, earliest_day, latest_day }
-import ./counts { Period }
+import ./calendar { Day, Period, latest_day }
+import ./counts
 import ./criteria { Criteria }
 import ./notices { Kind, Notice }
 import ./repair { Repaired }

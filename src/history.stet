@@ -80,6 +80,18 @@ fn is_at(spell: Spell, worker: Str, employer: Str) -> Bool {
   spell.worker == worker and spell.employer == employer
 }
 
+// Ends the open spells at each of these employers, on its given day or else their own first.
+pub fn History.close(edit self, last_days: Map<Text, Day>) {
+  claim keeps_transfers(old @spells, @spells) and keeps_transfers(@spells, old @spells)
+  claim every at, spell in old @spells { spell.end is :open or @spells[at] == spell }
+
+  for edit spell in @spells {
+    if spell.end is :open and last_days.get(spell.employer) is some(day) {
+      spell.end = :inferred_from_closure(max(day, spell.enters()))
+    }
+  }
+}
+
 // Numbers each worker's jobs from 1. Spells that a transfer joins have the same number.
 pub fn History.job_numbers(self) -> List<Int> {
   var numbers = List<Int>(), latest = 0

@@ -1,4 +1,5 @@
-import ./counts { Counts, Period }
+import ./calendar { Period }
+import ./counts { Counts }
 import ./spells { End }
 
 // Six workers' spells at A end as given, and they all start at B on day 31.

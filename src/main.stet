@@ -3,7 +3,7 @@ import cli
 import io
 import system
 import time { YearMonth }
-import ./calendar { Days }
+import ./calendar { Days, Period }
 import ./counts
 import ./criteria { Criteria, GroupSize, Majority, Window }
 import ./months
@@ -59,7 +59,7 @@ fn read_notices(files: [cli.File]) -> List<Notice> {
 fn run(options: Options) {
   (:months(files, _) | :histories(files) | :groups(files) | :ignored(files)) = options.command
   all_notices = read_notices(files)
-  span = months.span(all_notices)
+  span = Period.around(all_notices.map(notice => notice.day))
   Repaired { history, findings, ignored } = repair.repair(all_notices, options.criteria())
   io.with_stdout(add => match options.command {
     :months(_, range) => {

@@ -1,14 +1,6 @@
 // Chooses the months to report.
 import time { YearMonth }
-import ./calendar { Day }
-import ./counts { Period }
-import ./notices { Notice }
-
-// The days from the earliest notice to the latest.
-pub fn span(notices: [Notice]) -> Period? {
-  days = notices.map(notice => notice.day)
-  Period { first: try days.min(), last: try days.max() }
-}
+import ./calendar { Day, Period }
 
 // A bound that isn't given comes from the days that the notices cover.
 pub fn choose(covered: Period?, from: YearMonth?, to: YearMonth?) -> List<YearMonth> {

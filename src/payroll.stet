@@ -25,6 +25,8 @@ pub fn Payroll.has_start_after(self, limit: Int) -> Bool {
   total(@first_days, day => day > limit) > 0
 }
 
+pub fn Payroll.has_end_after(self, limit: Int) -> Bool { total(@last_days, day => day > limit) > 0 }
+
 fn total(spells_by_day: Map<Int, Int>, is_wanted: fn(Int) -> Bool) -> Int {
   var sum = 0
   for day, spells in spells_by_day {

@@ -1,13 +1,20 @@
 // Judges each large group of movers, and links the employers if it was a reorganization.
-import ./calendar { Day }
+import ./calendar { Day, Period }
 import ./clusters { Cluster, can_continue }
 import ./criteria { Criteria }
 import ./history { Group, History, Move }
 import ./payroll { Payroll }
 import ./verdicts { Evidence, Verdict }
 
-// A large group, and what was made of it. `day` is when most of its workers started.
-pub data Finding { day: Day, from: Text, to: Text, verdict: Verdict, evidence: Evidence }
+// A large group, and what was made of it. Its workers started during `starts`, and most on `day`.
+pub data Finding {
+  day: Day,
+  starts: Period,
+  from: Text,
+  to: Text,
+  verdict: Verdict,
+  evidence: Evidence,
+}
 
 // Groups are judged in order of time, so each is judged on a history whose past has been repaired.
 pub fn recognize(edit history: History, criteria: Criteria) -> List<Finding> {
@@ -15,9 +22,18 @@ pub fn recognize(edit history: History, criteria: Criteria) -> List<Finding> {
   var payrolls = payrolls_of(history, candidates), findings = List<Finding>()
   for cluster in candidates {
     group = unclaimed_moves(history, cluster, criteria)
-    evidence = weigh(group, history, payrolls, criteria) else continue
+    starts = Period.around(group.moves.map((_, move) => move.day)) else continue
+    evidence = weigh(group, starts, history, payrolls, criteria)
     verdict = verdicts.classify(evidence, criteria) else continue
-    findings.push(Finding { day: cluster.day, from: group.from, to: group.to, verdict, evidence })
+    findings.push(Finding {
+      day: cluster.day,
+      starts,
+      from: group.from,
+      to: group.to,
+      verdict,
+      evidence,
+    })
+
     if not verdict.is_reorganization { continue }
 
     edit source = payrolls[group.from]
@@ -26,7 +42,27 @@ pub fn recognize(edit history: History, criteria: Criteria) -> List<Finding> {
     for _, move in group.moves { source.add(history.spells[move.leaving]) }
   }
 
+  // This comes last, since a job that one group leaves behind may belong to another.
+  history.close(closures(findings, payrolls, criteria))
   findings
+}
+
+// Returns the last day of each employer that was taken over, and never heard from again.
+fn closures(
+  findings: [Finding],
+  payrolls: Map<Text, Payroll>,
+  criteria: Criteria,
+) -> Map<Text, Day> {
+  var last_days = Map<Text, Day>()
+  for finding in findings {
+    if finding.verdict.is_takeover
+        and not finding.evidence.source_hires_again
+        and not payrolls[finding.from].has_end_after(finding.starts.last + criteria.max_gap) {
+      last_days[finding.from] = finding.day - 1
+    }
+  }
+
+  last_days
 }
 
 fn payrolls_of(history: History, candidates: [Cluster]) -> Map<Text, Payroll> {
@@ -57,18 +93,14 @@ fn unclaimed_moves(history: History, cluster: Cluster, criteria: Criteria) -> Gr
   Group { from: cluster.from, to: cluster.to, moves }
 }
 
-// Returns none if nobody is left in the group.
 fn weigh(
   group: Group,
+  starts: Period,
   history: History,
   payrolls: Map<Text, Payroll>,
   criteria: Criteria,
-) -> Evidence? {
-  claim if result is some(evidence) { evidence.workers == group.moves.size }
-
-  days = group.moves.map((_, move) => Int(move.day))
-  first = try days.min()
-  last = try days.max()
+) -> Evidence {
+  Period { first, last } = starts
 
   // Jobs are counted over a stretch of days. On any one day, the last few to leave a firm that's
   // closing, or the first few to join one that's opening, could pass for its whole workforce.

@@ -135,3 +135,33 @@ test "jobs that left with no stop notice don't count as staff in a later move" {
   economy.move(50, 100, "A", "B", 900)
   expect economy.findings() == ["A>C spin_off 50", "A>B merger 50"]
 }
+
+test "a job that's left open under a number that's given up ends with that number" {
+  var economy = two_firms()
+  economy.move(1, 100, "A", "C", 500)
+  economy.start(200, 201, "A", 503)
+  left_behind = economy.repaired().history.spells.filter(spell => spell.is_departure())
+  expect left_behind.map(spell => (copy spell.worker, spell.end))
+    == [("w0", :inferred_from_closure(499)), ("w200", :inferred_from_closure(503))]
+}
+
+test "jobs stay open if the old number is heard from again, or only spun some off" {
+  var economy = two_firms()
+  economy.move(10, 100, "A", "C", 500)
+  economy.move(100, 150, "B", "D", 500)
+  if each(true, false) {
+    economy.stop(0, 1, "A", 515)
+    expect economy.flows() == (0, 1)
+  } else {
+    economy.start(200, 201, "A", 515)
+    expect economy.flows() == (1, 0)
+  }
+}
+
+test "a renaming doesn't close the jobs of a spin-off on the same day" {
+  var economy = two_firms()
+  economy.start(0, 85, "C", 500)
+  economy.start(85, 100, "D", 500)
+  expect economy.findings() == ["A>C renaming 85", "A>D spin_off 15"]
+  expect economy.flows() == (0, 0)
+}

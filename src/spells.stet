@@ -12,6 +12,7 @@ pub type End =
   | open
   | stop(Day)
   | inferred_from_restart(Day)  // The worker started at the same employer again, with no stop.
+  | inferred_from_closure(Day)  // The employer's number was given up, and the worker didn't move.
   | transfer(Day, reported_stop: Day?)
 
 pub data Spell { worker: Text, employer: Text, start: Start, end: End }
@@ -27,14 +28,15 @@ pub fn Spell.first_day(self) -> Day? {
 pub fn Spell.last_day(self) -> Day? {
   match @end {
     :open => none
-    :stop(day) | :inferred_from_restart(day) | :transfer(day, _) => day
+    :stop(day) | :inferred_from_restart(day) | :inferred_from_closure(day) | :transfer(day, _) =>
+      day
   }
 }
 
 // The last day according to the employer's stop notice, if there was one.
 pub fn Spell.reported_stop(self) -> Day? {
   match @end {
-    :open | :inferred_from_restart(_) => none
+    :open | :inferred_from_restart(_) | :inferred_from_closure(_) => none
     :stop(day) => day
     :transfer(_, day) => day
   }
@@ -56,7 +58,7 @@ fn entry_day(start: Start) -> Int {
 fn exit_day(end: End) -> Int {
   match end {
     :open => latest_day + 1
-    :stop(day) | :inferred_from_restart(day) => day
+    :stop(day) | :inferred_from_restart(day) | :inferred_from_closure(day) => day
     // It leaves as it enters the next employer's books, so at any midnight it's on exactly one's.
     :transfer(day, _) => day + 1
   }
@@ -64,4 +66,6 @@ fn exit_day(end: End) -> Int {
 
 pub fn Spell.is_hire(self) -> Bool { @start is :hire(_) }
 
-pub fn Spell.is_departure(self) -> Bool { @end is :stop(_) | :inferred_from_restart(_) }
+pub fn Spell.is_departure(self) -> Bool {
+  @end is :stop(_) | :inferred_from_restart(_) | :inferred_from_closure(_)
+}

@@ -37,7 +37,7 @@ pub fn write_months(months: [YearMonth], all_counts: [Counts], add: fn([u8]) fai
 
 pub fn write_groups(findings: [Finding], add: fn([u8]) fails io.Error) {
   add("date,from,to,kind,workers,reported_stops,from_jobs,to_jobs,to_jobs_before\n")
-  for Finding { day, from, to, verdict, evidence } in findings {
+  for Finding { day, starts: _, from, to, verdict, evidence } in findings {
     add(row([
       date_text(day),
       from,
@@ -69,6 +69,7 @@ table end_name(end: End) -> Str {
   :open                     => "open"
   :stop(_)                  => "stop"
   :inferred_from_restart(_) => "inferred_from_restart"
+  :inferred_from_closure(_) => "inferred_from_closure"
   :transfer(_, some(_))     => "transfer"
   :transfer(_, none)        => "inferred_from_transfer"
 }

@@ -2,12 +2,13 @@
 import ./criteria { Criteria }
 import ./history { handful }
 
-pub table Verdict | is_reorganization: Bool {
-  renaming        | true
-  merger          | true
-  spin_off        | true
-  job_changes     | false
-  unconfirmed     | false
+// In a takeover, the new employer succeeds the old one as a whole.
+pub table Verdict | is_reorganization: Bool | is_takeover: Bool {
+  renaming        | true                    | true
+  merger          | true                    | true
+  spin_off        | true                    | false
+  job_changes     | false                   | false
+  unconfirmed     | false                   | false
 }
 
 pub data Evidence {
@@ -30,7 +31,9 @@ pub fn classify(evidence: Evidence, criteria: Criteria) -> Verdict? {
   }
 
   // An employer that keeps half of its jobs is never taken to be gone.
-  claim if result is some(:renaming | :merger) { 2 * evidence.workers > evidence.source_jobs }
+  claim if result is some(verdict) and verdict.is_takeover {
+    2 * evidence.workers > evidence.source_jobs
+  }
 
   if evidence.workers < criteria.min_group { return none }
 

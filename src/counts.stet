@@ -3,7 +3,8 @@ import ./calendar { Period }
 import ./history { History, transfers_in, transfers_out }
 import ./spells { Spell }
 
-pub data Counts { opening: Int, hires: Int, departures: Int, closing: Int }
+// `recalls` are among the hires.
+pub data Counts { opening: Int, hires: Int, departures: Int, closing: Int, recalls: Int }
 
 // Jobs are counted at the midnight that begins `day`, so a job whose last day is 31 January is a
 // departure in January, and isn't among January's closing jobs.
@@ -12,7 +13,13 @@ spec fn jobs_at(spells: [Spell], day: Int) -> Int {
 }
 
 spec fn hires_in(spells: [Spell], period: Period) -> Int {
-  spells.count(spell => spell.start is :hire(day) and period.first <= day <= period.last)
+  spells.count(
+    spell => spell.start is :hire(day) | :recall(day) and period.first <= day <= period.last
+  )
+}
+
+spec fn recalls_in(spells: [Spell], period: Period) -> Int {
+  spells.count(spell => spell.start is :recall(day) and period.first <= day <= period.last)
 }
 
 spec fn departures_in(spells: [Spell], period: Period) -> Int {
@@ -27,6 +34,7 @@ spec fn are_true_counts(counts: Counts, spells: [Spell], period: Period) -> Bool
     and counts.hires == hires_in(spells, period)
     and counts.departures == departures_in(spells, period)
     and counts.closing == jobs_at(spells, period.last + 1)
+    and counts.recalls == recalls_in(spells, period)
 }
 
 spec fn is_balanced(counts: Counts) -> Bool {
@@ -43,6 +51,7 @@ pub fn count(history: History, periods: [Period]) -> List<Counts> {
   entered = Tally.new(spells.map(spell => spell.enters()))
   left = Tally.new(spells.map(spell => spell.leaves()))
   hired = Tally.new(hire_days(spells))
+  recalled = Tally.new(recall_days(spells))
   departed = Tally.new(departure_days(spells))
 
   var rows = List<Counts>()
@@ -58,6 +67,7 @@ pub fn count(history: History, periods: [Period]) -> List<Counts> {
       hires: hired.before(next_day) - hired.before(period.first),
       departures: departed.before(next_day) - departed.before(period.first),
       closing: entered.before(next_day) - left.before(next_day),
+      recalls: recalled.before(next_day) - recalled.before(period.first),
     }
 
     proof jobs_from_days(spells, period.first)
@@ -77,6 +87,12 @@ fn hire_days(spells: [Spell]) -> List<Int> {
   spells.filter_map(spell => if spell.is_hire() { spell.enters() } else { none })
 }
 
+fn recall_days(spells: [Spell]) -> List<Int> {
+  claim every limit: Int { count_before(result, limit) == recalls_before(spells, limit) }
+
+  spells.filter_map(spell => if spell.start is :recall(_) { spell.enters() } else { none })
+}
+
 fn departure_days(spells: [Spell]) -> List<Int> {
   claim every limit: Int {
     count_before(result, limit) == departures_before(spells, limit)
@@ -89,6 +105,10 @@ spec fn count_before(days: [Int], limit: Int) -> Int { days.count(day => day < l
 
 spec fn hires_before(spells: [Spell], limit: Int) -> Int {
   spells.count(spell => spell.is_hire() and spell.enters() < limit)
+}
+
+spec fn recalls_before(spells: [Spell], limit: Int) -> Int {
+  spells.count(spell => spell.start is :recall(_) and spell.enters() < limit)
 }
 
 spec fn departures_before(spells: [Spell], limit: Int) -> Int {
@@ -104,6 +124,8 @@ proof fn jobs_from_days(spells: [Spell], day: Int) {
 proof fn flows_from_days(spells: [Spell], period: Period) {
   claim hires_in(spells, period)
     == hires_before(spells, period.last + 1) - hires_before(spells, period.first)
+  claim recalls_in(spells, period)
+    == recalls_before(spells, period.last + 1) - recalls_before(spells, period.first)
   claim departures_in(spells, period)
     == departures_before(spells, period.last + 1) - departures_before(spells, period.first)
 }

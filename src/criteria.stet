@@ -10,6 +10,8 @@ pub const default_min_group = 10
 pub const default_window = 31
 pub const default_min_share = 80
 pub const default_max_gap = 14
+pub const default_min_off_season = 60
+pub const default_max_off_season = 400  // A season needn't begin on the same day each year.
 
 // main's Options says what each of these means.
 pub data Criteria {
@@ -17,4 +19,6 @@ pub data Criteria {
   window: Window = default_window,
   min_share: Majority = default_min_share,
   max_gap: Days = default_max_gap,
+  min_off_season: Days = default_min_off_season,
+  max_off_season: Days = default_max_off_season,
 }

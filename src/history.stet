@@ -92,6 +92,13 @@ pub fn History.close(edit self, last_days: Map<Text, Day>) {
   }
 }
 
+pub fn History.mark_recall(edit self, at: Size) {
+  claim keeps_transfers(old @spells, @spells) and keeps_transfers(@spells, old @spells)
+
+  :hire(day) = @spells[at].start else panic("only a hire can be a recall")
+  @spells[at].start = :recall(day)
+}
+
 // Numbers each worker's jobs from 1. Spells that a transfer joins have the same number.
 pub fn History.job_numbers(self) -> List<Int> {
   var numbers = List<Int>(), latest = 0

@@ -21,7 +21,7 @@ fn renumbered(end: End) -> History {
 test "a transfer at the turn of a month shows in neither month, whenever the stop was" {
   history = renumbered(each(End.stop(25), End.stop(30), End.stop(35), End.open))
   expect counts.count(history, [Period { first: 1, last: 30 }, Period { first: 31, last: 58 }])
-    == List.filled(2, Counts { opening: 6, hires: 0, departures: 0, closing: 6 })
+    == List.filled(2, Counts { opening: 6, hires: 0, departures: 0, closing: 6, recalls: 0 })
 }
 
 test "a transfer closes the gap, keeps the reported stop, and makes one job of two spells" {

@@ -23,11 +23,15 @@ data Options {
   min_share: Majority = criteria.default_min_share,
   // the longest break, or overlap in a move, that doesn't end a job, in days
   max_gap: Days = criteria.default_max_gap,
+  // the fewest days away before a seasonal recall
+  min_off_season: Days = criteria.default_min_off_season,
+  // the most days away before a seasonal recall
+  max_off_season: Days = criteria.default_max_off_season,
   command: Command,
-}
+} where min_off_season <= max_off_season, "--min-off-season is above --max-off-season"
 
 type Command =
-  | months(files: Files, Range)  // each month's jobs, hires and departures
+  | months(files: Files, Range)  // each month's jobs, hires, departures and recalls
   | histories(files: Files)      // each worker's repaired spells
   | groups(files: Files)         // each large group that moved together, and what it was
   | ignored(files: Files)        // the notices that fit no spell
@@ -47,7 +51,14 @@ Options is cli.Cli { command as "COMMAND" }
 Range is cli.Cli { from as "--from YYYY-MM", to as "--to YYYY-MM" }
 
 fn Options.criteria(self) -> Criteria {
-  Criteria { min_group: @min_group, window: @window, min_share: @min_share, max_gap: @max_gap }
+  Criteria {
+    min_group: @min_group,
+    window: @window,
+    min_share: @min_share,
+    max_gap: @max_gap,
+    min_off_season: @min_off_season,
+    max_off_season: @max_off_season,
+  }
 }
 
 fn read_notices(files: [cli.File]) -> List<Notice> {

@@ -33,20 +33,34 @@ test "histories lists the spells, with corrections from a second file" with scen
 
 test "months covers the notices' months, or those that are asked for" with scenarios {
   with_tool(() => {
-    columns = "month,opening,hires,departures,closing"
+    columns = "month,opening,hires,departures,closing,recalls"
     expect run_command("months in") == printed("""
       {columns}
-      2024-01,1,2,0,3
-      2024-02,3,0,2,1
-      2024-03,1,1,1,1
+      2024-01,1,2,0,3,0
+      2024-02,3,0,2,1,0
+      2024-03,1,1,1,1,0
       """)
     expect run_command("months in --from 2024-03 --to 2024-04")
-      == printed("{columns}\n2024-03,1,1,1,1\n2024-04,1,0,0,1")
+      == printed("{columns}\n2024-03,1,1,1,1,0\n2024-04,1,0,0,1,0")
     expect run_command("months in --from 2024-04") == printed(columns)
     expect run_command("months in --from 2024-04 --to 2024-03").exit_code == 2
 
     write_file("empty", header)
     expect run_command("months empty") == printed(columns)
+  })
+}
+
+test "a recall shows in the months and the histories" with scenarios {
+  with_tool(() => {
+    write_file("june", header + "6,0,start,bob,farm,2024-06-01\n")
+    expect run_command("months in june").stdout.ends_with("\n2024-06,1,1,0,2,1\n")
+    expect run_command("histories in june").stdout
+      .contains("\nbob,2,farm,2024-06-01,,recall,open,\n")
+    for option in ["--min-off-season 93", "--max-off-season 91"] {
+      expect run_command("months in june {option}").stdout.ends_with("\n2024-06,1,1,0,2,0\n")
+    }
+
+    expect run_command("months in --max-off-season 59").exit_code == 2
   })
 }
 
@@ -96,9 +110,9 @@ test "a renumbering shows in each table" with scenarios {
       2024-07-02,mill,works,renaming,7,7,8,7,0
       """)
     expect run_command("months mill --min-group 6 --from 2024-06") == printed("""
-      month,opening,hires,departures,closing
-      2024-06,8,0,1,7
-      2024-07,7,0,0,7
+      month,opening,hires,departures,closing,recalls
+      2024-06,8,0,1,7,0
+      2024-07,7,0,0,7,0
       """)
     expect run_command("histories mill --min-group 6").stdout.lines()[1..3] == [
       "w1,1,mill,2024-01-01,2024-06-30,hire,transfer,2024-06-28",

@@ -5,6 +5,7 @@ import ./calendar { Day, earliest_day, latest_day }
 pub type Start =
   | unknown  // There's only a stop notice, so the job is taken to be older than the records.
   | hire(Day)
+  | recall(Day)                    // A hire of someone who is back for another season.
   | transfer(Day, previous: Size)  // The job continues the spell at that position.
 
 // Each day here is the spell's last.
@@ -21,7 +22,7 @@ pub data Spell { worker: Text, employer: Text, start: Start, end: End }
 pub fn Spell.first_day(self) -> Day? {
   match @start {
     :unknown => none
-    :hire(day) | :transfer(day, _) => day
+    :hire(day) | :recall(day) | :transfer(day, _) => day
   }
 }
 
@@ -51,7 +52,7 @@ pub fn Spell.leaves(self) -> Int { exit_day(@end) }
 fn entry_day(start: Start) -> Int {
   match start {
     :unknown => earliest_day - 1
-    :hire(day) | :transfer(day, _) => day
+    :hire(day) | :recall(day) | :transfer(day, _) => day
   }
 }
 
@@ -64,7 +65,7 @@ fn exit_day(end: End) -> Int {
   }
 }
 
-pub fn Spell.is_hire(self) -> Bool { @start is :hire(_) }
+pub fn Spell.is_hire(self) -> Bool { @start is :hire(_) | :recall(_) }
 
 pub fn Spell.is_departure(self) -> Bool {
   @end is :stop(_) | :inferred_from_restart(_) | :inferred_from_closure(_)

@@ -29,9 +29,9 @@ pub fn write_histories(history: History, add: fn([u8]) fails io.Error) {
 pub fn write_months(months: [YearMonth], all_counts: [Counts], add: fn([u8]) fails io.Error) {
   require months.size == all_counts.size
 
-  add("month,opening,hires,departures,closing\n")
-  for at, Counts { opening, hires, departures, closing } in all_counts {
-    add("{months[at]},{opening},{hires},{departures},{closing}\n")
+  add("month,opening,hires,departures,closing,recalls\n")
+  for at, Counts { opening, hires, departures, closing, recalls } in all_counts {
+    add("{months[at]},{opening},{hires},{departures},{closing},{recalls}\n")
   }
 }
 
@@ -62,6 +62,7 @@ pub fn write_ignored(all_ignored: [Ignored], add: fn([u8]) fails io.Error) {
 table start_name(start: Start) -> Str {
   :unknown        => "unknown"
   :hire(_)        => "hire"
+  :recall(_)      => "recall"
   :transfer(_, _) => "transfer"
 }
 

@@ -1,0 +1,70 @@
+import ./economy { Economy }
+
+fn recalled(economy: Economy) -> List<Text> {
+  economy.repaired().history.spells
+    .filter(spell => spell.start is :recall(_))
+    .map(spell => copy spell.worker)
+}
+
+test "a return after 60 to 400 days away is a recall, and still a hire" {
+  var economy = Economy.new()
+  for worker, days_away in [59, 60, 400, 401] {
+    economy.start(worker, worker + 1, "farm", 0)
+    economy.stop(worker, worker + 1, "farm", 100)
+    economy.start(worker, worker + 1, "farm", 101 + days_away)
+  }
+
+  expect recalled(economy) == ["w1", "w2"]
+  expect economy.flows() == (4, 4)
+}
+
+test "only the same employer recalls, and a job elsewhere in between doesn't matter" {
+  var economy = Economy.new()
+  economy.stop(0, 2, "farm", 100)
+  economy.start(0, 2, "lifts", 200)
+  economy.start(1, 2, "farm", 300)
+  expect recalled(economy) == ["w1"]
+}
+
+test "the off-season is measured from the latest spell" {
+  var economy = Economy.new()
+  economy.stop(0, 1, "farm", 100)
+  economy.start(0, 1, "farm", 130)
+  economy.stop(0, 1, "farm", 170)
+  economy.start(0, 1, "farm", 200)
+  expect recalled(economy) == []
+}
+
+test "with no stop notice, a start a year after the last one is a recall" {
+  var economy = Economy.new()
+  economy.start(0, 2, "farm", 0)
+  economy.start(0, 1, "farm", 367)
+  economy.start(1, 2, "farm", 2000)
+  expect recalled(economy) == ["w0"]
+}
+
+test "a recall follows renamings and mergers in the off-season, but no spin-off" {
+  var economy = Economy.new()
+  economy.start(0, 50, "farm", 0)
+  economy.start(100, 200, "group", 0)
+  economy.stop(0, 3, "farm", 100)
+  economy.move(3, 13, "farm", "shop", 130)
+  economy.move(13, 50, "farm", "estate", 170)
+  economy.move(13, 50, "estate", "group", 250)
+  economy.start(0, 1, "group", 300)
+  economy.start(1, 2, "shop", 300)
+  economy.start(2, 3, "group", 200)  // This is before the merger.
+  expect economy.findings()
+    == ["farm>shop spin_off 10", "farm>estate renaming 37", "estate>group merger 37"]
+  expect recalled(economy) == ["w0"]
+}
+
+test "numbers that take each other over don't send the search in circles" {
+  var economy = Economy.new()
+  economy.stop(0, 11, "A", 100)
+  economy.start(1, 11, "B", 101)
+  economy.move(1, 11, "B", "A", 200)
+  economy.start(0, 1, "C", 300)
+  expect economy.findings() == ["A>B renaming 10", "B>A renaming 10"]
+  expect recalled(economy) == []
+}

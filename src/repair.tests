@@ -1,0 +1,169 @@
+// Tries the rules in NOTES.md on generated economies.
+import random
+import ./calendar { Day, Period, earliest_day, latest_day }
+import ./counts { Counts }
+import ./economy { Economy }
+import ./spells { Spell }
+
+type Firm = a | b | c
+type Worker = Int where 0 <= it <= 11
+type Offset = Int where 0 <= it <= 60
+
+// Something that happens to all the workers from `first` on, or all those before it. With few
+// workers, firms and days, the groups are near a handful in size and get in each other's way.
+type Event { action: Action, first: Worker, is_before: Bool, offset: Offset }
+type Action = start(Firm) | stop(Firm) | move(Firm, Firm)
+
+// The days begin here, so that both ends of the calendar get tried.
+table Era  | origin: Int {
+  earliest | earliest_day
+  ordinary | 0
+  latest   | latest_day - 60
+}
+
+const tight = Criteria {
+  min_group: 6,
+  window: 5,
+  min_share: 60,
+  max_gap: 2,
+  min_off_season: 5,
+  max_off_season: 20,
+}
+
+fn notices_of(events: [Event], era: Era) -> List<Notice> {
+  var economy = Economy.new()
+  for Event { action, first, is_before, offset } in events {
+    (from, until) = if is_before { (0, Int(first)) } else { (Int(first), 12) }
+    day = era.origin + offset
+    match action {
+      :start(firm) => economy.start(from, until, firm.name, day)
+      :stop(firm) => economy.stop(from, until, firm.name, day)
+      :move(source, target) => {
+        economy.stop(from, until, source.name, max(day - 1, era.origin))
+        economy.start(from, until, target.name, day)
+      }
+    }
+  }
+
+  economy.notices
+}
+
+fn Spell.covers(self, day: Int) -> Bool { @enters() <= day <= (@last_day() else latest_day) }
+
+// The spells of each job, as the histories table numbers them.
+fn jobs_of(history: History) -> List<List<Spell>> {
+  var jobs = Map<(Text, Int), List<Spell>>()
+  for at, number in history.job_numbers() {
+    jobs.get_or_insert((copy history.spells[at].worker, number), []).push(history.spells[at])
+  }
+
+  jobs.values()
+}
+
+test "the counts are those of whole jobs, whose spells follow with no gap or overlap" (
+  events: List<Event>,
+  era: Era,
+) {
+  history = repair(notices_of(events, era), tight).history
+  jobs = jobs_of(history)
+  for job in jobs {
+    for at in 1..job.size { expect job[at - 1].last_day() == job[at].enters() - 1 }
+  }
+
+  // This model knows nothing of transfers. It only sees when each job begins and ends.
+  spans = jobs.map(job => (job[0].enters(), job[job.size - 1].last_day() else (latest_day + 1)))
+  days =
+    List.filled_by(61, offset => Period { first: era.origin + offset, last: era.origin + offset })
+  for at, row in counts.count(history, days) {
+    day = days[at].first
+    expect row.opening == spans.count(((first, last)) => first < day <= last)
+    expect row.hires == spans.count(((first, _)) => first == day)
+    expect row.departures == spans.count(((_, last)) => last == day)
+    expect row.closing == spans.count(((first, last)) => first <= day < last)
+  }
+}
+
+test "nobody has two spells at one employer at once" (events: List<Event>, era: Era) {
+  spells = repair(notices_of(events, era), tight).history.spells
+  for at, spell in spells {
+    expect not spells[..at].any(
+      earlier => earlier.worker == spell.worker
+        and earlier.employer == spell.employer
+        and earlier.covers(spell.enters())
+    )
+  }
+}
+
+test "nobody is transferred without more than five others close in time" (
+  events: List<Event>,
+  era: Era,
+) {
+  spells = repair(notices_of(events, era), tight).history.spells
+  transfers = spells.filter_map(spell => if spell.start is :transfer(day, previous) {
+    (copy spell.worker, "{spells[previous].employer}>{spell.employer}", day)
+  } else {
+    none
+  })
+
+  for (_, route, day) in transfers {
+    together = transfers.filter(other => other.1 == route and (other.2 - day).abs() < tight.window)
+    expect Set.of(together.map(other => copy other.0)).size > 5
+  }
+}
+
+test "every reported stop is a notice's, and a departure with none is marked as inferred" (
+  events: List<Event>,
+  era: Era,
+) {
+  notices = notices_of(events, era)
+  for spell in repair(notices, tight).history.spells {
+    if spell.end is :stop(day) | :transfer(_, some(day)) {
+      expect notices.any(
+        notice => notice.kind is :stop
+          and notice.day == day
+          and notice.worker == spell.worker
+          and notice.employer == spell.employer
+      )
+    }
+  }
+}
+
+test "the order of the notices changes nothing" (events: List<Event>, era: Era, seed: u64) {
+  var notices = notices_of(events, era)
+  expected = repair(notices, tight)
+  var rng = random.new(seed)
+  rng.shuffle(edit notices)
+  shuffled = repair(notices, tight)
+  expect shuffled.history.spells == expected.history.spells
+  expect shuffled.findings == expected.findings and shuffled.ignored == expected.ignored
+}
+
+type Length = Int where 1 <= it <= 120
+type Stint { days_away: Length, days_at_work: Length }
+type Midway = Int where 20 <= it <= 400
+
+// Forty people work at A throughout, and each casual worker comes and goes. If `renumbered` is
+// given, A becomes B on that day, and it dismisses and rehires whoever is there.
+fn weekly_counts(casuals: [List<Stint>], renumbered: Day?) -> List<Counts> {
+  var economy = Economy.new()
+  economy.start(100, 140, "A", 0)
+  if renumbered is some(day) { economy.move(100, 140, "A", "B", day) }
+  change = renumbered else latest_day
+  for worker, stints in casuals {
+    var last = 0
+    for stint in stints {
+      first = last + stint.days_away
+      last = first + stint.days_at_work - 1
+      economy.start(worker, worker + 1, if first < change { "A" } else { "B" }, first)
+      if first < change <= last { economy.move(worker, worker + 1, "A", "B", change) }
+      economy.stop(worker, worker + 1, if last < change { "A" } else { "B" }, last)
+    }
+  }
+
+  weeks = List.filled_by(100, week => Period { first: week * 7, last: week * 7 + 6 })
+  counts.count(economy.repaired().history, weeks)
+}
+
+test "renumbering an employer changes no figure" (casuals: [List<Stint>; 4], day: Midway) {
+  expect weekly_counts(casuals, day) == weekly_counts(casuals, none)
+}

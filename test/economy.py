@@ -1,0 +1,154 @@
+#!/usr/bin/env python3
+"""Simulates ten years of an economy, and checks that the built program finds the truth in its notices.
+
+The simulation knows the real hires, departures, recalls and reorganizations. Its notices are shuffled,
+some are wrong until a later revision, and some employers give up their number without filing stops.
+To try another size, pass the number of firms.
+"""
+import collections
+import csv
+import datetime
+import itertools
+import os
+import random
+import subprocess
+import sys
+import time
+
+FIRMS = int(sys.argv[1]) if len(sys.argv) > 1 else 1000
+MONTHS = [(year, month) for year in range(2015, 2025) for month in range(1, 13)]
+
+rng = random.Random(1)
+ids = itertools.count()
+rows = []
+truth = {month: collections.Counter() for month in MONTHS}
+reorganizations = set()
+job_changers = set()
+
+
+def new_id(prefix):
+    return f"{prefix}{next(ids):09}"
+
+
+def file(kind, worker, employer, day):
+    notice = new_id("n")
+    if rng.random() < 0.03:
+        rows.append(f"{notice},0,{kind},{worker},typo,2001-01-01\n")
+    rows.append(f"{notice},1,{kind},{worker},{employer},{day}\n")
+    if rng.random() < 0.01:
+        mistake = new_id("n")
+        rows.append(f"{mistake},0,stop,{worker},{employer},{day}\n")
+        rows.append(f"{mistake},1,cancel,,,\n")
+
+
+class Firm:
+    def __init__(self):
+        self.number = new_id("e")
+        self.staff = []
+        self.seasonal = []
+
+    def hire(self, worker, day):
+        file("start", worker, self.number, day)
+        truth[day.year, day.month]["hires"] += 1
+
+    def dismiss(self, worker, day):
+        file("stop", worker, self.number, day)
+        truth[day.year, day.month]["departures"] += 1
+
+    def hand_over(self, workers, target, day, kind, files_stops):
+        for worker in workers:
+            if files_stops:
+                file("stop", worker, self.number, day - datetime.timedelta(rng.randint(1, 4)))
+            file("start", worker, target.number, day)
+        target.staff += workers
+        reorganizations.add((str(day), self.number, target.number, kind, str(len(workers))))
+
+
+def reorganize(firms, day):
+    """Reorganizes a few firms in the winter, when their seasonal workers are away."""
+    chosen = rng.sample(firms, len(firms) // 50 * 2)
+    for firm, other in zip(chosen[::2], chosen[1::2]):
+        kind = rng.choice(["renaming", "merger", "spin_off"])
+        if kind == "spin_off":
+            if len(firm.staff) >= 40:
+                part, firm.staff = firm.staff[:20], firm.staff[20:]
+                firms.append(Firm())
+                firm.hand_over(part, firms[-1], day, kind, files_stops=True)
+            continue
+        if kind == "renaming":
+            other = Firm()
+            firms.append(other)
+        firm.hand_over(firm.staff, other, day, kind, files_stops=rng.random() < 0.5)
+        other.seasonal += firm.seasonal
+        firms.remove(firm)
+
+
+def turn_over(firms, day):
+    """Replaces a few people at each firm. Some of those go straight to an unrelated one."""
+    vacancies, leavers = [], []
+    for firm in firms:
+        for _ in range(len(firm.staff) // 50 + (rng.random() < 0.3)):
+            worker = firm.staff.pop(rng.randrange(len(firm.staff)))
+            firm.dismiss(worker, day)
+            leavers.append((worker, firm))
+            vacancies.append(firm)
+
+    # Nobody changes jobs twice, or they might return to an employer and be a recall.
+    rng.shuffle(leavers)
+    for firm, (worker, source) in zip(vacancies, leavers):
+        if worker in job_changers or source is firm or rng.random() < 0.5:
+            worker = new_id("w")
+        else:
+            job_changers.add(worker)
+        firm.staff.append(worker)
+        firm.hire(worker, day + datetime.timedelta(1))
+
+
+def simulate():
+    firms = [Firm() for _ in range(FIRMS)]
+    for firm in firms:
+        firm.staff = [new_id("w") for _ in range(rng.choice([20, 30, 50, 300]))]
+        firm.seasonal = [new_id("w") for _ in range(rng.choice([0, 0, 0, 25]))]
+        for worker in firm.staff:
+            firm.hire(worker, datetime.date(2015, 1, 1))
+
+    for year, month in MONTHS:
+        if month == 2:
+            reorganize(firms, datetime.date(year, month, 1))
+        turn_over(firms, datetime.date(year, month, 10))
+        for firm in firms:
+            for worker in firm.seasonal if month in (5, 9) else []:
+                if month == 9:
+                    firm.dismiss(worker, datetime.date(year, month, 30))
+                else:
+                    firm.hire(worker, datetime.date(year, month, rng.randint(1, 9)))
+                    truth[year, month]["recalls"] += year > 2015
+
+
+def run(command):
+    began = time.monotonic()
+    with open(f"{command}.csv", "w") as out:
+        subprocess.run([os.environ["PROGRAM"], command, "notices.csv"], stdout=out, check=True)
+    print(f"{command}: {len(rows):,} rows in {time.monotonic() - began:.1f} s")
+    with open(f"{command}.csv") as table:
+        yield from csv.DictReader(table)
+
+
+simulate()
+rng.shuffle(rows)
+with open("notices.csv", "w") as out:
+    out.write("notice,revision,kind,worker,employer,date\n")
+    out.writelines(rows)
+
+jobs = 0
+for (year, month), row in zip(MONTHS, run("months"), strict=True):
+    real = truth[year, month]
+    closing = jobs + real["hires"] - real["departures"]
+    expected = [f"{year}-{month:02}", jobs, real["hires"], real["departures"], closing, real["recalls"]]
+    assert list(row.values()) == [str(cell) for cell in expected], (row, expected)
+    jobs = closing
+
+found = {(row["date"], row["from"], row["to"], row["kind"], row["workers"]) for row in run("groups")}
+assert found == reorganizations, found ^ reorganizations
+assert sum(row["ended"] == "open" for row in run("histories")) == jobs
+assert not list(run("ignored"))

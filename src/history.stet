@@ -43,7 +43,8 @@ spec fn is_transfer(spells: [Spell], move: Move) -> Bool {
 
 // Recognizes a group's moves as transfers. There's no other way to make one.
 pub fn History.link(edit self, group: Group) {
-  proved require group.moves.size > handful
+  // The number is written out, so that lowering `handful` can't weaken this too.
+  proved require group.moves.size > 5
   claim every _, move in group.moves { is_transfer(@spells, move) }
   claim keeps_transfers(old @spells, @spells)
 

@@ -2,11 +2,16 @@
 
 ## Open questions
 - **How many is a handful, and how large is a large group?** SPEC.md doesn't say. A handful is five
-  or fewer, and no option can link employers on so few. A large group is ten or more by default.
+  or fewer, and no option can link employers on so few. The other thresholds, and the input's format,
+  are our own choices too. README.md gives them.
 - **Is a seasonal recall a hire?** The balance in SPEC.md has no term for recalls, so they're counted
   among the hires, and shown again in a column of their own.
 - **When did a job with no stop notice end?** Only when other notices show that it did. A start at an
-  unrelated employer doesn't, since people hold two jobs, so such a job stays open.
+  unrelated employer doesn't, since people hold two jobs, so such a job stays open. Many of them would
+  inflate the stock of jobs, and can hide a merger unless `--min-share` is lowered.
+- **Is it a reorganization when a group is the workforce of neither employer,** as when a division is
+  sold to a large firm, or two firms each staff half of a joint venture? The notices look the same
+  as for a team that's poached, so it's listed as `job_changes`, and its hires and departures count.
 
 ## Rules that must always hold
 1. Each month's opening jobs plus hires minus departures equal its closing jobs, and the next month
@@ -16,4 +21,39 @@
 4. Only the latest revision of a notice counts, and the order of rows and files changes no figure.
 5. Nobody's job is counted twice: a worker's spells at one employer never overlap, and nor do the
    spells of one job.
-6. No notice is dropped, and no ending is made up, without the output saying so.
+6. A notice that fits no spell is listed, and an ending that no notice gives is marked as inferred.
+
+## Other rules
+Notices
+- One bad row refuses the whole run. Cells are trimmed, ids are case-sensitive, and other columns are ignored.
+- Identical rows count once. Two different rows with a notice's highest revision are refused.
+- Ids are printed as they came, with no escaping for spreadsheet formulas.
+
+Spells
+- A break of up to `--max-gap` days at one employer doesn't end the spell.
+- A start and a stop on one day renew a job that's open, and are otherwise a one-day job.
+- A start in an open job is ignored if it's within `--max-gap` days of the last one. Otherwise the job
+  ended the day before.
+- A stop in a job that has already stopped is ignored.
+- A stop with no earlier notice ends a job that's older than the records: it's in every earlier
+  month's stock, and is never a hire.
+
+Groups
+- The fullest window of moves between two employers is a group, and then the fullest on each side of
+  it. A group is dated by its busiest day.
+- Groups are judged by date, and the largest first on one date. A spell is transferred only once, so
+  someone with a job at each of two merging employers has one departure.
+- The new spell has to begin after the old one does, and last at least until its reported stop.
+- `from_jobs` counts the spells from `--max-gap` days before the eve of the first move until the last
+  move. `to_jobs` counts those from the first move until `--max-gap` days after the last.
+- A transfer moves the old spell's last day to the day before the new one's first.
+- If a renamed or merged employer has no start or ending more than `--max-gap` days after the group's
+  last move, its open jobs end the day before the group's date, or on their first day if that's later.
+- An employer's silence counts even at the end of the records, so later notices can change a recent
+  verdict that rests on missing stops.
+
+Months
+- By default they run from the earliest notice's month to the latest's.
+- A departure is in the month of the job's last day, and that job isn't among the month's closing jobs.
+- The off-season is measured from the worker's latest stop at that employer, or from that spell's
+  start if it has no stop notice. A return to a spin-off isn't a recall.

@@ -1,3 +1,88 @@
 # realjobs
 
-Builds employment spells from payroll start and stop notices. SPEC.md describes it.
+When a company changes its registration number, its payroll notices say that it dismissed and rehired
+everyone. `realjobs` builds job spells from such notices, recognizes renamings, mergers and spin-offs
+by the groups of workers who move together, and counts the real hires, departures and seasonal recalls.
+
+Build it with `stet build -o realjobs`. In examples/mill.csv, a mill takes a new number on 1 April:
+
+    $ ./realjobs groups examples/mill.csv
+    date,from,to,kind,workers,reported_stops,from_jobs,to_jobs,to_jobs_before
+    2024-04-01,mill,mill-2024,renaming,11,10,12,11,0
+
+    $ ./realjobs months examples/mill.csv --from 2024-03
+    month,opening,hires,departures,closing,recalls
+    2024-03,12,0,1,11,0
+    2024-04,11,0,0,11,0
+    2024-05,11,2,0,13,1
+
+    $ ./realjobs histories examples/mill.csv | tail -n 6
+    w11,1,mill,2024-01-08,2024-03-31,hire,inferred_from_transfer,
+    w11,1,mill-2024,2024-04-01,,transfer,open,
+    w12,1,mill,2024-01-08,2024-03-31,hire,inferred_from_closure,
+    w13,1,mill,2024-01-08,2024-02-09,hire,stop,2024-02-09
+    w13,2,mill-2024,2024-05-06,,recall,open,
+    w14,1,mill-2024,2024-05-13,,hire,open,
+
+## Input
+Give it one or more UTF-8 CSV files with these columns. Rows, columns and files can be in any order.
+
+| Column | Holds |
+|-|-|
+| `notice` | An id, unique across all employers. A correction has the id of the notice that it corrects. |
+| `revision` | A whole number. Only a notice's highest revision counts. |
+| `kind` | `start`, `stop`, or `cancel` to withdraw the notice, which needs no more cells. |
+| `worker`, `employer` | Any ids. |
+| `date` | The job's first or last day, as YYYY-MM-DD. |
+
+Include the start notices of jobs that were already under way, and use `--from` to skip the early
+months. A job with no notice at all can't be seen, so its employer looks smaller than it is.
+
+## Output
+Each command prints one CSV table. The exit code is 1 for a bad header or row, and 2 for a bad option
+or a file that can't be read or written.
+
+- **`months`**: opening jobs, hires, departures, closing jobs, and how many of the hires were recalls.
+- **`histories`**: each spell's `worker`, `job`, `employer`, `first_day`, `last_day`, how it `began`
+  and `ended`, and its `reported_stop`. Spells that a transfer joins have the same job number. An
+  ending with no stop notice is `inferred_from_transfer`, `inferred_from_restart` (the worker started
+  there again) or `inferred_from_closure` (the employer's number was given up).
+- **`groups`**: each large group, its kind, and the numbers that decided it.
+- **`ignored`**: repeated starts and stops, which fit no spell. The other commands warn if there are any.
+
+## How groups are judged
+A large group is at least 10 workers (`--min-group`, never below 6) from one employer who start at
+another within 31 days of each other (`--window`). Each has a stop notice within 14 days of the move
+(`--max-gap`), or none. The group is an employer's workforce if it holds 80% of its jobs (`--min-share`).
+
+| Kind | When | Links the employers |
+|-|-|-|
+| `renaming` | It's the workforce of both, and the new one had at most five jobs before. | yes |
+| `merger` | It's the old employer's workforce, and isn't a renaming. | yes |
+| `spin_off` | It's only the new employer's workforce. | yes |
+| `job_changes` | It's the workforce of neither. | no |
+| `unconfirmed` | Fewer than `--min-group` have stop notices, and the old employer hires again, so these may be second jobs. This overrides the others. | no |
+
+A recall is a return after 60 to 400 days (`--min-off-season`, `--max-off-season`) to the same
+employer, or to one that it was renamed or merged into meanwhile. NOTES.md has the finer rules.
+
+## How sure it is
+**Proved**
+- Each month's opening jobs plus hires minus departures equal its closing jobs, and each figure is the
+  exact count of such spells in the repaired histories.
+- When a group is linked, each of its old spells ends the day before the new one begins, neither is
+  counted as a departure or a hire, and no later repair undoes that.
+- Only groups of at least six different workers are linked, whatever the options.
+- A group is only classed as a reorganization if it's more than half of the jobs that were counted at
+  one of its employers, and of the old one's for a renaming or a merger. Counting those is only tested.
+
+**Checked on every run:** no spell ends before it begins, and a transfer joins one worker's own spells.
+
+**Only tested:** reading and correcting notices, pairing them, inferring endings, finding groups and
+choosing their kinds, linking each group that's classed as a reorganization, recognizing recalls, the
+months' dates, and printing. Generated economies test that renumbering an employer changes no figure,
+that spells don't overlap, and that the order of notices doesn't matter. test/economy.py checks the
+built program against ten simulated years whose truth is known. It hasn't been tried on real notices.
+
+Everything is held in memory: 11 million rows took 24 seconds and 3.3 GB. Time grows with the square of
+one worker's spells, so an id that stands for "unknown" in 30,000 jobs adds 5 seconds.

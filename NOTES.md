@@ -12,6 +12,9 @@
 - **Is it a reorganization when a group is the workforce of neither employer,** as when a division is
   sold to a large firm, or two firms each staff half of a joint venture? The notices look the same
   as for a team that's poached, so it's listed as `job_changes`, and its hires and departures count.
+- **Is it two renamings when a whole staff goes to another number, and is back within `--max-gap`
+  days?** We take it that their jobs never ended, so the days elsewhere are second jobs, each with a
+  hire and a departure.
 
 ## Rules that must always hold
 1. Each month's opening jobs plus hires minus departures equal its closing jobs, and the next month
@@ -30,7 +33,8 @@ Notices
 - Ids are printed as they came, with no escaping for spreadsheet formulas.
 
 Spells
-- A break of up to `--max-gap` days at one employer doesn't end the spell.
+- A break of up to `--max-gap` days at one employer doesn't end the spell. The start after it is a
+  *renewal*, and no repair ends a spell before its latest renewal.
 - A start and a stop on one day renew a job that's open, and are otherwise a one-day job.
 - A start in an open job is ignored if it's within `--max-gap` days of the last one. Otherwise the job
   ended the day before.
@@ -43,12 +47,14 @@ Groups
   it. A group is dated by its busiest day.
 - Groups are judged by date, and the largest first on one date. A spell is transferred only once, so
   someone with a job at each of two merging employers has one departure.
-- The new spell has to begin after the old one does, and last at least until its reported stop.
+- The new spell has to begin after the old one's start and renewals, and last at least until its
+  reported stop.
 - `from_jobs` counts the spells from `--max-gap` days before the eve of the first move until the last
   move. `to_jobs` counts those from the first move until `--max-gap` days after the last.
 - A transfer moves the old spell's last day to the day before the new one's first.
-- If a renamed or merged employer has no start or ending more than `--max-gap` days after the group's
-  last move, its open jobs end the day before the group's date, or on their first day if that's later.
+- If a renamed or merged employer has no start, renewal or ending more than `--max-gap` days after
+  the group's last move, its open jobs end the day before the group's date, or on the day of their
+  start or latest renewal if that's later.
 - An employer's silence counts even at the end of the records, so later notices can change a recent
   verdict that rests on missing stops.
 

@@ -11,7 +11,7 @@ pub data Cluster { from: Text, to: Text, day: Day, moves: List<Move> }
 // Whether a worker's spell `joining` could be the same job as their spell `leaving`.
 pub fn can_continue(leaving: Spell, joining: Spell, max_gap: Days) -> Bool {
   :hire(day) = joining.start else return false
-  if leaving.employer == joining.employer or day <= (leaving.first_day() else earliest_day) {
+  if leaving.employer == joining.employer or day <= max(leaving.latest_start(), earliest_day) {
     return false
   }
 

@@ -4,6 +4,7 @@ import ./counts
 import ./criteria { Criteria }
 import ./notices { Kind, Notice }
 import ./repair { Repaired }
+import ./spells { End }
 
 pub type Economy { pub notices: List<Notice> }
 
@@ -29,12 +30,25 @@ pub fn Economy.move(edit self, from: Int, until: Int, source: Str, target: Str, 
   @start(from, until, target, day)
 }
 
+// Ends each worker's contract, and begins another on `day`, with no break.
+pub fn Economy.renew(edit self, from: Int, until: Int, employer: Str, day: Day) {
+  @move(from, until, employer, employer, day)
+}
+
 pub fn Economy.repaired(self) -> Repaired { repair.repair(@notices, Criteria {}) }
 
 // Describes each large group, as in "A>B merger 12".
 pub fn Economy.findings(self) -> List<Text> {
   @repaired().findings
     .map(found => "{found.from}>{found.to} {found.verdict.name} {found.evidence.workers}")
+}
+
+// How each spell at this employer ends, in order of the workers' numbers.
+pub fn Economy.ends_at(self, employer: Str) -> List<End> {
+  @repaired().history.spells
+    .filter(spell => spell.employer == employer)
+    .sorted_by(spell => (spell.worker.size, spell.worker[..]))
+    .map(spell => spell.end)
 }
 
 // Returns the hires and the departures after day 0, when the tests set up their employers.

@@ -81,14 +81,14 @@ fn is_at(spell: Spell, worker: Str, employer: Str) -> Bool {
   spell.worker == worker and spell.employer == employer
 }
 
-// Ends the open spells at each of these employers, on its given day or else their own first.
+// Ends the open spells at each of these employers, on its given day or else their latest start.
 pub fn History.close(edit self, last_days: Map<Text, Day>) {
   claim keeps_transfers(old @spells, @spells) and keeps_transfers(@spells, old @spells)
   claim every at, spell in old @spells { spell.end is :open or @spells[at] == spell }
 
   for edit spell in @spells {
     if spell.end is :open and last_days.get(spell.employer) is some(day) {
-      spell.end = :inferred_from_closure(max(day, spell.enters()))
+      spell.end = :inferred_from_closure(max(day, spell.latest_start()))
     }
   }
 }

@@ -35,8 +35,7 @@ pub fn pair(take notices: List<Notice>, max_gap: Days) -> Paired {
 // Follows one worker at one employer.
 type Pairer {
   max_gap: Days,
-  current: Spell? = none,   // The latest spell, which a notice may yet change.
-  last_start: Day? = none,  // When that spell was begun or last renewed.
+  current: Spell? = none,  // The latest spell, which a notice may yet change.
 }
 
 fn Pairer.is_open(self) -> Bool { @current is some(spell) and spell.end is :open }
@@ -54,15 +53,15 @@ fn Pairer.add_day(edit self, edit paired: Paired, notices: [Notice]) {
 }
 
 fn Pairer.start(edit self, edit finished: List<Spell>, notice: Notice) -> Flaw? {
-  if @is_open() and @last_start is some(day) and notice.day - day <= @max_gap {
-    return :repeated_start
-  }
-
-  @last_start = notice.day
   if edit @current is some(spell) {
-    if spell.end is :open { spell.end = :inferred_from_restart(notice.day - 1) }
+    if spell.end is :open {
+      if notice.day - spell.latest_start() <= @max_gap { return :repeated_start }
+      spell.end = :inferred_from_restart(notice.day - 1)
+    }
+
     if spell.end is :stop(last_day) and notice.day - last_day - 1 <= @max_gap {
       spell.end = :open
+      spell.renewed = notice.day
       return none
     }
   }

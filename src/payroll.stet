@@ -1,14 +1,21 @@
 // One employer's jobs over time.
+import ./calendar { earliest_day }
 import ./spells { Spell }
 
 // How many spells have each first day and each last day. A large employer has far fewer days than
 // spells, which keeps a question about it cheap.
-pub type Payroll { first_days: Map<Int, Int>, last_days: Map<Int, Int> }
+pub type Payroll { first_days: Map<Int, Int>, last_days: Map<Int, Int>, latest_start: Int }
 
-pub fn Payroll.new() -> Payroll { Payroll { first_days: Map(), last_days: Map() } }
+pub fn Payroll.new() -> Payroll {
+  Payroll { first_days: Map(), last_days: Map(), latest_start: earliest_day - 1 }
+}
 
-pub fn Payroll.add(edit self, spell: Spell) { @change(spell, 1) }
+pub fn Payroll.add(edit self, spell: Spell) {
+  @change(spell, 1)
+  @latest_start = max(@latest_start, spell.latest_start())
+}
 
+// This is for a spell that's about to get a new ending, so its start is still remembered.
 pub fn Payroll.remove(edit self, spell: Spell) { @change(spell, -1) }
 
 fn Payroll.change(edit self, spell: Spell, amount: Int) {
@@ -21,9 +28,8 @@ pub fn Payroll.jobs_during(self, first: Int, last: Int) -> Size {
   total(@first_days, day => day <= last) - total(@last_days, day => day < first)
 }
 
-pub fn Payroll.has_start_after(self, limit: Int) -> Bool {
-  total(@first_days, day => day > limit) > 0
-}
+// A renewal counts, since it shows as well as a hire does that the employer carries on.
+pub fn Payroll.has_start_after(self, limit: Int) -> Bool { @latest_start > limit }
 
 pub fn Payroll.has_end_after(self, limit: Int) -> Bool { total(@last_days, day => day > limit) > 0 }
 

@@ -1,5 +1,6 @@
 import ./economy { Economy }
 import ./repair
+import ./spells { End }
 
 // Workers 0 to 99 are at A, and 100 to 199 at B.
 fn two_firms() -> Economy {
@@ -164,4 +165,63 @@ test "a renaming doesn't close the jobs of a spin-off on the same day" {
   economy.start(85, 100, "D", 500)
   expect economy.findings() == ["A>C renaming 85", "A>D spin_off 15"]
   expect economy.flows() == (0, 0)
+}
+
+test "a short break that's spent at another employer doesn't end the job" {
+  var economy = Economy.new()
+  economy.start(0, 10, "A", 0)
+  economy.move(0, 10, "A", "B", 91)
+  economy.move(0, 10, "B", "A", 98)
+  expect economy.findings() == []
+  expect economy.ends_at("A") == List.filled(10, End.open)
+  expect economy.flows() == (10, 10)
+}
+
+test "a job that's renewed later didn't move to a second employer" {
+  var economy = Economy.new()
+  economy.start(0, 10, "A", 0)
+  economy.start(0, 10, "B", 152)
+  economy.stop(0, 10, "B", 154)
+  economy.renew(0, 10, "A", 366)
+  expect economy.findings() == []
+  expect economy.ends_at("A") == List.filled(10, End.open)
+  expect economy.flows() == (10, 10)
+}
+
+test "a job can move on the day after it's renewed, with or without a stop notice" {
+  var economy = Economy.new()
+  economy.start(0, 10, "A", 0)
+  economy.start(0, 10, "B", 100)
+  if each(true, false) { economy.stop(0, 10, "A", 105) }
+  (renewed, findings) = each((99, 1), (100, 0))
+  economy.renew(0, 10, "A", renewed)
+  expect economy.findings().size == findings
+}
+
+test "a renewal shows that the old number is still in use, so none of its jobs are closed" {
+  var economy = Economy.new()
+  economy.start(0, 13, "A", 0)
+  economy.move(0, 11, "A", "B", 91)
+  economy.renew(11, 12, "A", each(106, 366))
+  expect economy.findings() == ["A>B renaming 11"]
+  expect economy.ends_at("A")[11..] == [End.open, End.open]
+  expect economy.flows() == (0, 0)
+}
+
+test "a job that's renewed just as its number is given up lasts until that renewal" {
+  var economy = Economy.new()
+  economy.start(0, 13, "A", 0)
+  economy.move(0, 11, "A", "B", 91)
+  economy.renew(11, 12, "A", 105)
+  expect economy.ends_at("A")[11..]
+    == [End.inferred_from_closure(105), End.inferred_from_closure(90)]
+}
+
+test "a colleague's renewal shows that jobs with no stop notice may be going on" {
+  var economy = Economy.new()
+  economy.start(0, 12, "A", 0)
+  economy.start(0, 10, "B", 152)
+  economy.renew(11, 12, "A", 366)
+  expect economy.findings() == ["A>B unconfirmed 10"]
+  expect economy.ends_at("A") == List.filled(12, End.open)
 }

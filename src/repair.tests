@@ -128,6 +128,20 @@ test "every reported stop is a notice's, and a departure with none is marked as 
   }
 }
 
+test "every notice is listed as ignored, or fits a repaired spell" (events: List<Event>, era: Era) {
+  notices = notices_of(events, era)
+  repaired = repair(notices, tight)
+  for notice in notices {
+    fits_a_spell = repaired.history.spells.any(
+      spell => spell.worker == notice.worker
+        and spell.employer == notice.employer
+        and (spell.covers(notice.day)
+          or (notice.kind is :stop and spell.reported_stop() == notice.day))
+    )
+    expect fits_a_spell or repaired.ignored.any(ignored => ignored.notice == notice)
+  }
+}
+
 test "the order of the notices changes nothing" (events: List<Event>, era: Era, seed: u64) {
   var notices = notices_of(events, era)
   expected = repair(notices, tight)

@@ -16,7 +16,8 @@ pub type End =
   | inferred_from_closure(Day)  // The employer's number was given up, and the worker didn't move.
   | transfer(Day, reported_stop: Day?)
 
-pub data Spell { worker: Text, employer: Text, start: Start, end: End }
+// `renewed` is the day of the latest start notice that followed a short break in the spell.
+pub data Spell { worker: Text, employer: Text, start: Start, end: End, renewed: Day? = none }
   where entry_day(start) <= exit_day(end)
 
 pub fn Spell.first_day(self) -> Day? {
@@ -45,6 +46,9 @@ pub fn Spell.reported_stop(self) -> Day? {
 
 // The day on which the job joins this employer's books. If that's unknown, it's before every day.
 pub fn Spell.enters(self) -> Int { entry_day(@start) }
+
+// When the spell was begun or last renewed. No repair may end it before this day.
+pub fn Spell.latest_start(self) -> Int { @renewed else @enters() }
 
 // The day on which the job leaves this employer's books. If it's open, that's after every day.
 pub fn Spell.leaves(self) -> Int { exit_day(@end) }

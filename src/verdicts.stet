@@ -17,7 +17,7 @@ pub data Evidence {
   source_jobs: Size,  // At the old employer around the time of the move, with the group's own.
   target_jobs: Size,  // The same, at the new employer.
   target_jobs_before: Size,  // At the new employer the day before the first of the group starts.
-  source_hires_again: Bool,
+  source_hires_again: Bool,  // Renewing a job counts too.
 }
 
 // Returns none if the group isn't large.

@@ -29,8 +29,8 @@ fn is_recall(
     if earlier.worker != spell.worker { break }
     last_day = earlier.last_day() else continue
 
-    // An inferred ending says nothing of the off-season, so then it's measured from the start.
-    off_season = day - (earlier.reported_stop() else earlier.enters()) - 1
+    // An inferred ending says nothing of the off-season, so then it's measured from the last start.
+    off_season = day - (earlier.reported_stop() else earlier.latest_start()) - 1
     if last_day >= day or off_season > criteria.max_off_season { continue }
     if became(earlier.employer, spell.employer, last_day, day, takeovers, criteria) {
       return earlier.is_departure() and off_season >= criteria.min_off_season

@@ -43,6 +43,15 @@ test "with no stop notice, a start a year after the last one is a recall" {
   expect recalled(economy) == ["w0"]
 }
 
+test "with no stop notice, the off-season is measured from the latest renewal" {
+  var economy = Economy.new()
+  economy.start(0, 2, "farm", 0)
+  economy.renew(0, 2, "farm", 300)
+  economy.start(0, 1, "farm", 330)
+  economy.start(1, 2, "farm", 665)
+  expect recalled(economy) == ["w1"]
+}
+
 test "a recall follows renamings and mergers in the off-season, but no spin-off" {
   var economy = Economy.new()
   economy.start(0, 50, "farm", 0)

@@ -69,7 +69,7 @@ employer, or to one that it was renamed or merged into meanwhile. NOTES.md has t
 ## How sure it is
 **Proved**
 - Each month's opening jobs plus hires minus departures equal its closing jobs, and each figure is the
-  exact count of such spells in the repaired histories.
+  exact count of such spells in the repaired histories. The next month opens with those closing jobs.
 - When a group is linked, each of its old spells ends the day before the new one begins, neither is
   counted as a departure or a hire, and no later repair undoes that.
 - Only groups of at least six different workers are linked, whatever the options.

@@ -19,6 +19,11 @@ pub fn Period.around(days: [Day]) -> Period? {
   Period { first: try days.min(), last: try days.max() }
 }
 
+// No day between the periods is missed, and none is in two of them.
+pub spec fn are_consecutive(periods: [Period]) -> Bool {
+  every at in 1..periods.size { periods[at].first == periods[at - 1].last + 1 }
+}
+
 pub fn date_text(day: Day) -> Text { "{time.Date.from_day_number(day)}" }
 
 expect date_text(earliest_day) == "0000-01-01" and date_text(latest_day) == "9999-12-31"

@@ -1,5 +1,5 @@
 // Counts the jobs, hires and departures in periods of time.
-import ./calendar { Period }
+import ./calendar { Period, are_consecutive }
 import ./history { History, transfers_in, transfers_out }
 import ./spells { Spell }
 
@@ -37,8 +37,13 @@ spec fn are_true_counts(counts: Counts, spells: [Spell], period: Period) -> Bool
     and counts.recalls == recalls_in(spells, period)
 }
 
-spec fn is_balanced(counts: Counts) -> Bool {
+pub spec fn is_balanced(counts: Counts) -> Bool {
   counts.opening + counts.hires - counts.departures == counts.closing
+}
+
+// Each row opens with the jobs that the one before it closed with.
+pub spec fn carries_over(rows: [Counts]) -> Bool {
+  every at in 1..rows.size { rows[at].opening == rows[at - 1].closing }
 }
 
 // The stocks and the flows are counted separately, so that the balance isn't true by definition.
@@ -46,6 +51,7 @@ pub fn count(history: History, periods: [Period]) -> List<Counts> {
   claim result.size == periods.size
   claim every at, counts in result { are_true_counts(counts, history.spells, periods[at]) }
   claim every counts in result { is_balanced(counts) }
+  claim if are_consecutive(periods) { carries_over(result) }
 
   spells = history.spells
   entered = Tally.new(spells.map(spell => spell.enters()))

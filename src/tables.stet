@@ -3,7 +3,7 @@ import csv
 import io
 import time { YearMonth }
 import ./calendar { Day, date_text }
-import ./counts { Counts }
+import ./counts { Counts, carries_over, is_balanced }
 import ./history { History }
 import ./pairing { Flaw, Ignored }
 import ./reorganizations { Finding }
@@ -28,6 +28,8 @@ pub fn write_histories(history: History, add: fn([u8]) fails io.Error) {
 
 pub fn write_months(months: [YearMonth], all_counts: [Counts], add: fn([u8]) fails io.Error) {
   require months.size == all_counts.size
+  proved require every counts in all_counts { is_balanced(counts) }
+  proved require carries_over(all_counts)
 
   add("month,opening,hires,departures,closing,recalls\n")
   for at, Counts { opening, hires, departures, closing, recalls } in all_counts {

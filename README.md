@@ -70,8 +70,9 @@ employer, or to one that it was renamed or merged into meanwhile. NOTES.md has t
 **Proved**
 - Each month's opening jobs plus hires minus departures equal its closing jobs, and each figure is the
   exact count of such spells in the repaired histories. The next month opens with those closing jobs.
-- When a group is linked, each of its old spells ends the day before the new one begins, neither is
-  counted as a departure or a hire, and no later repair undoes that.
+- Every group that's classed as a renaming, a merger or a spin-off is linked in the final histories:
+  each worker's old spell ends the day before the new one begins, with no departure and no hire.
+  There are no other transfers, and they number exactly the `workers` of those groups.
 - Only groups of at least six different workers are linked, whatever the options.
 - A group is only classed as a reorganization if it's more than half of the jobs that were counted at
   one of its employers, and of the old one's for a renaming or a merger. Counting those is only tested.
@@ -79,7 +80,7 @@ employer, or to one that it was renamed or merged into meanwhile. NOTES.md has t
 **Checked on every run:** no spell ends before it begins, and a transfer joins one worker's own spells.
 
 **Only tested:** reading and correcting notices, pairing them, inferring endings, finding groups and
-choosing their kinds, linking each group that's classed as a reorganization, recognizing recalls, the
+choosing their kinds, recognizing recalls, the
 months' dates, and printing. Generated economies test that renumbering an employer changes no figure,
 that spells don't overlap, and that the order of notices doesn't matter. test/economy.py checks the
 built program against ten simulated years whose truth is known. It hasn't been tried on real notices.

@@ -39,8 +39,9 @@ pub fn Economy.repaired(self) -> Repaired { repair.repair(@notices, Criteria {})
 
 // Describes each large group, as in "A>B merger 12".
 pub fn Economy.findings(self) -> List<Text> {
-  @repaired().findings
-    .map(found => "{found.from}>{found.to} {found.verdict.name} {found.evidence.workers}")
+  @repaired().findings.map(
+    found => "{found.group.from}>{found.group.to} {found.verdict.name} {found.evidence.workers}"
+  )
 }
 
 // How each spell at this employer ends, in order of the workers' numbers.

@@ -41,27 +41,49 @@ spec fn is_transfer(spells: [Spell], move: Move) -> Bool {
     and spells[move.joining].start == :transfer(move.day, move.leaving)
 }
 
+// Each move is a transfer between that worker's own spells, at the group's two employers.
+pub spec fn is_linked(spells: [Spell], group: Group) -> Bool {
+  every worker, move in group.moves {
+    is_transfer(spells, move)
+      and is_at(spells[move.leaving], worker, group.from)
+      and is_at(spells[move.joining], worker, group.to)
+  }
+}
+
+pub spec fn Group.leaves(self, worker: Text, at: Int) -> Bool {
+  @moves.get(worker) is some(move) and move.leaving == at
+}
+
+pub spec fn Group.joins(self, worker: Text, at: Int) -> Bool {
+  @moves.get(worker) is some(move) and move.joining == at
+}
+
+pub spec fn transfer_count(spells: [Spell]) -> Int {
+  spells.count(spell => spell.start is :transfer(_, _))
+}
+
 // Recognizes a group's moves as transfers. There's no other way to make one.
 pub fn History.link(edit self, group: Group) {
   // The number is written out, so that lowering `handful` can't weaken this too.
   proved require group.moves.size > 5
-  claim every _, move in group.moves { is_transfer(@spells, move) }
+  claim is_linked(@spells, group)
   claim keeps_transfers(old @spells, @spells)
+  claim transfer_count(@spells) == transfer_count(old @spells) + group.moves.size
 
-  // So the group really is that many different people, and nobody outside it is linked.
-  claim every worker, move in group.moves {
-    is_at(@spells[move.leaving], worker, group.from)
-      and is_at(@spells[move.joining], worker, group.to)
-  }
-
+  // Nobody outside the group is linked, and nor is any other spell of its workers.
   claim every at, spell in @spells { group.moves.has(spell.worker) or spell == (old @spells)[at] }
+  claim every at, spell in old @spells {
+    (group.leaves(spell.worker, at) or @spells[at].end == spell.end)
+      and (group.joins(spell.worker, at) or @spells[at].start == spell.start)
+  }
 
   for worker, move in group.moves { @transfer(worker, group.from, group.to, move) }
 }
 
-spec fn keeps_transfers(before: [Spell], after: [Spell]) -> Bool {
+pub spec fn keeps_transfers(before: [Spell], after: [Spell]) -> Bool {
   before.size == after.size and every at, spell in before {
-    (spell.start is not :transfer(_, _) or after[at].start == spell.start)
+    is_at(after[at], spell.worker, spell.employer)
+      and (spell.start is not :transfer(_, _) or after[at].start == spell.start)
       and (spell.end is not :transfer(_, _) or after[at].end == spell.end)
   }
 }
@@ -84,6 +106,7 @@ fn is_at(spell: Spell, worker: Str, employer: Str) -> Bool {
 // Ends the open spells at each of these employers, on its given day or else their latest start.
 pub fn History.close(edit self, last_days: Map<Text, Day>) {
   claim keeps_transfers(old @spells, @spells) and keeps_transfers(@spells, old @spells)
+  claim transfer_count(@spells) == transfer_count(old @spells)
   claim every at, spell in old @spells { spell.end is :open or @spells[at] == spell }
 
   for edit spell in @spells {
@@ -95,6 +118,7 @@ pub fn History.close(edit self, last_days: Map<Text, Day>) {
 
 pub fn History.mark_recall(edit self, at: Size) {
   claim keeps_transfers(old @spells, @spells) and keeps_transfers(@spells, old @spells)
+  claim transfer_count(@spells) == transfer_count(old @spells)
 
   :hire(day) = @spells[at].start else panic("only a hire can be a recall")
   @spells[at].start = :recall(day)

@@ -7,8 +7,9 @@ import ./spells { Spell }
 // Returns the positions of the hires that are recalls. `spells` is in order of worker and then
 // first day, and `findings` in order of day.
 pub fn find(spells: [Spell], findings: [Finding], criteria: Criteria) -> List<Size> {
-  takeovers =
-    findings.filter(finding => finding.verdict.is_takeover).group_by(finding => copy finding.from)
+  takeovers = findings
+    .filter(finding => finding.verdict.is_takeover)
+    .group_by(finding => copy finding.group.from)
   var recalls = List<Size>()
   for at in 0..spells.size {
     if is_recall(spells[at], spells[..at], takeovers, criteria) { recalls.push(at) }
@@ -58,7 +59,7 @@ fn became(
         and left <= finding.starts.last + criteria.max_gap
         and returned >= finding.starts.first - criteria.max_gap
     ) else return false
-    employer = step.to
+    employer = step.group.to
     previous_step = step.day
   }
 

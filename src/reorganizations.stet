@@ -2,44 +2,64 @@
 import ./calendar { Day, Period }
 import ./clusters { Cluster, can_continue }
 import ./criteria { Criteria }
-import ./history { Group, History, Move }
+import ./history { Group, History, Move, is_linked, transfer_count }
 import ./payroll { Payroll }
+import ./spells { Spell }
 import ./verdicts { Evidence, Verdict }
 
 // A large group, and what was made of it. Its workers started during `starts`, and most on `day`.
-pub data Finding {
-  day: Day,
-  starts: Period,
-  from: Text,
-  to: Text,
-  verdict: Verdict,
-  evidence: Evidence,
+pub data Finding { day: Day, starts: Period, group: Group, verdict: Verdict, evidence: Evidence }
+
+// The kinds are written out, so that a slip in Verdict's table can't change the claims too.
+spec fn Finding.should_link(self) -> Bool { @verdict is :renaming | :merger | :spin_off }
+
+// A renaming, a merger or a spin-off is more than five different workers, and they were all linked.
+pub spec fn links_every_reorganization(spells: [Spell], findings: [Finding]) -> Bool {
+  every finding in findings {
+    if finding.should_link() {
+      is_linked(spells, finding.group) and finding.group.moves.size == finding.evidence.workers > 5
+    }
+  }
+}
+
+// Every transfer is one of those workers', and none is counted in two groups.
+pub spec fn links_nothing_else(spells: [Spell], findings: [Finding]) -> Bool {
+  transfer_count(spells)
+      == findings.sum(finding => if finding.should_link() { finding.evidence.workers } else { 0 })
+    and every at, spell in spells {
+      (spell.start is not :transfer(_, _) or any finding in findings {
+        finding.should_link() and finding.group.joins(spell.worker, at)
+      })
+        and (spell.end is not :transfer(_, _) or any finding in findings {
+          finding.should_link() and finding.group.leaves(spell.worker, at)
+        })
+    }
 }
 
 // Groups are judged in order of time, so each is judged on a history whose past has been repaired.
 pub fn recognize(edit history: History, criteria: Criteria) -> List<Finding> {
+  proved require links_nothing_else(history.spells, [])
+  claim links_every_reorganization(history.spells, result)
+  claim links_nothing_else(history.spells, result)
+
   candidates = clusters.find(history.spells, criteria)
   var payrolls = payrolls_of(history, candidates), findings = List<Finding>()
   for cluster in candidates {
+    invariant links_every_reorganization(history.spells, findings)
+    invariant links_nothing_else(history.spells, findings)
+
     group = unclaimed_moves(history, cluster, criteria)
     starts = Period.around(group.moves.map((_, move) => move.day)) else continue
     evidence = weigh(group, starts, history, payrolls, criteria)
     verdict = verdicts.classify(evidence, criteria) else continue
-    findings.push(Finding {
-      day: cluster.day,
-      starts,
-      from: group.from,
-      to: group.to,
-      verdict,
-      evidence,
-    })
+    if verdict.is_reorganization {
+      edit source = payrolls[group.from]
+      for _, move in group.moves { source.remove(history.spells[move.leaving]) }
+      history.link(group)
+      for _, move in group.moves { source.add(history.spells[move.leaving]) }
+    }
 
-    if not verdict.is_reorganization { continue }
-
-    edit source = payrolls[group.from]
-    for _, move in group.moves { source.remove(history.spells[move.leaving]) }
-    history.link(group)
-    for _, move in group.moves { source.add(history.spells[move.leaving]) }
+    findings.push(Finding { day: cluster.day, starts, group, verdict, evidence })
   }
 
   // This comes last, since a job that one group leaves behind may belong to another.
@@ -57,8 +77,8 @@ fn closures(
   for finding in findings {
     if finding.verdict.is_takeover
         and not finding.evidence.source_hires_again
-        and not payrolls[finding.from].has_end_after(finding.starts.last + criteria.max_gap) {
-      last_days[finding.from] = finding.day - 1
+        and not payrolls[finding.group.from].has_end_after(finding.starts.last + criteria.max_gap) {
+      last_days[finding.group.from] = finding.day - 1
     }
   }
 

@@ -39,11 +39,11 @@ pub fn write_months(months: [YearMonth], all_counts: [Counts], add: fn([u8]) fai
 
 pub fn write_groups(findings: [Finding], add: fn([u8]) fails io.Error) {
   add("date,from,to,kind,workers,reported_stops,from_jobs,to_jobs,to_jobs_before\n")
-  for Finding { day, starts: _, from, to, verdict, evidence } in findings {
+  for Finding { day, starts: _, group, verdict, evidence } in findings {
     add(row([
       date_text(day),
-      from,
-      to,
+      group.from,
+      group.to,
       verdict.name,
       "{evidence.workers}",
       "{evidence.reported_stops}",

@@ -1,5 +1,5 @@
 // A spell is one worker's unbroken time under one employer number.
-import ./calendar { Day, earliest_day, latest_day }
+import ./calendar { Day, Days, earliest_day, latest_day }
 
 // Each day here is the spell's first.
 pub type Start =
@@ -73,4 +73,34 @@ pub fn Spell.is_hire(self) -> Bool { @start is :hire(_) | :recall(_) }
 
 pub fn Spell.is_departure(self) -> Bool {
   @end is :stop(_) | :inferred_from_restart(_) | :inferred_from_closure(_)
+}
+
+// A transfer may stretch a stopped spell over a short break, so those days have to be clear too.
+pub spec fn Spell.is_clear_of(self, later: Spell, max_gap: Days) -> Bool {
+  match @end {
+    :open => false
+    :stop(day) => day + max_gap + 1 < later.enters()
+    :inferred_from_restart(day) | :inferred_from_closure(day) | :transfer(day, _) =>
+      day < later.enters()
+  }
+}
+
+pub spec fn are_apart(a: Spell, b: Spell, max_gap: Days) -> Bool {
+  a.worker != b.worker
+    or a.employer != b.employer
+    or a.is_clear_of(b, max_gap)
+    or b.is_clear_of(a, max_gap)
+}
+
+// Of any two spells of one worker at one employer, one is over before the other begins.
+pub spec fn all_apart(spells: [Spell], max_gap: Days) -> Bool {
+  every j in 0..spells.size {
+    every i in 0..j { are_apart(spells[i], spells[j], max_gap) }
+  }
+}
+
+pub spec fn is_by_worker(spells: [Spell]) -> Bool {
+  every j in 0..spells.size {
+    every i in 0..j { spells[i].worker <= spells[j].worker }
+  }
 }

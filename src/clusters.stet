@@ -25,9 +25,20 @@ pub fn can_continue(leaving: Spell, joining: Spell, max_gap: Days) -> Bool {
   }
 }
 
+// The move is from one of a worker's spells to a later one, on the day when that one begins.
+pub spec fn is_move(spells: [Spell], move: Move) -> Bool {
+  move.leaving < move.joining < spells.size
+    and spells[move.leaving].worker == spells[move.joining].worker
+    and spells[move.joining].enters() == move.day
+}
+
 // Returns the clusters by day, and the largest first on each. `spells` is in order of worker and
 // then first day.
 pub fn find(spells: [Spell], criteria: Criteria) -> List<Cluster> {
+  claim every cluster in result {
+    every move in cluster.moves { is_move(spells, move) }
+  }
+
   var spells_by_employer = Map<Text, List<Size>>()
   for at, spell in spells {
     spells_by_employer.get_or_insert(spell.employer, []).push(at)
@@ -52,6 +63,10 @@ pub fn find(spells: [Spell], criteria: Criteria) -> List<Cluster> {
 }
 
 fn moves_by_source(spells: [Spell], arrivals: [Size], max_gap: Days) -> Map<Text, List<Move>> {
+  claim every _, moves in result {
+    every move in moves { is_move(spells, move) }
+  }
+
   var by_source = Map<Text, List<Move>>()
   for joining in arrivals {
     :hire(day) = spells[joining].start else continue
@@ -69,8 +84,20 @@ fn moves_by_source(spells: [Spell], arrivals: [Size], max_gap: Days) -> Map<Text
 // Takes the fullest window, and then does the same on each side of it. Cutting time into fixed
 // windows could split a group, and joining neighboring moves would make one of a steady trickle.
 fn waves(moves: [Move], criteria: Criteria) -> List<List<Move>> {
+  claim every wave in result {
+    every move in wave { moves.has(move) }
+  }
+
   var found = List<List<Move>>(), remaining: List<[Move]> = [moves]
   while remaining.pop() is some(part) {
+    invariant every wave in found {
+      every move in wave { moves.has(move) }
+    }
+
+    invariant every rest in remaining {
+      every move in rest { moves.has(move) }
+    }
+
     (from, until) = fullest_window(part, criteria.window)
     if until - from < criteria.min_group { continue }
     found.push(copy part[from..until])

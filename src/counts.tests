@@ -2,7 +2,7 @@ import ./calendar { Day, earliest_day, latest_day }
 import ./spells { End, Start }
 
 fn counts_of(start: Start, end: End, first: Day, last: Day) -> (Int, Int, Int, Int) {
-  history = History.new([Spell { worker: "ann", employer: "A", start, end }])
+  history = History.new([Spell { worker: "ann", employer: "A", start, end }], max_gap: 14)
   row = count(history, [Period { first, last }])[0]
   (row.opening, row.hires, row.departures, row.closing)
 }

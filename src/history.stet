@@ -1,6 +1,6 @@
 // Everyone's spells. Only this module can change them, so that a transfer always has both its ends.
-import ./calendar { Day, earliest_day }
-import ./spells { Spell }
+import ./calendar { Day, Days, earliest_day }
+import ./spells { Spell, all_apart, is_by_worker }
 
 // So few workers moving together never link two employers, whatever the options say.
 pub const handful = 5
@@ -11,9 +11,23 @@ pub data Move { day: Day, leaving: Size, joining: Size }
 // Workers who move together. The moves are kept by worker, so nobody counts twice.
 pub data Group { from: Text, to: Text, moves: Map<Text, Move> }
 
-pub type History { pub readonly spells: List<Spell> }
+pub type History { pub readonly spells: List<Spell>, pub readonly max_gap: ProofOnly<Days> }
+  claim all_apart(@spells, @max_gap) and is_by_worker(@spells)
   // By any day, as many jobs have been transferred in as out, so transfers never make or lose one.
   claim every day: Int { transfers_in(@spells, day) == transfers_out(@spells, day) }
+  claim every method {
+    @max_gap == old @max_gap and keeps_notices(old @spells, @spells)
+  }
+
+// No repair changes what the notices said of a spell.
+pub spec fn keeps_notices(before: [Spell], after: [Spell]) -> Bool {
+  before.size == after.size and every at, spell in before {
+    is_at(after[at], spell.worker, spell.employer)
+      and after[at].enters() == spell.enters()
+      and after[at].renewed == spell.renewed
+      and after[at].reported_stop() == spell.reported_stop()
+  }
+}
 
 pub spec fn transfers_in(spells: [Spell], before: Int) -> Int {
   spells.count(spell => spell.start is :transfer(_, _) and spell.enters() < before)
@@ -23,13 +37,39 @@ pub spec fn transfers_out(spells: [Spell], before: Int) -> Int {
   spells.count(spell => spell.end is :transfer(_, _) and spell.leaves() < before)
 }
 
-pub fn History.new(take spells: List<Spell>) -> History {
+pub fn History.new(take spells: List<Spell>, max_gap: Days) -> History {
+  proved require all_apart(spells, max_gap) and is_by_worker(spells)
   require spells.all(
     spell => spell.start is not :transfer(_, _) and spell.end is not :transfer(_, _)
   )
-  claim result.spells == old spells
+  claim result.spells == old spells and result.max_gap == max_gap
 
-  History { spells }
+  History { spells, max_gap: proof_only(max_gap) }
+}
+
+// Nobody is on an employer's books twice on one day.
+pub proof fn spells_never_overlap(history: History, i: Size, j: Size, day: Int) {
+  require i < j < history.spells.size
+
+  spec a = history.spells[i]
+  spec b = history.spells[j]
+  claim not (a.worker == b.worker
+    and a.employer == b.employer
+    and a.includes(day)
+    and b.includes(day))
+}
+
+// The move is between two of this worker's spells, and the old one can be ended the day before it.
+pub spec fn can_transfer(spells: [Spell], worker: Text, move: Move, max_gap: Days) -> Bool {
+  move.leaving < move.joining < spells.size
+    and spells[move.leaving].worker == worker
+    and spells[move.joining].worker == worker
+    and match spells[move.leaving].end {
+      :open => true
+      :stop(last_day) => move.day <= last_day + max_gap + 1
+      :inferred_from_restart(last_day) => move.day <= last_day + 1
+      :inferred_from_closure(_) | :transfer(_, _) => false
+    }
 }
 
 // The old spell ends the day before the new one begins, in neither a departure nor a hire.
@@ -66,6 +106,7 @@ pub spec fn transfer_count(spells: [Spell]) -> Int {
 pub fn History.link(edit self, group: Group) {
   // The number is written out, so that lowering `handful` can't weaken this too.
   proved require group.moves.size > 5
+  proved require every worker, move in group.moves { can_transfer(@spells, worker, move, @max_gap) }
   claim is_linked(@spells, group)
   claim keeps_transfers(old @spells, @spells)
   claim transfer_count(@spells) == transfer_count(old @spells) + group.moves.size
@@ -77,7 +118,31 @@ pub fn History.link(edit self, group: Group) {
       and (group.joins(spell.worker, at) or @spells[at].start == spell.start)
   }
 
-  for worker, move in group.moves { @transfer(worker, group.from, group.to, move) }
+  for worker, move in group.moves {
+    invariant keeps_notices(old @spells, @spells)
+    invariant keeps_transfers(old @spells, @spells)
+    invariant transfer_count(@spells) + _rest.size()
+      == transfer_count(old @spells) + group.moves.size
+    invariant every at, spell in old @spells {
+      (group.moves.has(spell.worker) and not _rest.has(spell.worker)) or @spells[at] == spell
+    }
+
+    invariant every at, spell in old @spells {
+      (group.leaves(spell.worker, at) or @spells[at].end == spell.end)
+        and (group.joins(spell.worker, at) or @spells[at].start == spell.start)
+    }
+
+    invariant every other, other_move in group.moves {
+      _rest.has(other)
+        or (is_transfer(@spells, other_move)
+          and is_at(@spells[other_move.leaving], other, group.from)
+          and is_at(@spells[other_move.joining], other, group.to))
+    }
+
+    prove can_transfer(old @spells, worker, move, @max_gap)
+    prove @spells[move.leaving] == (old @spells)[move.leaving]
+    @transfer(worker, group.from, group.to, move)
+  }
 }
 
 pub spec fn keeps_transfers(before: [Spell], after: [Spell]) -> Bool {
@@ -89,10 +154,17 @@ pub spec fn keeps_transfers(before: [Spell], after: [Spell]) -> Bool {
 }
 
 fn History.transfer(edit self, worker: Str, from: Str, to: Str, move: Move) {
+  proved require can_transfer(@spells, worker, move, @max_gap)
   require from != to and move.day > earliest_day
   require is_at(@spells[move.leaving], worker, from) and is_at(@spells[move.joining], worker, to)
   require @spells[move.leaving].end is not :transfer(_, _)
   require @spells[move.joining].start == :hire(move.day)
+  claim is_transfer(@spells, move)
+  claim transfer_count(@spells) == transfer_count(old @spells) + 1
+  claim every at, spell in old @spells {
+    (at == move.leaving or @spells[at].end == spell.end)
+      and (at == move.joining or @spells[at].start == spell.start)
+  }
 
   reported_stop = @spells[move.leaving].reported_stop()
   @spells[move.leaving].end = :transfer(move.day - 1, reported_stop)

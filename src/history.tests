@@ -13,7 +13,7 @@ fn renumbered(end: End) -> History {
     spells.push(Spell { worker, employer: "C", start: :hire(100), end: :open })
   }
 
-  var history = History.new(spells)
+  var history = History.new(spells, max_gap: 14)
   history.link(Group { from: "A", to: "B", moves })
   history
 }

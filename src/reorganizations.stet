@@ -1,8 +1,8 @@
 // Judges each large group of movers, and links the employers if it was a reorganization.
 import ./calendar { Day, Period }
-import ./clusters { Cluster, can_continue }
+import ./clusters { Cluster, can_continue, is_move }
 import ./criteria { Criteria }
-import ./history { Group, History, Move, is_linked, transfer_count }
+import ./history { Group, History, Move, can_transfer, is_linked, keeps_notices, transfer_count }
 import ./payroll { Payroll }
 import ./spells { Spell }
 import ./verdicts { Evidence, Verdict }
@@ -38,6 +38,7 @@ pub spec fn links_nothing_else(spells: [Spell], findings: [Finding]) -> Bool {
 
 // Groups are judged in order of time, so each is judged on a history whose past has been repaired.
 pub fn recognize(edit history: History, criteria: Criteria) -> List<Finding> {
+  proved require history.max_gap == criteria.max_gap
   proved require links_nothing_else(history.spells, [])
   claim links_every_reorganization(history.spells, result)
   claim links_nothing_else(history.spells, result)
@@ -45,6 +46,8 @@ pub fn recognize(edit history: History, criteria: Criteria) -> List<Finding> {
   candidates = clusters.find(history.spells, criteria)
   var payrolls = payrolls_of(history, candidates), findings = List<Finding>()
   for cluster in candidates {
+    invariant history.max_gap == criteria.max_gap
+    invariant keeps_notices(old history.spells, history.spells)
     invariant links_every_reorganization(history.spells, findings)
     invariant links_nothing_else(history.spells, findings)
 
@@ -101,6 +104,11 @@ fn payrolls_of(history: History, candidates: [Cluster]) -> Map<Text, Payroll> {
 
 // Takes each worker's first move whose spells no earlier group has used.
 fn unclaimed_moves(history: History, cluster: Cluster, criteria: Criteria) -> Group {
+  proved require every move in cluster.moves { is_move(history.spells, move) }
+  claim every worker, move in result.moves {
+    can_transfer(history.spells, worker, move, criteria.max_gap)
+  }
+
   var moves = Map<Text, Move>()
   for move in cluster.moves {
     leaving = history.spells[move.leaving]

@@ -13,7 +13,7 @@ pub fn repair(take notices: List<Notice>, criteria: Criteria) -> Repaired {
   claim links_nothing_else(result.history.spells, result.findings)
 
   Paired { spells, ignored } = pairing.pair(notices, criteria.max_gap)
-  var history = History.new(spells)
+  var history = History.new(spells, criteria.max_gap)
   findings = reorganizations.recognize(edit history, criteria)
   for at in recalls.find(history.spells, findings, criteria) {
     invariant links_every_reorganization(history.spells, findings)

@@ -75,6 +75,11 @@ pub fn Spell.is_departure(self) -> Bool {
   @end is :stop(_) | :inferred_from_restart(_) | :inferred_from_closure(_)
 }
 
+// Whether the day is from the spell's first to its last. One of those that's missing is no limit.
+pub spec fn Spell.includes(self, day: Int) -> Bool {
+  (@first_day() else day) <= day <= (@last_day() else day)
+}
+
 // A transfer may stretch a stopped spell over a short break, so those days have to be clear too.
 pub spec fn Spell.is_clear_of(self, later: Spell, max_gap: Days) -> Bool {
   match @end {

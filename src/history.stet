@@ -13,6 +13,7 @@ pub data Group { from: Text, to: Text, moves: Map<Text, Move> }
 
 pub type History { pub readonly spells: List<Spell>, pub readonly max_gap: ProofOnly<Days> }
   claim all_apart(@spells, @max_gap) and is_by_worker(@spells)
+  claim transfers_form_chains(@spells)
   // By any day, as many jobs have been transferred in as out, so transfers never make or lose one.
   claim every day: Int { transfers_in(@spells, day) == transfers_out(@spells, day) }
   claim every method {
@@ -26,6 +27,19 @@ pub spec fn keeps_notices(before: [Spell], after: [Spell]) -> Bool {
       and after[at].enters() == spell.enters()
       and after[at].renewed == spell.renewed
       and after[at].reported_stop() == spell.reported_stop()
+  }
+}
+
+// A transfer continues an earlier spell of that worker's from the next day, and no other one does.
+spec fn transfers_form_chains(spells: [Spell]) -> Bool {
+  every at, spell in spells {
+    if spell.start is :transfer(day, previous) {
+      previous < at
+        and spells[previous].worker == spell.worker
+        and spells[previous].end is :transfer(last_day, _)
+        and last_day == day - 1
+        and every other in 0..at { not spells[other].continues(previous) }
+    }
   }
 }
 
@@ -198,8 +212,41 @@ pub fn History.mark_recall(edit self, at: Size) {
 
 // Numbers each worker's jobs from 1. Spells that a transfer joins have the same number.
 pub fn History.job_numbers(self) -> List<Int> {
+  claim result.size == @spells.size
+  claim every at, spell in @spells {
+    if spell.start is :transfer(_, previous) { result[at] == result[previous] }
+  }
+
+  // The spells of one job never overlap.
+  claim every j in 0..@spells.size {
+    every i in 0..j {
+      if @spells[i].worker == @spells[j].worker and result[i] == result[j] {
+        @spells[i].last_day() is some(day) and day < @spells[j].enters()
+      }
+    }
+  }
+
   var numbers = List<Int>(), latest = 0
   for at, spell in @spells {
+    invariant numbers.size == at
+    invariant every i in 0..at {
+      @spells[i].worker != @spells[at - 1].worker or numbers[i] <= latest
+    }
+
+    invariant every i in 0..at {
+      if @spells[i].start is :transfer(_, previous) { numbers[i] == numbers[previous] }
+    }
+
+    invariant every j in 0..at {
+      every i in 0..j {
+        if @spells[i].worker == @spells[j].worker and numbers[i] == numbers[j] {
+          @spells[i].last_day() is some(day)
+            and day < @spells[j].enters()
+            and every later in at..@spells.size { not @spells[later].continues(i) }
+        }
+      }
+    }
+
     if at > 0 and @spells[at - 1].worker != spell.worker { latest = 0 }
     if spell.start is :transfer(_, previous) {
       numbers.push(numbers[previous])

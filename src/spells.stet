@@ -75,6 +75,10 @@ pub fn Spell.is_departure(self) -> Bool {
   @end is :stop(_) | :inferred_from_restart(_) | :inferred_from_closure(_)
 }
 
+pub spec fn Spell.continues(self, at: Int) -> Bool {
+  @start is :transfer(_, previous) and previous == at
+}
+
 // Whether the day is from the spell's first to its last. One of those that's missing is no limit.
 pub spec fn Spell.includes(self, day: Int) -> Bool {
   (@first_day() else day) <= day <= (@last_day() else day)

@@ -13,6 +13,7 @@ pub data Group { from: Text, to: Text, moves: Map<Text, Move> }
 
 pub type History { pub readonly spells: List<Spell>, pub readonly max_gap: ProofOnly<Days> }
   claim all_apart(@spells, @max_gap) and is_by_worker(@spells)
+  claim every spell in @spells { spell.includes_its_starts() }
   claim transfers_form_chains(@spells)
   // By any day, as many jobs have been transferred in as out, so transfers never make or lose one.
   claim every day: Int { transfers_in(@spells, day) == transfers_out(@spells, day) }
@@ -53,6 +54,7 @@ pub spec fn transfers_out(spells: [Spell], before: Int) -> Int {
 
 pub fn History.new(take spells: List<Spell>, max_gap: Days) -> History {
   proved require all_apart(spells, max_gap) and is_by_worker(spells)
+  proved require every spell in spells { spell.includes_its_starts() }
   require spells.all(
     spell => spell.start is not :transfer(_, _) and spell.end is not :transfer(_, _)
   )
@@ -78,6 +80,7 @@ pub spec fn can_transfer(spells: [Spell], worker: Text, move: Move, max_gap: Day
   move.leaving < move.joining < spells.size
     and spells[move.leaving].worker == worker
     and spells[move.joining].worker == worker
+    and spells[move.leaving].latest_start() < move.day
     and match spells[move.leaving].end {
       :open => true
       :stop(last_day) => move.day <= last_day + max_gap + 1

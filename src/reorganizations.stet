@@ -40,6 +40,7 @@ pub spec fn links_nothing_else(spells: [Spell], findings: [Finding]) -> Bool {
 pub fn recognize(edit history: History, criteria: Criteria) -> List<Finding> {
   proved require history.max_gap == criteria.max_gap
   proved require links_nothing_else(history.spells, [])
+  claim keeps_notices(old history.spells, history.spells)
   claim links_every_reorganization(history.spells, result)
   claim links_nothing_else(history.spells, result)
 

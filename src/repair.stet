@@ -1,21 +1,36 @@
 // Turns notices into repaired histories, by taking each step in its order.
 import ./criteria { Criteria }
-import ./history { History }
+import ./history { History, keeps_notices }
 import ./notices { Notice }
 import ./pairing { Ignored, Paired }
 import ./recalls
 import ./reorganizations { Finding, links_every_reorganization, links_nothing_else }
+import ./spells { Spell }
 
 pub data Repaired { history: History, findings: List<Finding>, ignored: List<Ignored> }
 
+// A transfer can move a spell's last day to before its stop notice, which it then still reports.
+spec fn fits(notice: Notice, spell: Spell) -> Bool {
+  notice.worker == spell.worker
+    and notice.employer == spell.employer
+    and (spell.includes(notice.day) or notice.kind is :stop and spell.reported_stop() == notice.day)
+}
+
 pub fn repair(take notices: List<Notice>, criteria: Criteria) -> Repaired {
+  claim every notice in old notices {
+    (any spell in result.history.spells { fits(notice, spell) })
+      or any ignored in result.ignored { ignored.notice == notice }
+  }
+
   claim links_every_reorganization(result.history.spells, result.findings)
   claim links_nothing_else(result.history.spells, result.findings)
 
   Paired { spells, ignored } = pairing.pair(notices, criteria.max_gap)
   var history = History.new(spells, criteria.max_gap)
+  spec unrepaired = history.spells
   findings = reorganizations.recognize(edit history, criteria)
   for at in recalls.find(history.spells, findings, criteria) {
+    invariant keeps_notices(unrepaired, history.spells)
     invariant links_every_reorganization(history.spells, findings)
     invariant links_nothing_else(history.spells, findings)
 

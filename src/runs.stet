@@ -22,3 +22,28 @@ pub proof fn runs_are_sorted<T: Exact, K: Equal + Exact>(
     runs_are_sorted(rest, key, before)
   }
 }
+
+// No item is left out of the runs.
+pub proof fn runs_have_every_item<T: Exact, K: Equal + Exact>(items: [T], key: fn(T) -> K) {
+  decreases items.size
+
+  spec runs = items.chunks_by(key)
+  claim every item in items {
+    any run in runs { run.has(item) }
+  }
+
+  if runs.size > 0 {
+    rest = items[runs[0].size..]
+    prove identical(runs, [items[..runs[0].size]] + rest.chunks_by(key))
+    runs_have_every_item(rest, key)
+    prove every at in 0..items.size {
+      any run in runs { run.has(items[at]) }
+    } by {
+      if at < runs[0].size {
+        prove runs[0].has(items[at])
+      } else {
+        prove identical(items[at], rest[at - runs[0].size])
+      }
+    }
+  }
+}

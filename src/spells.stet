@@ -84,6 +84,10 @@ pub spec fn Spell.includes(self, day: Int) -> Bool {
   (@first_day() else day) <= day <= (@last_day() else day)
 }
 
+pub spec fn Spell.includes_its_starts(self) -> Bool {
+  @enters() <= @latest_start() <= (@last_day() else latest_day)
+}
+
 // A transfer may stretch a stopped spell over a short break, so those days have to be clear too.
 pub spec fn Spell.is_clear_of(self, later: Spell, max_gap: Days) -> Bool {
   match @end {

@@ -133,3 +133,23 @@ test "each threshold can be changed, but never so that a handful is enough" with
     expect refused.exit_code == 2 and refused.stderr.contains("a handful never links employers")
   })
 }
+
+const mill: [u8] = embed "../examples/mill.csv"
+
+test "the example in README.md, which has inferred endings" with scenarios {
+  with_tool(() => {
+    write_file("mill", mill)
+    expect run_command("groups mill").stdout.lines()[1..]
+      == ["2024-04-01,mill,mill-2024,renaming,11,10,12,11,0"]
+    expect run_command("months mill --from 2024-03").stdout.lines()[1..]
+      == ["2024-03,12,0,1,11,0", "2024-04,11,0,0,11,0", "2024-05,11,2,0,13,1"]
+    expect run_command("histories mill").stdout.lines().last_items(6) == [
+      "w11,1,mill,2024-01-08,2024-03-31,hire,inferred_from_transfer,",
+      "w11,1,mill-2024,2024-04-01,,transfer,open,",
+      "w12,1,mill,2024-01-08,2024-03-31,hire,inferred_from_closure,",
+      "w13,1,mill,2024-01-08,2024-02-09,hire,stop,2024-02-09",
+      "w13,2,mill-2024,2024-05-06,,recall,open,",
+      "w14,1,mill-2024,2024-05-13,,hire,open,",
+    ]
+  })
+}

@@ -35,10 +35,26 @@ pub spec fn Paired.accounts_for(self, notice: Notice) -> Bool {
     or any ignored in @ignored { ignored.notice == notice }
 }
 
+spec fn has_notice(notices: [Notice], kind: Kind, spell: Spell, day: Day) -> Bool {
+  any notice in notices {
+    notice.kind == kind
+      and notice.worker == spell.worker
+      and notice.employer == spell.employer
+      and notice.day == day
+  }
+}
+
+// A start notice gives the spell's first day, and a stop notice its ending, unless that's inferred.
+pub spec fn is_backed_by(spell: Spell, notices: [Notice]) -> Bool {
+  (spell.first_day() is not some(first) or has_notice(notices, :start, spell, first))
+    and (spell.reported_stop() is not some(last) or has_notice(notices, :stop, spell, last))
+}
+
 // A break of up to `max_gap` days at one employer doesn't end a spell.
 pub fn pair(take notices: List<Notice>, max_gap: Days) -> Paired {
   claim all_apart(result.spells, max_gap) and is_by_worker(result.spells)
   claim every spell in result.spells { spell.includes_its_starts() }
+  claim every spell in result.spells { is_backed_by(spell, old notices) }
   claim every notice in old notices { result.accounts_for(notice) }
 
   notices.sort_by(notice => (notice.worker[..], notice.employer[..], notice.day, notice.id[..]))
@@ -48,7 +64,10 @@ pub fn pair(take notices: List<Notice>, max_gap: Days) -> Paired {
   proof runs_are_sorted(notices, worker_of, precedes)
   proof runs_have_every_item(notices, worker_of)
   for at, of_worker in runs {
-    invariant every spell in paired.spells { spell.includes_its_starts() }
+    invariant every spell in paired.spells {
+      spell.includes_its_starts() and is_backed_by(spell, notices)
+    }
+
     invariant every done in 0..at {
       every notice in runs[done] { paired.accounts_for(notice) }
     }
@@ -83,6 +102,7 @@ fn pair_worker(worker: Str, notices: [Notice], max_gap: Days) -> Paired {
   proved require notices.sorted(precedes) and every notice in notices { notice.worker == worker }
   claim all_apart(result.spells, max_gap)
   claim every spell in result.spells { spell.worker == worker and spell.includes_its_starts() }
+  claim every spell in result.spells { is_backed_by(spell, notices) }
   claim every notice in notices { result.accounts_for(notice) }
 
   var paired = Paired {}
@@ -90,7 +110,10 @@ fn pair_worker(worker: Str, notices: [Notice], max_gap: Days) -> Paired {
   proof runs_are_sorted(notices, employer_of, precedes)
   proof runs_have_every_item(notices, employer_of)
   for at, at_employer in runs {
-    invariant every spell in paired.spells { spell.includes_its_starts() }
+    invariant every spell in paired.spells {
+      spell.includes_its_starts() and is_backed_by(spell, notices)
+    }
+
     invariant every done in 0..at {
       every notice in runs[done] { paired.accounts_for(notice) }
     }
@@ -121,14 +144,18 @@ fn pair_job(worker: Str, employer: Str, notices: [Notice], max_gap: Days) -> Pai
     spell.worker == worker and spell.employer == employer and spell.includes_its_starts()
   }
 
+  claim every spell in result.spells { is_backed_by(spell, notices) }
   claim every notice in notices { result.accounts_for(notice) }
 
-  var pairer = Pairer { worker, employer, max_gap }
+  var pairer = Pairer { worker, employer, max_gap, notices: proof_only(notices) }
   runs = notices.chunks_by(day_of)
   proof runs_are_sorted(notices, day_of, precedes)
   proof runs_have_every_item(notices, day_of)
   for at, on_day in runs {
-    invariant pairer.worker == worker and pairer.employer == employer and pairer.max_gap == max_gap
+    invariant pairer.worker == worker
+      and pairer.employer == employer
+      and pairer.max_gap == max_gap
+      and pairer.notices == notices
     invariant if at == 0 {
       pairer.paired.spells.is_empty()
     } else {
@@ -154,11 +181,21 @@ fn pair_job(worker: Str, employer: Str, notices: [Notice], max_gap: Days) -> Pai
 }
 
 // Follows one worker at one employer. A notice may yet change the last of the spells.
-type Pairer { worker: Str, employer: Str, max_gap: Days, paired: Paired = Paired {} }
+type Pairer {
+  worker: Str,
+  employer: Str,
+  max_gap: Days,
+  notices: ProofOnly<List<Notice>>,
+  paired: Paired = Paired {},
+}
+  claim every spell in @paired.spells { is_backed_by(spell, @notices) }
   claim every spell in @paired.spells { spell.worker == @worker and spell.employer == @employer }
   claim every spell in @paired.spells { spell.includes_its_starts() }
   claim every method {
-    @worker == old @worker and @employer == old @employer and @max_gap == old @max_gap
+    @worker == old @worker
+      and @employer == old @employer
+      and @max_gap == old @max_gap
+      and @notices == old @notices
   }
   claim every method {
     every notice: Notice {
@@ -181,7 +218,10 @@ spec fn Pairer.is_no_later_than(self, day: Int) -> Bool {
 }
 
 spec fn Pairer.can_take(self, notice: Notice) -> Bool {
-  notice.worker == @worker and notice.employer == @employer and @is_no_later_than(notice.day)
+  @notices.has(notice)
+    and notice.worker == @worker
+    and notice.employer == @employer
+    and @is_no_later_than(notice.day)
 }
 
 // Adds those of one day's notices that are of this kind.
@@ -211,7 +251,7 @@ fn Pairer.add(edit self, notice: Notice) {
 }
 
 fn Pairer.start(edit self, notice: Notice) -> Flaw? {
-  proved require @can_take(notice)
+  proved require @can_take(notice) and notice.kind is :start
   claim @is_no_later_than(notice.day)
   claim result is not none or is_kept_by(notice, @paired.spells[@paired.spells.size - 1])
 

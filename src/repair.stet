@@ -2,7 +2,7 @@
 import ./criteria { Criteria }
 import ./history { History, keeps_notices }
 import ./notices { Notice }
-import ./pairing { Ignored, Paired }
+import ./pairing { Ignored, Paired, is_backed_by }
 import ./recalls
 import ./reorganizations { Finding, links_every_reorganization, links_nothing_else }
 import ./spells { Spell }
@@ -22,6 +22,7 @@ pub fn repair(take notices: List<Notice>, criteria: Criteria) -> Repaired {
       or any ignored in result.ignored { ignored.notice == notice }
   }
 
+  claim every spell in result.history.spells { is_backed_by(spell, old notices) }
   claim links_every_reorganization(result.history.spells, result.findings)
   claim links_nothing_else(result.history.spells, result.findings)
 

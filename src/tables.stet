@@ -77,6 +77,11 @@ table end_name(end: End) -> Str {
   :transfer(_, none)        => "inferred_from_transfer"
 }
 
+// Each ending that no stop notice gives is marked as inferred, and no other is.
+claim every end: End {
+  end_name(end).starts_with("inferred_") == (end is not :open | :stop(_) | :transfer(_, some(_)))
+}
+
 fn optional_date(day: Day?) -> Text {
   if day is some(known) { date_text(known) } else { "" }
 }

@@ -21,10 +21,35 @@ type Revision { number: u64, notice: Notice? }
 // becomes a failure if no later revision settles the matter.
 type Latest { revision: Revision, conflict: Box<BadInput>? = none }
 
-// The latest revision of each notice that has been read so far, by the notice's id.
-pub type Register { latest: Map<Text, Latest> }
+// The latest revision of each notice that has been read so far, by the notice's id. The claims
+// describe it by the rows that were added, and say nothing of their order.
+pub type Register { latest: Map<Text, Latest>, rows: ProofOnly<List<Row>> = proof_only([]) }
+  claim every row in @rows { @latest.has(row.id) }
+  claim every id, latest in @latest {
+    is_highest(@rows, id, latest.revision)
+      and (latest.conflict is not none) == is_contradicted(@rows, id, latest.revision)
+  }
 
-pub fn Register.new() -> Register { Register { latest: Map() } }
+type Row { id: Text, revision: Revision }
+
+spec fn is_highest(rows: [Row], id: Text, revision: Revision) -> Bool {
+  (any row in rows { row.id == id and row.revision == revision })
+    and every row in rows { row.id != id or row.revision.number <= revision.number }
+}
+
+spec fn is_contradicted(rows: [Row], id: Text, revision: Revision) -> Bool {
+  any row in rows {
+    row.id == id and row.revision.number == revision.number and row.revision != revision
+  }
+}
+
+spec fn Row.is_latest(self, rows: [Row]) -> Bool { is_highest(rows, @id, @revision) }
+
+pub fn Register.new() -> Register {
+  claim result.rows.is_empty()
+
+  Register { latest: Map() }
+}
 
 // Adds the rows of a CSV file. Its name is only for messages.
 pub fn Register.read(edit self, file: Str, text: Str) {
@@ -47,6 +72,9 @@ pub fn Register.read(edit self, file: Str, text: Str) {
 }
 
 fn Register.add(edit self, id: Str, take revision: Revision, file: Str, line: Int) {
+  claim @rows == old @rows + [Row { id, revision: old revision }]
+
+  @rows = proof_only(@rows + [Row { id, revision }])
   if edit @latest.get(id) is some(latest) and revision.number <= latest.revision.number {
     if revision.number == latest.revision.number and revision != latest.revision {
       reason = "notice {id} has another, different row with revision {revision.number}"
@@ -61,6 +89,18 @@ fn Register.add(edit self, id: Str, take revision: Revision, file: Str, line: In
 
 // Returns the latest revision of each notice that hasn't been canceled.
 pub fn Register.into_notices(take self) -> List<Notice> {
+  spec rows = (old self).rows
+  claim fails == any row in rows {
+    row.is_latest(rows) and is_contradicted(rows, row.id, row.revision)
+  }
+
+  claim if succeeds {
+    every notice: Notice {
+      result.has(notice)
+        == any row in rows { row.is_latest(rows) and row.revision.notice == notice }
+    }
+  }
+
   var notices = List<Notice>()
   for _, latest in take @latest {
     if latest.conflict is some(conflict) { fail conflict.value }

@@ -85,3 +85,31 @@ test "damaged input is read or refused, and never panics" (position: u16, new_by
   if new_byte is some(byte) { input[at] = byte } else { input.truncate(at) }
   _ = refusal(input.utf8_lossy())
 }
+
+type Content = ann | bob | cancel
+
+test "any rows in any files give the highest revisions, or are refused for a conflict there" (
+  rows: List<(Few, Few, Content, Bool)>,
+) {
+  var files: List<Text> = [header, header]
+  for (id, number, content, is_in_second) in rows {
+    kind = if content is :cancel { "cancel" } else { "start" }
+    files[Int(is_in_second)].add("n{id},{number},{kind},{content.name},A,1970-01-02\n")
+  }
+
+  var expected = List<Notice>()
+  for id in 0..=3 {
+    highest = rows.filter(row => row.0 == id).map(row => row.1).max() else continue
+    contents = rows.filter(row => row.0 == id and row.1 == highest).map(row => row.2)
+    if contents.any(content => content != contents[0]) {
+      expect read_files(files) fails BadInput { .. }
+      return
+    }
+
+    if contents[0] is not :cancel {
+      expected.push(Notice { ..ann_starts, id: "n{id}", worker: contents[0].name })
+    }
+  }
+
+  expect read_files(files) == expected
+}

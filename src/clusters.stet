@@ -26,9 +26,11 @@ pub fn can_continue(leaving: Spell, joining: Spell, max_gap: Days) -> Bool {
 }
 
 // The move is from one of a worker's spells to a later one, on the day when that one begins.
-pub spec fn is_move(spells: [Spell], move: Move) -> Bool {
+pub spec fn is_move(spells: [Spell], move: Move, from: Str, to: Str) -> Bool {
   move.leaving < move.joining < spells.size
     and spells[move.leaving].worker == spells[move.joining].worker
+    and spells[move.leaving].employer == from
+    and spells[move.joining].employer == to
     and spells[move.joining].enters() == move.day
 }
 
@@ -36,11 +38,15 @@ pub spec fn is_move(spells: [Spell], move: Move) -> Bool {
 // then first day.
 pub fn find(spells: [Spell], criteria: Criteria) -> List<Cluster> {
   claim every cluster in result {
-    every move in cluster.moves { is_move(spells, move) }
+    every move in cluster.moves { is_move(spells, move, cluster.from, cluster.to) }
   }
 
   var spells_by_employer = Map<Text, List<Size>>()
   for at, spell in spells {
+    invariant every employer, positions in spells_by_employer {
+      are_at(spells, positions, employer)
+    }
+
     spells_by_employer.get_or_insert(spell.employer, []).push(at)
   }
 
@@ -48,7 +54,7 @@ pub fn find(spells: [Spell], criteria: Criteria) -> List<Cluster> {
   var clusters = List<Cluster>()
   for to, arrivals in spells_by_employer {
     if arrivals.size < criteria.min_group { continue }
-    var by_source = moves_by_source(spells, arrivals, criteria.max_gap)
+    var by_source = moves_by_source(spells, to, arrivals, criteria.max_gap)
     for from, edit moves in by_source {
       if moves.size < criteria.min_group { continue }
       moves.sort_by_int(move => move.day)
@@ -62,9 +68,19 @@ pub fn find(spells: [Spell], criteria: Criteria) -> List<Cluster> {
   clusters
 }
 
-fn moves_by_source(spells: [Spell], arrivals: [Size], max_gap: Days) -> Map<Text, List<Move>> {
-  claim every _, moves in result {
-    every move in moves { is_move(spells, move) }
+spec fn are_at(spells: [Spell], positions: [Size], employer: Str) -> Bool {
+  every at in positions { at < spells.size and spells[at].employer == employer }
+}
+
+fn moves_by_source(
+  spells: [Spell],
+  to: Str,
+  arrivals: [Size],
+  max_gap: Days,
+) -> Map<Text, List<Move>> {
+  proved require are_at(spells, arrivals, to)
+  claim every from, moves in result {
+    every move in moves { is_move(spells, move, from, to) }
   }
 
   var by_source = Map<Text, List<Move>>()

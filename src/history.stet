@@ -76,10 +76,20 @@ pub proof fn spells_never_overlap(history: History, i: Size, j: Size, day: Int) 
 }
 
 // The move is between two of this worker's spells, and the old one can be ended the day before it.
-pub spec fn can_transfer(spells: [Spell], worker: Text, move: Move, max_gap: Days) -> Bool {
+pub spec fn can_transfer(
+  spells: [Spell],
+  worker: Str,
+  from: Str,
+  to: Str,
+  move: Move,
+  max_gap: Days,
+) -> Bool {
   move.leaving < move.joining < spells.size
-    and spells[move.leaving].worker == worker
-    and spells[move.joining].worker == worker
+    and from != to
+    and is_at(spells[move.leaving], worker, from)
+    and is_at(spells[move.joining], worker, to)
+    and spells[move.joining].start == :hire(move.day)
+    and move.day > earliest_day
     and spells[move.leaving].latest_start() < move.day
     and match spells[move.leaving].end {
       :open => true
@@ -123,7 +133,10 @@ pub spec fn transfer_count(spells: [Spell]) -> Int {
 pub fn History.link(edit self, group: Group) {
   // The number is written out, so that lowering `handful` can't weaken this too.
   proved require group.moves.size > 5
-  proved require every worker, move in group.moves { can_transfer(@spells, worker, move, @max_gap) }
+  proved require every worker, move in group.moves {
+    can_transfer(@spells, worker, group.from, group.to, move, @max_gap)
+  }
+
   claim is_linked(@spells, group)
   claim keeps_transfers(old @spells, @spells)
   claim transfer_count(@spells) == transfer_count(old @spells) + group.moves.size
@@ -156,7 +169,7 @@ pub fn History.link(edit self, group: Group) {
           and is_at(@spells[other_move.joining], other, group.to))
     }
 
-    prove can_transfer(old @spells, worker, move, @max_gap)
+    prove can_transfer(old @spells, worker, group.from, group.to, move, @max_gap)
     prove @spells[move.leaving] == (old @spells)[move.leaving]
     @transfer(worker, group.from, group.to, move)
   }
@@ -171,7 +184,7 @@ pub spec fn keeps_transfers(before: [Spell], after: [Spell]) -> Bool {
 }
 
 fn History.transfer(edit self, worker: Str, from: Str, to: Str, move: Move) {
-  proved require can_transfer(@spells, worker, move, @max_gap)
+  proved require can_transfer(@spells, worker, from, to, move, @max_gap)
   require from != to and move.day > earliest_day
   require is_at(@spells[move.leaving], worker, from) and is_at(@spells[move.joining], worker, to)
   require @spells[move.leaving].end is not :transfer(_, _)

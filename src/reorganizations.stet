@@ -105,9 +105,12 @@ fn payrolls_of(history: History, candidates: [Cluster]) -> Map<Text, Payroll> {
 
 // Takes each worker's first move whose spells no earlier group has used.
 fn unclaimed_moves(history: History, cluster: Cluster, criteria: Criteria) -> Group {
-  proved require every move in cluster.moves { is_move(history.spells, move) }
+  proved require every move in cluster.moves {
+    is_move(history.spells, move, cluster.from, cluster.to)
+  }
+
   claim every worker, move in result.moves {
-    can_transfer(history.spells, worker, move, criteria.max_gap)
+    can_transfer(history.spells, worker, result.from, result.to, move, criteria.max_gap)
   }
 
   var moves = Map<Text, Move>()

@@ -49,3 +49,8 @@ test "an early mover doesn't split a group, and other waves are found on both si
   days = on(0, 10) + on(75, 1) + on(100, 8) + on(110, 7) + on(200, 11)
   expect clusters_of(days) == [(0, 10), (100, 15), (200, 11)]
 }
+
+test "if two days or windows are equally full, the earlier one is taken" {
+  expect clusters_of(on(100, 5) + on(101, 5)) == [(100, 10)]
+  expect clusters_of(on(100, 6) + on(120, 4) + on(140, 6)) == [(100, 10)]
+}

@@ -77,3 +77,39 @@ test "numbers that take each other over don't send the search in circles" {
   expect economy.findings() == ["A>B renaming 10", "B>A renaming 10"]
   expect recalled(economy) == []
 }
+
+// The farm's workers move to the estate on days 500 and 510.
+fn farm_sold() -> Economy {
+  var economy = Economy.new()
+  economy.move(10, 30, "farm", "estate", 500)
+  economy.move(30, 50, "farm", "estate", 510)
+  economy
+}
+
+test "a takeover is in the off-season if it's within max_gap days of being so" {
+  var economy = farm_sold()
+  for worker, (left, returned) in [(524, 700), (525, 700), (300, 486), (300, 485)] {
+    economy.stop(worker, worker + 1, "farm", left)
+    economy.start(worker, worker + 1, "estate", returned)
+  }
+
+  expect recalled(economy) == ["w0", "w2"]
+}
+
+test "a job under the old number that hasn't ended yet doesn't hide a recall" {
+  var economy = farm_sold()
+  economy.stop(0, 1, "estate", 300)
+  economy.start(0, 1, "farm", 350)
+  economy.start(0, 1, "estate", 490)
+  economy.stop(0, 1, "farm", 520)
+  expect recalled(economy) == ["w0"]
+}
+
+test "someone who was transferred to a spin-off, and comes back, had no off-season" {
+  var economy = Economy.new()
+  economy.start(0, 50, "farm", 0)
+  economy.move(0, 10, "farm", "shop", 100)
+  economy.move(0, 1, "shop", "farm", 300)
+  expect economy.findings() == ["farm>shop spin_off 10"]
+  expect recalled(economy) == []
+}

@@ -1,4 +1,5 @@
 import ./economy { Economy }
+import ./notices { Kind }
 import ./repair
 import ./spells { End }
 
@@ -224,4 +225,57 @@ test "a colleague's renewal shows that jobs with no stop notice may be going on"
   economy.renew(11, 12, "A", 366)
   expect economy.findings() == ["A>B unconfirmed 10"]
   expect economy.ends_at("A") == List.filled(12, End.open)
+}
+
+// A's workers move to C from day 500 to day 510, and most on day 505.
+fn staggered_move() -> Economy {
+  var economy = two_firms()
+  economy.move(0, 20, "A", "C", 500)
+  economy.move(20, 80, "A", "C", 505)
+  economy.move(80, 100, "A", "C", 510)
+  economy
+}
+
+// The evidence on that move, if there's one more notice for someone who isn't in it.
+fn evidence_with(kind: Kind, employer: Str, day: Day) -> Evidence {
+  var economy = staggered_move()
+  economy.file(kind, 200, 201, employer, day)
+  economy.repaired().findings[0].evidence
+}
+
+test "the old employer's jobs are counted from max_gap days before the move's eve to its end" {
+  expect evidence_with(:stop, "A", 484).source_jobs == 100
+  expect evidence_with(:stop, "A", 485).source_jobs == 101
+  expect evidence_with(:start, "A", 510).source_jobs == 101
+  expect evidence_with(:start, "A", 511).source_jobs == 100
+}
+
+test "the new employer's jobs are counted from the first move to max_gap days after the last" {
+  expect evidence_with(:stop, "C", 499).target_jobs == 100
+  expect evidence_with(:stop, "C", 500).target_jobs == 101
+  expect evidence_with(:start, "C", 524).target_jobs == 101
+  expect evidence_with(:start, "C", 525).target_jobs == 100
+}
+
+test "the new employer's earlier jobs are counted on the eve of the first move" {
+  expect evidence_with(:stop, "C", 498).target_jobs_before == 0
+  expect evidence_with(each(Kind.all), "C", 499).target_jobs_before == 1
+  expect evidence_with(:start, "C", 500).target_jobs_before == 0
+}
+
+test "the old number is given up unless it's heard from over max_gap days after the last move" {
+  (day, end) = each((524, End.inferred_from_closure(504)), (525, End.open))
+  var economy = staggered_move()
+  economy.file(each(Kind.all), 200, 201, "A", day)
+  economy.start(201, 202, "A", 0)
+  expect economy.ends_at("A").last() == end
+}
+
+test "someone who starts twice at the new employer moved the first time" {
+  var economy = two_firms()
+  economy.start(0, 100, "C", 500)
+  economy.stop(0, 1, "C", 502)
+  economy.start(0, 1, "C", 520)
+  expect economy.ends_at("A")[0] == :transfer(499, none)
+  expect economy.flows() == (1, 1)
 }

@@ -106,10 +106,6 @@ fn waves(moves: [Move], criteria: Criteria) -> List<List<Move>> {
 
   var found = List<List<Move>>(), remaining: List<[Move]> = [moves]
   while remaining.pop() is some(part) {
-    invariant every wave in found {
-      every move in wave { moves.has(move) }
-    }
-
     invariant every rest in remaining {
       every move in rest { moves.has(move) }
     }

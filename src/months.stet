@@ -26,8 +26,6 @@ pub fn period(month: YearMonth) -> Period {
 proof fn next_month_follows(month: YearMonth, next: YearMonth) {
   require month.months_until(next) == 1
   claim period(next).first == period(month).last + 1
-
-  time.year_length(month.year)
 }
 
 fn month_of(day: Day) -> YearMonth { time.Date.from_day_number(day).year_month() }

@@ -231,12 +231,7 @@ fn Pairer.add_each(edit self, notices: [Notice], kind: Kind) {
   claim @is_no_later_than(notices[0].day)
   claim every notice in notices { notice.kind != kind or @paired.accounts_for(notice) }
 
-  for at, notice in notices {
-    invariant @is_no_later_than(notices[0].day)
-    invariant every done in 0..at {
-      notices[done].kind != kind or @paired.accounts_for(notices[done])
-    }
-
+  for notice in notices {
     if notice.kind == kind { @add(notice) }
   }
 }

@@ -47,7 +47,6 @@ pub fn recognize(edit history: History, criteria: Criteria) -> List<Finding> {
   candidates = clusters.find(history.spells, criteria)
   var payrolls = payrolls_of(history, candidates), findings = List<Finding>()
   for cluster in candidates {
-    invariant history.max_gap == criteria.max_gap
     invariant keeps_notices(old history.spells, history.spells)
     invariant links_every_reorganization(history.spells, findings)
     invariant links_nothing_else(history.spells, findings)

@@ -18,7 +18,6 @@ pub proof fn runs_are_sorted<T: Exact, K: Equal + Exact>(
   if runs.size > 0 {
     rest = items[runs[0].size..]
     prove identical(runs, [items[..runs[0].size]] + rest.chunks_by(key))
-    prove if rest.size > 0 { identical(rest.chunks_by(key)[0][0], rest[0]) }
     runs_are_sorted(rest, key, before)
   }
 }
@@ -34,16 +33,6 @@ pub proof fn runs_have_every_item<T: Exact, K: Equal + Exact>(items: [T], key: f
 
   if runs.size > 0 {
     rest = items[runs[0].size..]
-    prove identical(runs, [items[..runs[0].size]] + rest.chunks_by(key))
     runs_have_every_item(rest, key)
-    prove every at in 0..items.size {
-      any run in runs { run.has(items[at]) }
-    } by {
-      if at < runs[0].size {
-        prove runs[0].has(items[at])
-      } else {
-        prove identical(items[at], rest[at - runs[0].size])
-      }
-    }
   }
 }

@@ -11,8 +11,10 @@ pub data Move { day: Day, leaving: Size, joining: Size }
 // Workers who move together. The moves are kept by worker, so nobody counts twice.
 pub data Group { from: Text, to: Text, moves: Map<Text, Move> }
 
+// `max_gap` is the one that the spells were paired with.
 pub type History { pub readonly spells: List<Spell>, pub readonly max_gap: ProofOnly<Days> }
   claim all_apart(@spells, @max_gap) and is_by_worker(@spells)
+  // No repair ends a job before a start notice for it, whether a hire's or a renewal's.
   claim every spell in @spells { spell.includes_its_starts() }
   claim transfers_form_chains(@spells)
   // By any day, as many jobs have been transferred in as out, so transfers never make or lose one.

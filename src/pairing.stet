@@ -21,8 +21,7 @@ fn Paired.append(edit self, take other: Paired) {
   @ignored.append(take other.ignored)
 }
 
-// The notice is the spell's stop, or comes no later than its latest start, so no repair can lose
-// it.
+// The notice is the spell's stop, or is between its first and latest starts. Repairs keep those.
 pub spec fn is_kept_by(notice: Notice, spell: Spell) -> Bool {
   notice.worker == spell.worker
     and notice.employer == spell.employer
@@ -75,8 +74,6 @@ pub fn pair(take notices: List<Notice>, max_gap: Days) -> Paired {
     invariant all_apart(paired.spells, max_gap) and is_by_worker(paired.spells)
     invariant every spell in paired.spells { at > 0 and spell.worker <= runs[at - 1][0].worker }
 
-    prove if at > 0 { runs[at - 1][0].worker != of_worker[0].worker }
-    prove if at > 0 { not precedes(of_worker[0], runs[at - 1][0]) }
     prove if at > 0 { runs[at - 1][0].worker < of_worker[0].worker }
     prove every spell in paired.spells { spell.worker < of_worker[0].worker }
     paired.append(pair_worker(of_worker[0].worker, of_worker, max_gap))
@@ -123,9 +120,6 @@ fn pair_worker(worker: Str, notices: [Notice], max_gap: Days) -> Paired {
       spell.worker == worker and at > 0 and spell.employer <= runs[at - 1][0].employer
     }
 
-    prove if at > 0 { runs[at - 1][0].employer != at_employer[0].employer }
-    prove if at > 0 { runs[at - 1][0].worker == at_employer[0].worker }
-    prove if at > 0 { not precedes(at_employer[0], runs[at - 1][0]) }
     prove if at > 0 { runs[at - 1][0].employer < at_employer[0].employer }
     prove every spell in paired.spells { spell.employer < at_employer[0].employer }
     paired.append(pair_job(worker, at_employer[0].employer, at_employer, max_gap))

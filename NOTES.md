@@ -15,6 +15,9 @@
 - **Is it two renamings when a whole staff goes to another number, and is back within `--max-gap`
   days?** We take it that their jobs never ended, so the days elsewhere are second jobs, each with a
   hire and a departure.
+- **Does a renewal show that an employer carries on?** We count it as we do a hire. So one renewal
+  under the old number, well after a move, keeps its other jobs open, and leaves a group that has too
+  few stop notices `unconfirmed`.
 
 ## Rules that must always hold
 1. Each month's opening jobs plus hires minus departures equal its closing jobs, and the next month
@@ -24,7 +27,8 @@
 4. Only the latest revision of a notice counts, and the order of rows and files changes no figure.
 5. Nobody's job is counted twice: a worker's spells at one employer never overlap, and nor do the
    spells of one job.
-6. A notice that fits no spell is listed, and an ending that no notice gives is marked as inferred.
+6. A notice that fits no repaired spell is listed, and an ending that no notice gives is marked as
+   inferred. A notice fits if it's dated within the spell, or is its reported stop.
 
 ## Other rules
 Notices

@@ -67,23 +67,36 @@ A recall is a return after 60 to 400 days (`--min-off-season`, `--max-off-season
 employer, or to one that it was renamed or merged into meanwhile. NOTES.md has the finer rules.
 
 ## How sure it is
-**Proved**
-- Each month's opening jobs plus hires minus departures equal its closing jobs, and each figure is the
-  exact count of such spells in the repaired histories. The next month opens with those closing jobs.
+**Proved,** for any notices and options, on every run that finishes:
+- Each month's opening jobs plus hires minus departures equal its closing jobs, and the next month
+  opens with those. Each figure is the exact count of such spells in the repaired histories.
 - Every group that's classed as a renaming, a merger or a spin-off is linked in the final histories:
   each worker's old spell ends the day before the new one begins, with no departure and no hire.
-  There are no other transfers, and they number exactly the `workers` of those groups.
-- Only groups of at least six different workers are linked, whatever the options.
+  There are no other transfers, and they number exactly the `workers` of those groups. Finding the
+  groups is only tested.
+- Only groups of at least six different workers are linked.
 - A group is only classed as a reorganization if it's more than half of the jobs that were counted at
   one of its employers, and of the old one's for a renaming or a merger. Counting those is only tested.
+- Of the rows that were read, just each notice's highest revision counts, in whatever order they came,
+  and two different rows with that revision are refused. Reading the rows is only tested.
+- A worker's spells at one employer never overlap, and nor do those with the same job number.
+- Every notice that counts is listed as ignored, or is dated within a repaired spell of that worker at
+  that employer, or is such a spell's reported stop. That only repeats are ignored is only tested.
+- A spell's first day comes from a start notice, and its reported stop from a stop notice. An ending
+  with no reported stop is marked as inferred. The days of inferred closures and restarts are only tested.
 
-**Checked on every run:** no spell ends before it begins, and a transfer joins one worker's own spells.
+The proofs stop at the values that the tables are written from. Passing those from one step of main to
+the next, and printing them, are only tested, except that the months' rows are proved to balance and
+carry over as they're handed to the printer.
 
-**Only tested:** reading and correcting notices, pairing them, inferring endings, finding groups and
-choosing their kinds, recognizing recalls, the
-months' dates, and printing. Generated economies test that renumbering an employer changes no figure,
-that spells don't overlap, and that the order of notices doesn't matter. test/economy.py checks the
-built program against ten simulated years whose truth is known. It hasn't been tried on real notices.
+**Checked on every run:** the spells have no transfers before the groups are judged, which the proofs
+about transfers rely on, and only a hire is marked as a recall.
+
+**Only tested,** besides the above: which breaks are bridged, choosing a group's kind, recognizing
+recalls, and which months are reported. Generated economies test that renumbering an employer changes
+no figure, and that the order of notices changes no history, group or ignored notice. test/economy.py
+checks the built program against ten simulated years whose truth is known. It hasn't been tried on real
+notices.
 
 Everything is held in memory: 11 million rows took 24 seconds and 3.3 GB. Time grows with the square of
 one worker's spells, so an id that stands for "unknown" in 30,000 jobs adds 5 seconds.

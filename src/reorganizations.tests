@@ -279,3 +279,20 @@ test "someone who starts twice at the new employer moved the first time" {
   expect economy.ends_at("A")[0] == :transfer(499, none)
   expect economy.flows() == (1, 1)
 }
+
+test "a staff that's transferred to a number that another has just left keeps its jobs" {
+  var economy = two_firms()
+  economy.move(0, 100, "A", "C", 500)
+  economy.move(100, 200, "B", "A", each(501, 514))
+  expect economy.findings() == ["A>C renaming 100", "B>A renaming 100"]
+  expect economy.flows() == (0, 0)
+}
+
+test "a staff that's renumbered with no stop notices, and soon moved back, keeps its jobs" {
+  var economy = Economy.new()
+  economy.start(0, 10, "A", 0)
+  economy.start(0, 10, "B", 100)
+  economy.move(0, 10, "B", "A", 110)
+  expect economy.findings() == ["A>B renaming 10", "B>A renaming 10"]
+  expect economy.flows() == (0, 0)
+}

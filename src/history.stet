@@ -58,7 +58,8 @@ pub fn History.new(take spells: List<Spell>, max_gap: Days) -> History {
   proved require all_apart(spells, max_gap) and is_by_worker(spells)
   proved require every spell in spells { spell.includes_its_starts() }
   require spells.all(
-    spell => spell.start is not :transfer(_, _) and spell.end is not :transfer(_, _)
+    spell => spell.start is not :transfer(_, _)
+      and spell.end is not :transfer(_, _) | :inferred_from_closure(_)
   )
   claim result.spells == old spells and result.max_gap == max_gap
 
@@ -211,7 +212,9 @@ fn is_at(spell: Spell, worker: Str, employer: Str) -> Bool {
 pub fn History.close(edit self, last_days: Map<Text, Day>) {
   claim keeps_transfers(old @spells, @spells) and keeps_transfers(@spells, old @spells)
   claim transfer_count(@spells) == transfer_count(old @spells)
-  claim every at, spell in old @spells { spell.end is :open or @spells[at] == spell }
+  claim every at, spell in old @spells {
+    (spell.end is :open and last_days.has(spell.employer)) or @spells[at] == spell
+  }
 
   for edit spell in @spells {
     if spell.end is :open and last_days.get(spell.employer) is some(day) {
@@ -223,6 +226,7 @@ pub fn History.close(edit self, last_days: Map<Text, Day>) {
 pub fn History.mark_recall(edit self, at: Size) {
   claim keeps_transfers(old @spells, @spells) and keeps_transfers(@spells, old @spells)
   claim transfer_count(@spells) == transfer_count(old @spells)
+  claim every other, spell in old @spells { @spells[other].end == spell.end }
 
   :hire(day) = @spells[at].start else panic("only a hire can be a recall")
   @spells[at].start = :recall(day)

@@ -36,13 +36,27 @@ pub spec fn links_nothing_else(spells: [Spell], findings: [Finding]) -> Bool {
     }
 }
 
+// A job only ends with its employer's number if a renaming or a merger left it behind. One that was
+// transferred in once that had begun wasn't left behind.
+pub spec fn closes_only_jobs_left_behind(spells: [Spell], findings: [Finding]) -> Bool {
+  every spell in spells {
+    spell.end is not :inferred_from_closure(_) or any finding in findings {
+      finding.verdict is :renaming | :merger
+        and finding.group.from == spell.employer
+        and (spell.start is not :transfer(_, _) or spell.enters() < finding.starts.first)
+    }
+  }
+}
+
 // Groups are judged in order of time, so each is judged on a history whose past has been repaired.
 pub fn recognize(edit history: History, criteria: Criteria) -> List<Finding> {
   proved require history.max_gap == criteria.max_gap
   proved require links_nothing_else(history.spells, [])
+  proved require closes_only_jobs_left_behind(history.spells, [])
   claim keeps_notices(old history.spells, history.spells)
   claim links_every_reorganization(history.spells, result)
   claim links_nothing_else(history.spells, result)
+  claim closes_only_jobs_left_behind(history.spells, result)
 
   candidates = clusters.find(history.spells, criteria)
   var payrolls = payrolls_of(history, candidates), findings = List<Finding>()
@@ -50,6 +64,7 @@ pub fn recognize(edit history: History, criteria: Criteria) -> List<Finding> {
     invariant keeps_notices(old history.spells, history.spells)
     invariant links_every_reorganization(history.spells, findings)
     invariant links_nothing_else(history.spells, findings)
+    invariant closes_only_jobs_left_behind(history.spells, [])
 
     group = unclaimed_moves(history, cluster, criteria)
     starts = Period.around(group.moves.map((_, move) => move.day)) else continue

@@ -4,7 +4,9 @@ import ./history { History, keeps_notices }
 import ./notices { Notice }
 import ./pairing { Ignored, Paired, is_backed_by }
 import ./recalls
-import ./reorganizations { Finding, links_every_reorganization, links_nothing_else }
+import ./reorganizations {
+  Finding, closes_only_jobs_left_behind, links_every_reorganization, links_nothing_else,
+}
 import ./spells { Spell }
 
 pub data Repaired { history: History, findings: List<Finding>, ignored: List<Ignored> }
@@ -25,6 +27,7 @@ pub fn repair(take notices: List<Notice>, criteria: Criteria) -> Repaired {
   claim every spell in result.history.spells { is_backed_by(spell, old notices) }
   claim links_every_reorganization(result.history.spells, result.findings)
   claim links_nothing_else(result.history.spells, result.findings)
+  claim closes_only_jobs_left_behind(result.history.spells, result.findings)
 
   Paired { spells, ignored } = pairing.pair(notices, criteria.max_gap)
   var history = History.new(spells, criteria.max_gap)
@@ -34,6 +37,7 @@ pub fn repair(take notices: List<Notice>, criteria: Criteria) -> Repaired {
     invariant keeps_notices(unrepaired, history.spells)
     invariant links_every_reorganization(history.spells, findings)
     invariant links_nothing_else(history.spells, findings)
+    invariant closes_only_jobs_left_behind(history.spells, findings)
 
     history.mark_recall(at)
   }

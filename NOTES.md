@@ -58,7 +58,8 @@ Groups
 - A transfer moves the old spell's last day to the day before the new one's first.
 - If a renamed or merged employer has no start, renewal or ending more than `--max-gap` days after
   the group's last move, its open jobs end the day before the group's date, or on the day of their
-  start or latest renewal if that's later.
+  start or latest renewal if that's later. They all stay open if one of them was transferred to that
+  employer on or after the day of the group's first move, since its number is then in use again.
 - An employer's silence counts even at the end of the records, so later notices can change a recent
   verdict that rests on missing stops.
 

@@ -81,26 +81,64 @@ pub fn recognize(edit history: History, criteria: Criteria) -> List<Finding> {
   }
 
   // This comes last, since a job that one group leaves behind may belong to another.
-  history.close(closures(findings, payrolls, criteria))
+  history.close(closures(history.spells, findings, payrolls, criteria))
   findings
 }
 
 // Returns the last day of each employer that was taken over, and never heard from again.
 fn closures(
+  spells: [Spell],
   findings: [Finding],
   payrolls: Map<Text, Payroll>,
   criteria: Criteria,
 ) -> Map<Text, Day> {
+  claim every employer, _ in result {
+    any finding in findings {
+      finding.verdict is :renaming | :merger
+        and finding.group.from == employer
+        and every spell in spells {
+          not is_open_transfer(spell, employer) or spell.enters() < finding.starts.first
+        }
+    }
+  }
+
+  arrivals = latest_arrivals(spells)
   var last_days = Map<Text, Day>()
   for finding in findings {
+    from = finding.group.from
+    is_reused = arrivals.get(from) is some(day) and day >= finding.starts.first
     if finding.verdict.is_takeover
+        and not is_reused
         and not finding.evidence.source_hires_again
-        and not payrolls[finding.group.from].has_end_after(finding.starts.last + criteria.max_gap) {
-      last_days[finding.group.from] = finding.day - 1
+        and not payrolls[from].has_end_after(finding.starts.last + criteria.max_gap) {
+      last_days[from] = finding.day - 1
     }
   }
 
   last_days
+}
+
+spec fn is_open_transfer(spell: Spell, employer: Str) -> Bool {
+  spell.employer == employer and spell.start is :transfer(_, _) and spell.end is :open
+}
+
+// For each employer, the latest day on which a job that's still open was transferred to it.
+fn latest_arrivals(spells: [Spell]) -> Map<Text, Day> {
+  claim every spell in spells {
+    if is_open_transfer(spell, spell.employer) {
+      result.get(spell.employer) is some(latest) and spell.enters() <= latest
+    }
+  }
+
+  var arrivals = Map<Text, Day>()
+  for spell in spells {
+    if spell.start is :transfer(day, _) and spell.end is :open {
+      edit latest = arrivals.get_or_insert(spell.employer, day)
+      latest = max(latest, day)
+    }
+  }
+
+  arrivals
 }
 
 fn payrolls_of(history: History, candidates: [Cluster]) -> Map<Text, Payroll> {

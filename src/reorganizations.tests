@@ -296,3 +296,21 @@ test "a staff that's renumbered with no stop notices, and soon moved back, keeps
   expect economy.findings() == ["A>B renaming 10", "B>A renaming 10"]
   expect economy.flows() == (0, 0)
 }
+
+test "a number is in use again if a staff is transferred to it once the old one has begun to go" {
+  (day, end) = each((499, End.inferred_from_closure(504)), (500, End.open))
+  var economy = staggered_move()
+  economy.move(200, 210, "D", "A", day)
+  economy.start(210, 211, "A", 0)
+  expect economy.ends_at("A")[100..] == List.filled(11, end)
+}
+
+test "a number that a staff only passes through is given up" {
+  var economy = Economy.new()
+  economy.move(0, 10, "A", "B", 500)
+  economy.move(0, 10, "B", "C", 510)
+  economy.move(10, 20, "A", "B", 510)
+  economy.move(10, 20, "B", "C", 515)
+  economy.start(20, 21, "B", 500)
+  expect economy.ends_at("B").last() == :inferred_from_closure(509)
+}

@@ -314,3 +314,37 @@ test "a number that a staff only passes through is given up" {
   economy.start(20, 21, "B", 500)
   expect economy.ends_at("B").last() == :inferred_from_closure(509)
 }
+
+// Half of A is spun off with no stop notices, and that half joins D on day 900.
+fn spun_off_and_merged() -> Economy {
+  var economy = Economy.new()
+  economy.start(0, 100, "A", 0)
+  economy.start(200, 300, "D", 0)
+  economy.start(0, 50, "C", 500)
+  economy.move(0, 50, "C", "D", 900)
+  economy
+}
+
+test "workers who were transferred away long ago don't split their old employer's merger" {
+  var economy = spun_off_and_merged()
+  economy.move(50, 80, "A", "D", 925)
+  economy.move(80, 100, "A", "D", 935)
+  expect economy.findings() == ["A>C spin_off 50", "C>D merger 50", "A>D merger 50"]
+  expect economy.flows() == (0, 0)
+}
+
+test "workers who were transferred away long ago don't date their old employer's merger" {
+  var economy = spun_off_and_merged()
+  day = each(880, 925)
+  economy.move(51, 100, "A", "D", day)
+  expect economy.repaired().findings.map(found => Int(found.day)) == [500, 900, day].sorted()
+  expect economy.ends_at("A")[50] == :inferred_from_closure(day - 1)
+}
+
+test "a group is dated by its workers' moves, and not by their later starts" {
+  var economy = two_firms()
+  economy.start(0, 97, "C", 500)
+  economy.stop(0, 97, "C", 502)
+  economy.start(0, 100, "C", 520)
+  expect economy.repaired().findings.map(found => found.day) == [500]
+}

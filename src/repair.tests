@@ -181,3 +181,34 @@ fn weekly_counts(casuals: [List<Stint>], renumbered: Day?) -> List<Counts> {
 test "renumbering an employer changes no figure" (casuals: [List<Stint>; 4], day: Midway) {
   expect weekly_counts(casuals, day) == weekly_counts(casuals, none)
 }
+
+test "groups are listed by date, which is the day when most of their own workers moved" (
+  events: List<Event>,
+  era: Era,
+) {
+  findings = repair(notices_of(events, era), tight).findings
+  expect findings.map(finding => finding.day).is_sorted()
+  for finding in findings {
+    days = finding.group.moves.map((_, move) => move.day).sorted()
+    expect days.min_by(day => -days.count(other => other == day)) == finding.day
+  }
+}
+
+type Soon = Int where 0 <= it <= 12
+
+// Twelve of A's 28 workers are spun off to B. Later, each four go on to C on a day of their own.
+fn findings_after_spin_off(files_stops: Bool, days: [Soon]) -> List<Finding> {
+  var economy = Economy.new()
+  economy.start(0, 28, "A", 0)
+  economy.start(0, 12, "B", 50)
+  if files_stops { economy.stop(0, 12, "A", 49) }
+  for at, day in days {
+    economy.move(at * 4, at * 4 + 4, if at < 3 { "B" } else { "A" }, "C", 100 + day)
+  }
+
+  repair(economy.notices, tight).findings.filter(finding => finding.group.to == "C")
+}
+
+test "whether a spin-off came with stop notices changes no later group" (days: [Soon; 7]) {
+  expect findings_after_spin_off(false, days) == findings_after_spin_off(true, days)
+}

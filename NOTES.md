@@ -50,7 +50,8 @@ Groups
 - The fullest window of moves between two employers is a group, and then the fullest on each side of
   it. A group is dated by its busiest day.
 - Groups are judged by date, and the largest first on one date. A spell is transferred only once, so
-  someone with a job at each of two merging employers has one departure.
+  someone with a job at each of two merging employers has one departure. The moves that a transfer
+  rules out play no part in a later group's window or date.
 - The new spell has to begin after the old one's start and renewals, and last at least until its
   reported stop.
 - `from_jobs` counts the spells from `--max-gap` days before the eve of the first move until the last

@@ -4,9 +4,21 @@ import ./criteria { Criteria }
 import ./history { Move }
 import ./spells { Spell }
 
-// These moves are only candidates: one spell may be in several. `moves` is in order of day, and
-// `day` is the busiest.
-pub data Cluster { from: Text, to: Text, day: Day, moves: List<Move> }
+// These moves are only candidates: one worker may have several. They're in order of day.
+pub data Cluster { from: Text, to: Text, moves: List<Move> }
+
+// The clusters that are still to be judged. Each transfer rules out other moves from and to its
+// spells, so a cluster isn't settled until its turn comes.
+pub type Agenda { routes: Heap<Route> }
+
+// The moves between two employers that are still to be judged, in order of day. `wave` is where
+// their next cluster is among them, and `day` is its busiest.
+type Route { from: Text, to: Text, moves: List<Move>, wave: Wave, day: Day }
+
+// A range of positions in a list of moves.
+type Wave { from: Size, until: Size }
+
+fn Wave.size(self) -> Int { @until - @from }
 
 // Whether a worker's spell `joining` could be the same job as their spell `leaving`.
 pub fn can_continue(leaving: Spell, joining: Spell, max_gap: Days) -> Bool {
@@ -34,12 +46,17 @@ pub spec fn is_move(spells: [Spell], move: Move, from: Str, to: Str) -> Bool {
     and spells[move.joining].enters() == move.day
 }
 
-// Returns the clusters by day, and the largest first on each. `spells` is in order of worker and
-// then first day.
-pub fn find(spells: [Spell], criteria: Criteria) -> List<Cluster> {
-  claim every cluster in result {
-    every move in cluster.moves { is_move(spells, move, cluster.from, cluster.to) }
-  }
+spec fn are_moves(spells: [Spell], moves: [Move], from: Str, to: Str) -> Bool {
+  every move in moves { is_move(spells, move, from, to) }
+}
+
+pub spec fn Agenda.is_about(self, spells: [Spell]) -> Bool {
+  every route in @routes.items() { are_moves(spells, route.moves, route.from, route.to) }
+}
+
+// `spells` is in order of worker and then first day.
+pub fn Agenda.new(spells: [Spell], criteria: Criteria) -> Agenda {
+  claim result.is_about(spells)
 
   var spells_by_employer = Map<Text, List<Size>>()
   for at, spell in spells {
@@ -51,21 +68,63 @@ pub fn find(spells: [Spell], criteria: Criteria) -> List<Cluster> {
   }
 
   // Taking one employer at a time keeps only its candidates in memory.
-  var clusters = List<Cluster>()
+  var agenda = Agenda { routes: Heap() }
   for to, arrivals in spells_by_employer {
     if arrivals.size < criteria.min_group { continue }
     var by_source = moves_by_source(spells, to, arrivals, criteria.max_gap)
     for from, edit moves in by_source {
       if moves.size < criteria.min_group { continue }
       moves.sort_by_int(move => move.day)
-      for wave in waves(moves, criteria) {
-        clusters.push(Cluster { from, to, day: busiest_day(wave), moves: wave })
-      }
+      agenda.add(from, to, moves, criteria)
     }
   }
 
-  clusters.sort_by(cluster => (cluster.day, -cluster.moves.size, cluster.from[..], cluster.to[..]))
-  clusters
+  agenda
+}
+
+pub fn Agenda.employers(self) -> List<Text> {
+  @routes.unordered().flat_map(route => [copy route.from, copy route.to])
+}
+
+// Takes the earliest cluster, or the largest of those. Its moves are all still possible in
+// `spells`.
+pub fn Agenda.next(edit self, spells: [Spell], criteria: Criteria) -> Cluster? {
+  proved require @is_about(spells)
+  claim @is_about(spells)
+  claim if result is some(cluster) {
+    every move in cluster.moves {
+      is_move(spells, move, cluster.from, cluster.to)
+        and can_continue(spells[move.leaving], spells[move.joining], criteria.max_gap)
+    }
+  }
+
+  while @routes.pop(comes_first) is some(route) {
+    invariant @is_about(spells)
+
+    Route { from, to, moves, wave, day: _ } = route
+    possible = moves.filter(
+      move => can_continue(spells[move.leaving], spells[move.joining], criteria.max_gap)
+    )
+    if possible.size == moves.size {
+      @add(from, to, moves[wave.until..], criteria)
+      return Cluster { from, to, moves: possible[wave.from..wave.until] }
+    }
+
+    @add(from, to, possible, criteria)
+  }
+
+  none
+}
+
+// Moves with no cluster among them are dropped, since ruling some out can't make one.
+fn Agenda.add(edit self, from: Str, to: Str, moves: [Move], criteria: Criteria) {
+  wave = first_wave(moves, criteria) else return
+  day = busiest_day(moves[wave.from..wave.until])
+  @routes.push(Route { from, to, moves, wave, day }, comes_first)
+}
+
+fn comes_first(a: Route, b: Route) -> Bool {
+  (a.day, -a.wave.size(), a.from[..], a.to[..]) < (b.day, -b.wave.size(), b.from[..], b.to[..])
 }
 
 spec fn are_at(spells: [Spell], positions: [Size], employer: Str) -> Bool {
@@ -97,38 +156,28 @@ fn moves_by_source(
   by_source
 }
 
-// Takes the fullest window, and then does the same on each side of it. Cutting time into fixed
-// windows could split a group, and joining neighboring moves would make one of a steady trickle.
-fn waves(moves: [Move], criteria: Criteria) -> List<List<Move>> {
-  claim every wave in result {
-    every move in wave { moves.has(move) }
+// The fullest window is a wave, and so is the fullest on each side of it, and so on. Cutting time
+// into fixed windows could split a group, and joining neighboring moves would make one of a steady
+// trickle.
+fn first_wave(moves: [Move], criteria: Criteria) -> Wave? {
+  var first: Wave? = none
+  loop {
+    wave = fullest_window(moves[..first?.from else moves.size], criteria.window)
+    if wave.size() < criteria.min_group { return first }
+    first = wave
   }
-
-  var found = List<List<Move>>(), remaining: List<[Move]> = [moves]
-  while remaining.pop() is some(part) {
-    invariant every rest in remaining {
-      every move in rest { moves.has(move) }
-    }
-
-    (from, until) = fullest_window(part, criteria.window)
-    if until - from < criteria.min_group { continue }
-    found.push(copy part[from..until])
-    remaining.push(part[..from])
-    remaining.push(part[until..])
-  }
-
-  found
 }
 
-// Returns the range of positions. If there's a tie, it's the earliest.
-fn fullest_window(moves: [Move], window: Days) -> (Size, Size) {
-  var best: (Size, Size) = (0, 0), until: Size = 0
+// If there's a tie, it's the earliest.
+fn fullest_window(moves: [Move], window: Days) -> Wave {
+  var best = Wave { from: 0, until: 0 }, until: Size = 0
   for from, move in moves {
     while until < moves.size and moves[until].day < move.day + window { until += 1 }
-    if until - from > best.1 - best.0 { best = (from, until) }
+    if until - from > best.size() { best = Wave { from, until } }
   }
 
   best
 }
 
-fn busiest_day(moves: [Move]) -> Day { moves[fullest_window(moves, window: 1).0].day }
+// `moves` is in order of day, and isn't empty.
+pub fn busiest_day(moves: [Move]) -> Day { moves[fullest_window(moves, window: 1).from].day }

@@ -30,7 +30,12 @@ fn clusters_of(days: [Day]) -> List<(Int, Int)> {
     spells.push(Spell { worker: "w{at}", employer: "B", start: :hire(day), end: :open })
   }
 
-  find(spells, Criteria {}).map(cluster => (Int(cluster.day), Int(cluster.moves.size)))
+  var agenda = Agenda.new(spells, Criteria {}), found = List<(Int, Int)>()
+  while agenda.next(spells, Criteria {}) is some(cluster) {
+    found.push((busiest_day(cluster.moves), cluster.moves.size))
+  }
+
+  found
 }
 
 fn on(day: Day, workers: Size) -> List<Day> { List.filled(workers, day) }

@@ -1,6 +1,6 @@
 // Judges each large group of movers, and links the employers if it was a reorganization.
 import ./calendar { Day, Period }
-import ./clusters { Cluster, can_continue, is_move }
+import ./clusters { Agenda, Cluster, busiest_day, can_continue, is_move }
 import ./criteria { Criteria }
 import ./history { Group, History, Move, can_transfer, is_linked, keeps_notices, transfer_count }
 import ./payroll { Payroll }
@@ -58,16 +58,17 @@ pub fn recognize(edit history: History, criteria: Criteria) -> List<Finding> {
   claim links_nothing_else(history.spells, result)
   claim closes_only_jobs_left_behind(history.spells, result)
 
-  candidates = clusters.find(history.spells, criteria)
-  var payrolls = payrolls_of(history, candidates), findings = List<Finding>()
-  for cluster in candidates {
+  var agenda = Agenda.new(history.spells, criteria)
+  var payrolls = payrolls_of(history, agenda.employers()), findings = List<Finding>()
+  while agenda.next(history.spells, criteria) is some(cluster) {
+    invariant agenda.is_about(history.spells)
     invariant keeps_notices(old history.spells, history.spells)
     invariant links_every_reorganization(history.spells, findings)
     invariant links_nothing_else(history.spells, findings)
     invariant closes_only_jobs_left_behind(history.spells, [])
 
-    group = unclaimed_moves(history, cluster, criteria)
-    starts = Period.around(group.moves.map((_, move) => move.day)) else continue
+    group = first_moves(history, cluster, criteria)
+    starts = Period.around(group.moves.map((_, move) => move.day)) else panic("a cluster has moves")
     evidence = weigh(group, starts, history, payrolls, criteria)
     verdict = verdicts.classify(evidence, criteria) else continue
     if verdict.is_reorganization {
@@ -77,8 +78,14 @@ pub fn recognize(edit history: History, criteria: Criteria) -> List<Finding> {
       for _, move in group.moves { source.add(history.spells[move.leaving]) }
     }
 
-    findings.push(Finding { day: cluster.day, starts, group, verdict, evidence })
+    day = busiest_day(group.moves.values())
+    findings.push(Finding { day, starts, group, verdict, evidence })
   }
+
+  // A group can turn out to be earlier than it looked while it waited for its turn.
+  findings.sort_by(
+    found => (found.day, -found.evidence.workers, found.group.from[..], found.group.to[..])
+  )
 
   // This comes last, since a job that one group leaves behind may belong to another.
   history.close(closures(history.spells, findings, payrolls, criteria))
@@ -141,13 +148,8 @@ fn latest_arrivals(spells: [Spell]) -> Map<Text, Day> {
   arrivals
 }
 
-fn payrolls_of(history: History, candidates: [Cluster]) -> Map<Text, Payroll> {
-  var payrolls = Map<Text, Payroll>()
-  for cluster in candidates {
-    payrolls[cluster.from] = Payroll.new()
-    payrolls[cluster.to] = Payroll.new()
-  }
-
+fn payrolls_of(history: History, employers: [Text]) -> Map<Text, Payroll> {
+  var payrolls = Map.of(employers, employer => (copy employer, Payroll.new()))
   for spell in history.spells {
     if edit payrolls.get(spell.employer) is some(payroll) { payroll.add(spell) }
   }
@@ -155,10 +157,11 @@ fn payrolls_of(history: History, candidates: [Cluster]) -> Map<Text, Payroll> {
   payrolls
 }
 
-// Takes each worker's first move whose spells no earlier group has used.
-fn unclaimed_moves(history: History, cluster: Cluster, criteria: Criteria) -> Group {
+// Takes each worker's first move.
+fn first_moves(history: History, cluster: Cluster, criteria: Criteria) -> Group {
   proved require every move in cluster.moves {
     is_move(history.spells, move, cluster.from, cluster.to)
+      and can_continue(history.spells[move.leaving], history.spells[move.joining], criteria.max_gap)
   }
 
   claim every worker, move in result.moves {
@@ -167,11 +170,8 @@ fn unclaimed_moves(history: History, cluster: Cluster, criteria: Criteria) -> Gr
 
   var moves = Map<Text, Move>()
   for move in cluster.moves {
-    leaving = history.spells[move.leaving]
-    if can_continue(leaving, history.spells[move.joining], criteria.max_gap)
-        and not moves.has(leaving.worker) {
-      moves[leaving.worker] = move
-    }
+    worker = history.spells[move.leaving].worker
+    if not moves.has(worker) { moves[worker] = move }
   }
 
   Group { from: cluster.from, to: cluster.to, moves }

@@ -348,3 +348,14 @@ test "a group is dated by its workers' moves, and not by their later starts" {
   economy.start(0, 100, "C", 520)
   expect economy.repaired().findings.map(found => found.day) == [500]
 }
+
+test "jobs that were left open at an earlier employer don't hide a renaming" {
+  earlier = each("A", "Z")
+  var economy = Economy.new()
+  economy.start(0, 100, earlier, 0)
+  economy.start(0, 20, "B", 100)
+  economy.start(100, 101, earlier, 200)
+  economy.move(0, 20, "B", "C", 900)
+  expect economy.findings().has("B>C renaming 20")
+  expect economy.flows() == (21, 0)
+}

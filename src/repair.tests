@@ -212,3 +212,41 @@ fn findings_after_spin_off(files_stops: Bool, days: [Soon]) -> List<Finding> {
 test "whether a spin-off came with stop notices changes no later group" (days: [Soon; 7]) {
   expect findings_after_spin_off(false, days) == findings_after_spin_off(true, days)
 }
+
+// Twelve people start at `employer`, and one more on day `newcomer`. Some of them have jobs that
+// were never stopped at firms that have since gone quiet. If `is_renumbered`, the twelve move to a
+// new number, each four on a day of their own.
+type Crowd {
+  open_jobs: List<(Firm, Worker)>,
+  employer: Name,
+  days: [Stagger; 3],
+  newcomer: Stagger,
+}
+
+type Stagger = Int where 0 <= it <= 4
+
+table Name | id: Str {
+  first    | "A"
+  last     | "z"
+}
+
+fn Crowd.daily_counts(self, is_renumbered: Bool) -> List<Counts> {
+  var economy = Economy.new()
+  for (firm, first) in @open_jobs { economy.start(first, 13, firm.name, 0) }
+  economy.start(0, 12, @employer.id, 10)
+  economy.start(12, 13, if is_renumbered { "new" } else { @employer.id }, 100 + @newcomer)
+  for at, day in @days {
+    if is_renumbered {
+      economy.move(at * 4, at * 4 + 4, @employer.id, "new", 100 + day)
+    }
+  }
+
+  // The firms hire again, so that the first twelve starts aren't a reorganization.
+  for firm in Firm.all { economy.start(20, 21, firm.name, 50) }
+  days = List.filled_by(10, offset => Period { first: 97 + offset, last: 97 + offset })
+  counts.count(repair(economy.notices, tight).history, days)
+}
+
+test "renumbering changes no figure, whatever jobs the staff have open elsewhere" (crowd: Crowd) {
+  expect crowd.daily_counts(is_renumbered: true) == crowd.daily_counts(is_renumbered: false)
+}

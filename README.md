@@ -61,7 +61,7 @@ another within 31 days of each other (`--window`). Each has a stop notice within
 | `merger` | It's the old employer's workforce, and isn't a renaming. | yes |
 | `spin_off` | It's only the new employer's workforce. | yes |
 | `job_changes` | It's the workforce of neither. | no |
-| `unconfirmed` | Fewer than `--min-group` have stop notices, and the old employer later hires someone or renews a job, so these may be second jobs. This overrides the others. | no |
+| `unconfirmed` | Fewer than `--min-group` have stop notices, and either the old employer later hires someone or renews a job, or most of the group have a stop notice from another employer instead. So these may be second jobs. This overrides the others. | no |
 
 A recall is a return after 60 to 400 days (`--min-off-season`, `--max-off-season`) to the same
 employer, or to one that it was renamed or merged into meanwhile. NOTES.md has the finer rules.

@@ -1,5 +1,5 @@
 // Judges each large group of movers, and links the employers if it was a reorganization.
-import ./calendar { Day, Period }
+import ./calendar { Day, Days, Period }
 import ./clusters { Agenda, Cluster, busiest_day, can_continue, is_move }
 import ./criteria { Criteria }
 import ./history { Group, History, Move, can_transfer, is_linked, keeps_notices, transfer_count }
@@ -191,9 +191,24 @@ fn weigh(
   Evidence {
     workers: group.moves.size,
     reported_stops: group.moves.count((_, move) => history.spells[move.leaving].end is :stop(_)),
+    stops_elsewhere: group.moves.count(
+      (_, move) => has_only_another_stop(history.spells, move, criteria.max_gap)
+    ),
     source_jobs: payrolls[group.from].jobs_during(first - 1 - criteria.max_gap, last),
     target_jobs: payrolls[group.to].jobs_during(first, last + criteria.max_gap),
     target_jobs_before: payrolls[group.to].jobs_during(first - 1, first - 1),
     source_hires_again: payrolls[group.from].has_start_after(last + criteria.max_gap),
   }
+}
+
+// Whether the move has no stop notice, while the new spell could continue another job that has one.
+fn has_only_another_stop(spells: [Spell], move: Move, max_gap: Days) -> Bool {
+  if spells[move.leaving].end is :stop(_) { return false }
+  joining = spells[move.joining]
+  for _, other in reverse spells[..move.joining] {
+    if other.worker != joining.worker { break }
+    if other.end is :stop(_) and can_continue(other, joining, max_gap) { return true }
+  }
+
+  false
 }

@@ -359,3 +359,22 @@ test "jobs that were left open at an earlier employer don't hide a renaming" {
   expect economy.findings().has("B>C renaming 20")
   expect economy.flows() == (21, 0)
 }
+
+test "a group with no stop notices is unconfirmed if most of it has just left other jobs" {
+  (leavers, kind) = each((6, "renaming"), (7, "unconfirmed"))
+  var economy = Economy.new()
+  economy.start(0, 12, "A", 0)
+  economy.stop(0, leavers, "B", 499)
+  economy.stop(leavers, 12, "B", 484)  // This is too long before the move.
+  economy.start(0, 12, "C", 500)
+  expect economy.findings() == ["A>C {kind} 12"]
+}
+
+test "a worker's stop notice from the old employer counts, whatever other job ends with it" {
+  var economy = Economy.new()
+  economy.start(0, 12, "A", 0)
+  economy.stop(0, 9, "A", 499)
+  economy.stop(0, 9, "B", 499)
+  economy.start(0, 12, "C", 500)
+  expect economy.findings() == ["A>C renaming 12"]
+}

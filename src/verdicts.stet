@@ -14,6 +14,7 @@ pub table Verdict | is_reorganization: Bool | is_takeover: Bool {
 pub data Evidence {
   workers: Size,
   reported_stops: Size,  // How many of them have a stop notice from the old employer.
+  stops_elsewhere: Size,  // How many of the rest have one from another, that fits the same move.
   source_jobs: Size,  // At the old employer around the time of the move, with the group's own.
   target_jobs: Size,  // The same, at the new employer.
   target_jobs_before: Size,  // At the new employer the day before the first of the group starts.
@@ -37,8 +38,10 @@ pub fn classify(evidence: Evidence, criteria: Criteria) -> Verdict? {
 
   if evidence.workers < criteria.min_group { return none }
 
-  // Workers with no stop notice may only have taken second jobs, if the old employer carries on.
-  if evidence.reported_stops < criteria.min_group and evidence.source_hires_again {
+  // Workers with no stop notice may only have taken second jobs, if the old employer carries on or
+  // most of them are known to have come from elsewhere.
+  if evidence.reported_stops < criteria.min_group
+      and (evidence.source_hires_again or 2 * evidence.stops_elsewhere > evidence.workers) {
     return :unconfirmed
   }
 

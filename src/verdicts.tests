@@ -2,6 +2,7 @@ fn verdict_on(workers: Size, source_jobs: Size, target_jobs: Size, before: Size 
   evidence = Evidence {
     workers,
     reported_stops: workers,
+    stops_elsewhere: 0,
     source_jobs,
     target_jobs,
     target_jobs_before: before,

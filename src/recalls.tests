@@ -113,3 +113,14 @@ test "someone who was transferred to a spin-off, and comes back, had no off-seas
   expect economy.findings() == ["farm>shop spin_off 10"]
   expect recalled(economy) == []
 }
+
+test "a recall follows each buyer of an employer that was taken over in parts" {
+  var economy = Economy.new()
+  economy.stop(0, 2, "farm", 450)
+  economy.move(10, 95, "farm", "estate", 500)
+  economy.move(95, 110, "farm", "dairy", 540)
+  economy.start(0, 1, "estate", 600)
+  economy.start(1, 2, "dairy", 600)
+  expect economy.findings() == ["farm>estate renaming 85", "farm>dairy renaming 15"]
+  expect recalled(economy) == ["w0", "w1"]
+}

@@ -1,4 +1,7 @@
+import ./calendar { Period }
 import ./economy { Economy }
+import ./history { Group }
+import ./verdicts { Evidence, Verdict }
 
 fn recalled(economy: Economy) -> List<Text> {
   economy.repaired().history.spells
@@ -123,4 +126,31 @@ test "a recall follows each buyer of an employer that was taken over in parts" {
   economy.start(1, 2, "dairy", 600)
   expect economy.findings() == ["farm>estate renaming 85", "farm>dairy renaming 15"]
   expect recalled(economy) == ["w0", "w1"]
+}
+
+type Firm = a | b | c | d
+
+// Recalls don't depend on a group's workers or its evidence.
+fn finding_on(day: Day, from: Firm, to: Firm, verdict: Verdict, evidence: Evidence) -> Finding {
+  group = Group { from: from.name, to: to.name, moves: Map() }
+  Finding { day, starts: Period { first: day, last: day }, group, verdict, evidence }
+}
+
+type Deals = List<(Firm, Firm, Verdict)> where it.size <= 100
+
+test "a return is a recall at just the firms that the old one's business has passed to" (
+  deals: Deals,
+  evidence: Evidence,
+) {
+  var findings = List<Finding>(), heirs = Set.of([Firm.a])
+  for at, (from, to, verdict) in deals {
+    findings.push(finding_on(101 + at, from, to, verdict, evidence))
+    if verdict is :renaming | :merger and heirs.has(from) { heirs.add(to) }
+  }
+
+  for firm in Firm.all {
+    season = Spell { worker: "ann", employer: "a", start: :hire(0), end: :stop(100) }
+    next = Spell { worker: "ann", employer: firm.name, start: :hire(300), end: :open }
+    expect find([season, next], findings, Criteria {}).has(1) == heirs.has(firm)
+  }
 }

@@ -1,11 +1,11 @@
 // Tells seasonal recalls from other hires.
-import ./calendar { Day }
+import ./calendar { Day, earliest_day }
 import ./criteria { Criteria }
 import ./reorganizations { Finding }
 import ./spells { Spell }
 
 // Returns the positions of the hires that are recalls. `spells` is in order of worker and then
-// first day, and `findings` in order of day.
+// first day.
 pub fn find(spells: [Spell], findings: [Finding], criteria: Criteria) -> List<Size> {
   takeovers = findings
     .filter(finding => finding.verdict.is_takeover)
@@ -42,7 +42,7 @@ fn is_recall(
 }
 
 // Whether `from` is `to`, or was renamed or merged into it, in any number of steps, while a worker
-// was away.
+// was away. An employer that's taken over in parts becomes each of its buyers.
 fn became(
   from: Str,
   to: Str,
@@ -51,17 +51,20 @@ fn became(
   takeovers: Map<Text, List<Finding>>,
   criteria: Criteria,
 ) -> Bool {
-  var employer = from, previous_step: Day? = none
-  while employer != to {
-    steps = takeovers.get(employer) else return false
-    step = steps.first_where(
-      finding => (previous_step is not some(day) or finding.day > day)
-        and left <= finding.starts.last + criteria.max_gap
-        and returned >= finding.starts.first - criteria.max_gap
-    ) else return false
-    employer = step.group.to
-    previous_step = step.day
+  if from == to { return true }
+
+  // Each of these is a number that the business passed to, and the day when it did.
+  var pending: List<(Str, Int)> = [(from, earliest_day - 1)], seen = Set<(Text, Day)>()
+  while pending.pop() is some((employer, since)) {
+    steps = takeovers.get(employer) else continue
+    for step in steps {
+      is_while_away = left <= step.starts.last + criteria.max_gap
+        and returned >= step.starts.first - criteria.max_gap
+      if step.day <= since or not is_while_away { continue }
+      if step.group.to == to { return true }
+      if seen.add((step.group.to, step.day)) { pending.push((step.group.to, step.day)) }
+    }
   }
 
-  true
+  false
 }

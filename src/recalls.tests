@@ -154,3 +154,23 @@ test "a return is a recall at just the firms that the old one's business has pas
     expect find([season, next], findings, Criteria {}).has(1) == heirs.has(firm)
   }
 }
+
+test "the off-season is measured from the job that ended last, whichever began last" {
+  var economy = Economy.new()
+  economy.start(0, 20, "farm", 0)
+  economy.start(0, 1, "shop", 10)
+  economy.stop(0, 1, "shop", 150)
+  economy.move(20, 40, "shop", "farm", 200)
+  economy.stop(0, 1, "farm", 300)
+  economy.start(0, 1, "farm", 330)
+  expect recalled(economy) == []
+}
+
+test "someone who is back already isn't recalled again under the new number" {
+  var economy = farm_sold()
+  economy.stop(0, 1, "farm", 200)
+  economy.start(0, 1, "farm", 400)
+  economy.start(0, 1, "estate", 540)
+  economy.stop(0, 1, "farm", 545)
+  expect recalled(economy) == ["w0"]
+}

@@ -1,6 +1,7 @@
 import ./calendar { Period }
 import ./economy { Economy }
 import ./history { Group }
+import ./notices { Kind }
 import ./verdicts { Evidence, Verdict }
 
 fn recalled(economy: Economy) -> List<Text> {
@@ -173,4 +174,26 @@ test "someone who is back already isn't recalled again under the new number" {
   economy.start(0, 1, "estate", 540)
   economy.stop(0, 1, "farm", 545)
   expect recalled(economy) == ["w0"]
+}
+
+type Place = farm | estate
+type Month = Int where 10 <= it <= 22
+
+// One more worker has any starts and stops under the two numbers, around the time of the sale.
+test "each recall has a departure of its own, and none soon follows a stop at that employer" (
+  events: List<(Kind, Place, Month)>,
+) {
+  var economy = farm_sold()
+  for (kind, place, month) in events { economy.file(kind, 0, 1, place.name, month * 30) }
+  spells = economy.repaired().history.spells.filter(spell => spell.worker == "w0")
+  for spell in spells {
+    :recall(day) = spell.start else continue
+    expect spells.count(other => other.start is :recall(_) and other.enters() <= day)
+      <= spells.count(other => other.is_departure() and other.leaves() < day)
+    expect not spells.any(
+      other => other.employer == spell.employer
+        and other.end is :stop(last)
+        and day - 60 <= last < day
+    )
+  }
 }

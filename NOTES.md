@@ -67,5 +67,6 @@ Groups
 Months
 - By default they run from the earliest notice's month to the latest's.
 - A departure is in the month of the job's last day, and that job isn't among the month's closing jobs.
-- The off-season is measured from the worker's latest stop at that employer, or from that spell's
-  start or latest renewal if it has no stop notice. A return to a spin-off isn't a recall.
+- The off-season is measured from the worker's latest stop at that employer or at one that it took
+  over meanwhile, or from that spell's start or latest renewal if it has no stop notice. Only the
+  first return after it can be a recall. A return to a spin-off isn't one.

@@ -18,7 +18,8 @@ pub fn find(spells: [Spell], findings: [Finding], criteria: Criteria) -> List<Si
   recalls
 }
 
-// The worker's latest spell at this employer, under this number or an older one, decides.
+// Of the worker's spells at this employer, under this number or an older one, the last to end
+// decides.
 fn is_recall(
   spell: Spell,
   before: [Spell],
@@ -26,19 +27,38 @@ fn is_recall(
   criteria: Criteria,
 ) -> Bool {
   :hire(day) = spell.start else return false
-  for _, earlier in reverse before {
+  var latest: Size? = none
+  for at, earlier in reverse before {
     if earlier.worker != spell.worker { break }
-    last_day = earlier.last_day() else continue
-
-    // An inferred ending says nothing of the off-season, so then it's measured from the last start.
-    off_season = day - (earlier.reported_stop() else earlier.latest_start()) - 1
-    if last_day >= day or off_season > criteria.max_off_season { continue }
-    if became(earlier.employer, spell.employer, last_day, day, takeovers, criteria) {
-      return earlier.is_departure() and off_season >= criteria.min_off_season
+    if day - last_seen(earlier) - 1 > criteria.max_off_season { continue }
+    if (latest is not some(other) or last_seen(earlier) > last_seen(before[other]))
+        and is_return(earlier, spell, takeovers, criteria) {
+      latest = at
     }
   }
 
-  false
+  at = latest else return false
+  season = before[at]
+  season.is_departure()
+    and day - last_seen(season) - 1 >= criteria.min_off_season
+    and not before[at + 1..].any(other => is_return(season, other, takeovers, criteria))
+}
+
+// An inferred departure says nothing of the off-season, so then it's measured from the last start.
+fn last_seen(spell: Spell) -> Int {
+  if spell.end is :stop(day) | :transfer(day, _) { day } else { spell.latest_start() }
+}
+
+// Whether `later` begins after `earlier` has ended, at what's by then the same employer.
+fn is_return(
+  earlier: Spell,
+  later: Spell,
+  takeovers: Map<Text, List<Finding>>,
+  criteria: Criteria,
+) -> Bool {
+  left = earlier.last_day() else return false
+  returned = later.first_day() else return false
+  left < returned and became(earlier.employer, later.employer, left, returned, takeovers, criteria)
 }
 
 // Whether `from` is `to`, or was renamed or merged into it, in any number of steps, while a worker

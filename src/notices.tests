@@ -23,6 +23,13 @@ test "columns are found by name, others are ignored, and cells are trimmed" {
   expect read_files([text]) == [ann_starts]
 }
 
+test "any kind of space is trimmed from a cell, and from a column's name" {
+  space = each("\u{a0}", "\u{3000}", "\t", " ")
+  row = "n1{space},0,start,{space}ann,A{space},1970-01-02"
+  expect read_rows([row]) == [ann_starts]
+  expect read_files([header.replace(",", ",{space}") + row]) == [ann_starts]
+}
+
 test "a correction replaces the whole notice, even if it comes first or in another file" {
   original = header + "n1,9,stop,bob,B,1980-05-05"
   correction = header + "n1,10,start,ann,A,1970-01-02"

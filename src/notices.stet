@@ -1,6 +1,7 @@
 // Reads payroll notices from CSV, and applies their corrections.
 import csv
 import time
+import unicode
 import ./calendar { Day }
 
 pub type Kind = start | stop
@@ -55,6 +56,7 @@ pub fn Register.new() -> Register {
 pub fn Register.read(edit self, file: Str, text: Str) {
   {
     var rows = csv.named_reader(text, ',')
+    rows.rename_columns(name => unicode.trim(name))
     if columns.first_where(name => not rows.names.has(name)) is some(missing) {
       fail BadInput { file, line: 1, reason: "the header has no column named {missing}" }
     }
@@ -130,7 +132,7 @@ fn parse_row(row: csv.Reader) -> (Text, Revision) {
 
 // A stray space mustn't turn one employer into two, so cells are trimmed.
 fn cell(row: csv.Reader, column: Str) -> Str {
-  text = (row.get(column) else panic("the header was checked")).trim()
+  text = unicode.trim(row.get(column) else panic("the header was checked"))
   if text.is_empty() { fail BadRow { reason: "the {column} is blank" } }
   text
 }

@@ -50,13 +50,34 @@ spec fn are_moves(spells: [Spell], moves: [Move], from: Str, to: Str) -> Bool {
   every move in moves { is_move(spells, move, from, to) }
 }
 
-pub spec fn Agenda.is_about(self, spells: [Spell]) -> Bool {
-  every route in @routes.items() { are_moves(spells, route.moves, route.from, route.to) }
+pub spec fn are_together(moves: [Move], window: Int) -> Bool {
+  every a in moves {
+    every b in moves { b.day - a.day < window }
+  }
+}
+
+spec fn is_by_day(moves: [Move]) -> Bool {
+  every j in 0..moves.size {
+    every i in 0..j { moves[i].day <= moves[j].day }
+  }
+}
+
+spec fn Wave.fits(self, moves: [Move], window: Int) -> Bool {
+  @from <= @until <= moves.size
+    and every at in @from..@until { moves[at].day < moves[@from].day + window }
+}
+
+pub spec fn Agenda.is_about(self, spells: [Spell], window: Int) -> Bool {
+  every route in @routes.items() {
+    are_moves(spells, route.moves, route.from, route.to)
+      and is_by_day(route.moves)
+      and route.wave.fits(route.moves, window)
+  }
 }
 
 // `spells` is in order of worker and then first day.
 pub fn Agenda.new(spells: [Spell], criteria: Criteria) -> Agenda {
-  claim result.is_about(spells)
+  claim result.is_about(spells, criteria.window)
 
   var spells_by_employer = Map<Text, List<Size>>()
   for at, spell in spells {
@@ -89,8 +110,9 @@ pub fn Agenda.employers(self) -> List<Text> {
 // Takes the earliest cluster, or the largest of those. Its moves are all still possible in
 // `spells`.
 pub fn Agenda.next(edit self, spells: [Spell], criteria: Criteria) -> Cluster? {
-  proved require @is_about(spells)
-  claim @is_about(spells)
+  proved require @is_about(spells, criteria.window)
+  claim @is_about(spells, criteria.window)
+  claim if result is some(cluster) { are_together(cluster.moves, criteria.window) }
   claim if result is some(cluster) {
     every move in cluster.moves {
       is_move(spells, move, cluster.from, cluster.to)
@@ -99,7 +121,7 @@ pub fn Agenda.next(edit self, spells: [Spell], criteria: Criteria) -> Cluster? {
   }
 
   while @routes.pop(comes_first) is some(route) {
-    invariant @is_about(spells)
+    invariant @is_about(spells, criteria.window)
 
     Route { from, to, moves, wave, day: _ } = route
     possible = moves.filter(
@@ -118,6 +140,8 @@ pub fn Agenda.next(edit self, spells: [Spell], criteria: Criteria) -> Cluster? {
 
 // Moves with no cluster among them are dropped, since ruling some out can't make one.
 fn Agenda.add(edit self, from: Str, to: Str, moves: [Move], criteria: Criteria) {
+  proved require is_by_day(moves)
+
   wave = first_wave(moves, criteria) else return
   day = busiest_day(moves[wave.from..wave.until])
   @routes.push(Route { from, to, moves, wave, day }, comes_first)
@@ -160,6 +184,9 @@ fn moves_by_source(
 // into fixed windows could split a group, and joining neighboring moves would make one of a steady
 // trickle.
 fn first_wave(moves: [Move], criteria: Criteria) -> Wave? {
+  proved require is_by_day(moves)
+  claim if result is some(wave) { wave.fits(moves, criteria.window) }
+
   var first: Wave? = none
   loop {
     wave = fullest_window(moves[..first?.from else moves.size], criteria.window)
@@ -170,6 +197,8 @@ fn first_wave(moves: [Move], criteria: Criteria) -> Wave? {
 
 // If there's a tie, it's the earliest.
 fn fullest_window(moves: [Move], window: Days) -> Wave {
+  claim if is_by_day(moves) and window > 0 { result.fits(moves, window) }
+
   var best = Wave { from: 0, until: 0 }, until: Size = 0
   for from, move in moves {
     while until < moves.size and moves[until].day < move.day + window { until += 1 }

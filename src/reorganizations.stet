@@ -1,6 +1,6 @@
 // Judges each large group of movers, and links the employers if it was a reorganization.
 import ./calendar { Day, Days, Period }
-import ./clusters { Agenda, Cluster, busiest_day, can_continue, is_move }
+import ./clusters { Agenda, Cluster, are_together, busiest_day, can_continue, is_move }
 import ./criteria { Criteria }
 import ./history { Group, History, Move, can_transfer, is_linked, keeps_notices, transfer_count }
 import ./payroll { Payroll }
@@ -36,6 +36,19 @@ pub spec fn links_nothing_else(spells: [Spell], findings: [Finding]) -> Bool {
     }
 }
 
+// Those who link two employers moved together, and were most of the jobs that were counted at one
+// of them. In a renaming or a merger, that's the old one.
+pub spec fn links_only_workforces(findings: [Finding], window: Int) -> Bool {
+  every finding in findings {
+    if finding.should_link() {
+      Evidence { workers, source_jobs, target_jobs, .. } = finding.evidence
+      are_together(finding.group.moves.values(), window)
+        and (2 * workers > source_jobs
+          or finding.verdict is :spin_off and 2 * workers > target_jobs)
+    }
+  }
+}
+
 // A job only ends with its employer's number if a renaming or a merger left it behind. One that was
 // transferred in once that had begun wasn't left behind.
 pub spec fn closes_only_jobs_left_behind(spells: [Spell], findings: [Finding]) -> Bool {
@@ -56,15 +69,17 @@ pub fn recognize(edit history: History, criteria: Criteria) -> List<Finding> {
   claim keeps_notices(old history.spells, history.spells)
   claim links_every_reorganization(history.spells, result)
   claim links_nothing_else(history.spells, result)
+  claim links_only_workforces(result, criteria.window)
   claim closes_only_jobs_left_behind(history.spells, result)
 
   var agenda = Agenda.new(history.spells, criteria)
   var payrolls = payrolls_of(history, agenda.employers()), findings = List<Finding>()
   while agenda.next(history.spells, criteria) is some(cluster) {
-    invariant agenda.is_about(history.spells)
+    invariant agenda.is_about(history.spells, criteria.window)
     invariant keeps_notices(old history.spells, history.spells)
     invariant links_every_reorganization(history.spells, findings)
     invariant links_nothing_else(history.spells, findings)
+    invariant links_only_workforces(findings, criteria.window)
     invariant closes_only_jobs_left_behind(history.spells, [])
 
     group = first_moves(history, cluster, criteria)
@@ -167,6 +182,8 @@ fn first_moves(history: History, cluster: Cluster, criteria: Criteria) -> Group 
   claim every worker, move in result.moves {
     can_transfer(history.spells, worker, result.from, result.to, move, criteria.max_gap)
   }
+
+  claim every _, move in result.moves { cluster.moves.has(move) }
 
   var moves = Map<Text, Move>()
   for move in cluster.moves {

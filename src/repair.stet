@@ -6,6 +6,7 @@ import ./pairing { Ignored, Paired, is_backed_by }
 import ./recalls
 import ./reorganizations {
   Finding, closes_only_jobs_left_behind, links_every_reorganization, links_nothing_else,
+  links_only_workforces,
 }
 import ./spells { Spell }
 
@@ -27,6 +28,7 @@ pub fn repair(take notices: List<Notice>, criteria: Criteria) -> Repaired {
   claim every spell in result.history.spells { is_backed_by(spell, old notices) }
   claim links_every_reorganization(result.history.spells, result.findings)
   claim links_nothing_else(result.history.spells, result.findings)
+  claim links_only_workforces(result.findings, criteria.window)
   claim closes_only_jobs_left_behind(result.history.spells, result.findings)
 
   Paired { spells, ignored } = pairing.pair(notices, criteria.max_gap)

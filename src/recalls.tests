@@ -129,12 +129,44 @@ test "a recall follows each buyer of an employer that was taken over in parts" {
   expect recalled(economy) == ["w0", "w1"]
 }
 
+test "an employer that takes a number on the day when it's left doesn't follow its old holder" {
+  var economy = Economy.new()
+  economy.stop(0, 2, "farm", 300)
+  economy.move(10, 20, "farm", "estate", 500)
+  economy.move(20, 120, "estate", "group", 500)
+  economy.start(0, 1, "estate", 600)
+  economy.start(1, 2, "group", 600)
+  expect economy.findings() == ["estate>group renaming 100", "farm>estate merger 10"]
+  expect recalled(economy) == ["w0"]
+}
+
+test "a job that was transferred away lasted until then, so an older off-season doesn't count" {
+  var economy = Economy.new()
+  economy.start(0, 50, "farm", 0)
+  economy.stop(0, 1, "dairy", 150)
+  economy.move(50, 70, "dairy", "farm", 200)
+  economy.move(0, 10, "farm", "shop", 300)
+  economy.move(0, 1, "shop", "farm", 400)
+  expect economy.findings() == ["dairy>farm merger 20", "farm>shop spin_off 10"]
+  expect recalled(economy) == []
+}
+
 type Firm = a | b | c | d
 
 // Recalls don't depend on a group's workers or its evidence.
 fn finding_on(day: Day, from: Firm, to: Firm, verdict: Verdict, evidence: Evidence) -> Finding {
   group = Group { from: from.name, to: to.name, moves: Map() }
   Finding { day, starts: Period { first: day, last: day }, group, verdict, evidence }
+}
+
+test "a job under the old number hasn't ended yet on its last day" (evidence: Evidence) {
+  (last_day, recalls) = each((299, 0), (300, 1))
+  spells = [
+    Spell { worker: "ann", employer: "b", start: :hire(0), end: :stop(100) },
+    Spell { worker: "ann", employer: "a", start: :hire(200), end: :stop(last_day) },
+    Spell { worker: "ann", employer: "b", start: :hire(300), end: :open },
+  ]
+  expect find(spells, [finding_on(300, :a, :b, :merger, evidence)], Criteria {}).size == recalls
 }
 
 type Deals = List<(Firm, Firm, Verdict)> where it.size <= 100

@@ -18,6 +18,27 @@
 - **Does a renewal show that an employer carries on?** We count it as we do a hire. So one renewal
   under the old number, well after a move, keeps its other jobs open, and leaves a group that has too
   few stop notices `unconfirmed`.
+- **Should people who work for both employers count against a merger?** They do, since they can't be
+  seen to move. If 30 of a firm's 100 already work for its buyer, or for another firm that it merges
+  with, the other 70 are `job_changes`. The alternative is to leave those 30 out of `from_jobs`.
+- **Is it a renaming if the old number is plainly still in use?** With enough stop notices it is, so a
+  crew that alternates between a farm and a ski lift is renamed twice a year, and is never hired or
+  recalled. Without them, only a later hire or renewal counts against it, and later stops don't. So 90
+  of 100 staff who take a month's second job can be renamed, and then depart when that ends.
+- **How long must an old number be silent?** Any time will do. In the last `--max-gap` days of the
+  records it always is, so ten people with second jobs at a new firm are then a spin-off. And anyone
+  who's hired under the old number within `--max-gap` days of a takeover gets a one-day job if nothing
+  more is heard, even a whole new staff. The alternative is to ask for some months of silence.
+- **Can jobs that a takeover left behind still move years later?** They can. If 12 of 15 such people
+  later start at one employer together, it's a merger, and not 12 departures and 12 hires.
+- **Should one early mover change a verdict?** Jobs are counted from a group's first move. So if a firm
+  sheds 30 of 100 jobs and merges 20 days later, one person who moved a month ahead makes it
+  `job_changes`. The alternative is to count around the busiest day.
+- **Can contracts at one employer overlap?** We take it that they can't. If the next one starts a day
+  before the last one stops, that stop ends the new one, and its own stop is ignored. Likewise, a
+  one-day contract on a job's last day renews the job, which then stays open.
+- **Do the notices have a placeholder id for unknown workers?** We assume not. It would be treated as
+  one person, which is wrong and slow, and there's no option to leave it out.
 
 ## Rules that must always hold
 1. Each month's opening jobs plus hires minus departures equal its closing jobs, and the next month
@@ -32,7 +53,10 @@
 
 ## Other rules
 Notices
-- One bad row refuses the whole run. Cells are trimmed, ids are case-sensitive, and other columns are ignored.
+- One bad row refuses the whole run. So does a row with more or fewer cells than the header, or two
+  columns with one name.
+- Any Unicode space is trimmed from cells and column names. Ids are case-sensitive, and other columns
+  are ignored.
 - Identical rows count once. Two different rows with a notice's highest revision are refused.
 - Ids are printed as they came, with no escaping for spreadsheet formulas.
 
@@ -40,8 +64,8 @@ Spells
 - A break of up to `--max-gap` days at one employer doesn't end the spell. The start after it is a
   *renewal*, and no repair ends a spell before its latest renewal.
 - A start and a stop on one day renew a job that's open, and are otherwise a one-day job.
-- A start in an open job is ignored if it's within `--max-gap` days of the last one. Otherwise the job
-  ended the day before.
+- A start in an open job is ignored if it's within `--max-gap` days of the spell's start or latest
+  renewal. Otherwise the job ended the day before.
 - A stop in a job that has already stopped is ignored.
 - A stop with no earlier notice ends a job that's older than the records: it's in every earlier
   month's stock, and is never a hire.
@@ -49,9 +73,10 @@ Spells
 Groups
 - The fullest window of moves between two employers is a group, and then the fullest on each side of
   it. A group is dated by its busiest day.
-- Groups are judged by date, and the largest first on one date. A spell is transferred only once, so
-  someone with a job at each of two merging employers has one departure. The moves that a transfer
-  rules out play no part in a later group's window or date.
+- Groups are judged by date, then the largest first, and then by their employers' ids. A spell is
+  transferred only once, so someone with a job at each of two merging employers has one departure.
+- The moves that a transfer rules out play no part in a later group's window or date. A group that this
+  moves to an earlier date is judged next.
 - The new spell has to begin after the old one's start and renewals, and last at least until its
   reported stop.
 - `from_jobs` counts the spells from `--max-gap` days before the eve of the first move until the last
@@ -61,8 +86,7 @@ Groups
   the group's last move, its open jobs end the day before the group's date, or on the day of their
   start or latest renewal if that's later. They all stay open if one of them was transferred to that
   employer on or after the day of the group's first move, since its number is then in use again.
-- An employer's silence counts even at the end of the records, so later notices can change a recent
-  verdict that rests on missing stops.
+- Later notices can change a recent verdict that rests on missing stops.
 
 Months
 - By default they run from the earliest notice's month to the latest's.

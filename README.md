@@ -31,7 +31,7 @@ Give it one or more UTF-8 CSV files with these columns. Rows, columns and files 
 |-|-|
 | `notice` | An id, unique across all employers. A correction has the id of the notice that it corrects. |
 | `revision` | A whole number. Only a notice's highest revision counts. |
-| `kind` | `start`, `stop`, or `cancel` to withdraw the notice, which needs no more cells. |
+| `kind` | `start`, `stop`, or `cancel` to withdraw the notice, in which case the cells below may be blank. |
 | `worker`, `employer` | Any ids. |
 | `date` | The job's first or last day, as YYYY-MM-DD. |
 
@@ -48,7 +48,7 @@ or a file that can't be read or written.
   ending with no stop notice is `inferred_from_transfer`, `inferred_from_restart` (the worker started
   there again) or `inferred_from_closure` (the employer's number was given up).
 - **`groups`**: each large group, its kind, and the numbers that decided it.
-- **`ignored`**: repeated starts and stops, which fit no spell. The other commands warn if there are any.
+- **`ignored`**: repeated starts and stops, which change no spell. The other commands warn if there are any.
 
 ## How groups are judged
 A large group is at least 10 workers (`--min-group`, never below 6) from one employer who start at
@@ -74,7 +74,7 @@ employer, or to one that it was renamed or merged into meanwhile. NOTES.md has t
   each worker's old spell ends the day before the new one begins, with no departure and no hire.
   There are no other transfers, and they number exactly the `workers` of those groups. Finding the
   groups is only tested.
-- Only groups of at least six different workers are linked.
+- Only groups of at least six different workers, who all start within `--window` days, are linked.
 - A group is only classed as a reorganization if it's more than half of the jobs that were counted at
   one of its employers, and of the old one's for a renaming or a merger. Counting those is only tested.
 - Of the rows that were read, just each notice's highest revision counts, in whatever order they came,
@@ -84,19 +84,23 @@ employer, or to one that it was renamed or merged into meanwhile. NOTES.md has t
   that employer, or is such a spell's reported stop. That only repeats are ignored is only tested.
 - A spell's first day comes from a start notice, and its reported stop from a stop notice. An ending
   with no reported stop is marked as inferred. The days of inferred closures and restarts are only tested.
+- A job is only `inferred_from_closure` at an employer that was renamed or merged into another, and not
+  if it was transferred there once that had begun. That the employer then fell silent is only tested.
 
 The proofs stop at the values that the tables are written from. Passing those from one step of main to
 the next, and printing them, are only tested, except that the months' rows are proved to balance and
 carry over as they're handed to the printer.
 
-**Checked on every run:** the spells have no transfers before the groups are judged, which the proofs
-about transfers rely on, and only a hire is marked as a recall.
+**Checked on every run:** the spells have no transfers or closures before the groups are judged, which
+the proofs about those rely on, and only a hire is marked as a recall.
 
-**Only tested,** besides the above: which breaks are bridged, choosing a group's kind, recognizing
+**Only tested,** besides the above: which breaks are bridged, a group's date and kind, recognizing
 recalls, and which months are reported. Generated economies test that renumbering an employer changes
-no figure, and that the order of notices changes no history, group or ignored notice. test/economy.py
-checks the built program against ten simulated years whose truth is known. It hasn't been tried on real
-notices.
+no figure, that every recall follows a real absence, and that the order of notices changes no history,
+group or ignored notice. test/economy.py checks the built program against ten simulated years whose
+truth is known. It hasn't been tried on real notices.
 
-Everything is held in memory: 11 million rows took 24 seconds and 3.3 GB. Time grows with the square of
-one worker's spells, so an id that stands for "unknown" in 30,000 jobs adds 5 seconds.
+Everything is held in memory: 3.9 million rows took 6 seconds and 1.2 GB. Time grows with the square of
+one worker's spells, so an id that stands for "unknown" adds 6 seconds in 30,000 jobs, and 77 in 100,000.
+Each group also takes a pass over the later moves between its two employers, which only shows if there
+are thousands of groups between the same two.

@@ -153,3 +153,62 @@ test "the example in README.md, which has inferred endings" with scenarios {
     ]
   })
 }
+
+// A kind of notice, the first and last numbers of the workers who get it, its employer and its
+// date.
+type Filing = (Text, Int, Int, Text, Text)
+
+// Runs a command on these notices, and returns the rows below the header. Nothing may go wrong.
+fn rows_of(command: Str, filings: [Filing]) -> List<Text> {
+  var text = copy header
+  for at, (kind, first, last, employer, date) in filings {
+    for number in first..=last {
+      text.add("n{at}-{number},0,{kind},w{number.zero_pad(2)},{employer},{date}\n")
+    }
+  }
+
+  write_file("filed", text)
+  result = run_command("{command} filed")
+  expect result.exit_code == 0
+  result.stdout.lines()[1..].map(line => copy line)
+}
+
+test "a firm is merged into its buyer, though a third of its staff work there already"
+    with scenarios {
+  with_tool(() => {
+    expect rows_of("groups", [
+      ("start", 1, 15, "A", "2020-01-01"),
+      ("start", 11, 30, "B", "2020-01-01"),
+      ("stop", 1, 15, "A", "2024-03-31"),
+      ("start", 1, 10, "B", "2024-04-01"),
+    ]) == ["2024-04-01,A,B,merger,10,10,10,30,20"]
+  })
+}
+
+test "two firms that share staff merge under a new number, with no hires" with scenarios {
+  with_tool(() => {
+    expect rows_of("months --from 2024-03", [
+      ("start", 1, 15, "A", "2020-01-01"),
+      ("start", 11, 30, "B", "2020-01-01"),
+      ("stop", 1, 15, "A", "2024-03-31"),
+      ("stop", 11, 30, "B", "2024-03-31"),
+      ("start", 1, 30, "N", "2024-04-01"),
+    ]) == ["2024-03,35,0,5,30,0", "2024-04,30,0,0,30,0"]
+  })
+}
+
+test "a shared job counts if it stops late or never, or its worker leaves the buyer"
+    with scenarios {
+  with_tool(() => {
+    expect rows_of("groups", [
+      ("start", 1, 14, "A", "2020-01-01"),
+      ("start", 11, 30, "B", "2020-01-01"),
+      ("stop", 1, 10, "A", "2024-03-31"),
+      ("start", 1, 10, "B", "2024-04-01"),
+      ("stop", 11, 11, "A", "2024-04-15"),
+      ("stop", 12, 12, "A", "2024-04-16"),
+      ("stop", 14, 14, "A", "2024-03-31"),
+      ("stop", 14, 14, "B", "2024-03-31"),
+    ]) == ["2024-04-01,A,B,job_changes,10,10,13,29,20"]
+  })
+}

@@ -378,3 +378,26 @@ test "a worker's stop notice from the old employer counts, whatever other job en
   economy.start(0, 12, "C", 500)
   expect economy.findings() == ["A>C renaming 12"]
 }
+
+test "staff who work for the buyer already don't hide a merger, and each loses one job" {
+  var economy = two_firms()
+  economy.start(70, 100, "B", 0)
+  economy.stop(0, 100, "A", 499)
+  economy.start(0, 70, "B", 500)
+  expect economy.findings() == ["A>B merger 70"]
+  expect economy.flows() == (0, 30)
+}
+
+test "a job that has already been transferred is left out only if it has a stop notice" {
+  (stops, source_jobs) = each((10, 32), (12, 30))
+  var economy = Economy.new()
+  economy.start(0, 42, "A", 0)
+  economy.start(0, 12, "B", 0)
+
+  // The transfer stretches these jobs to day 485, which is the first that the next group counts.
+  economy.stop(0, stops, "A", 471)
+  economy.start(0, 12, "C", 486)
+  economy.move(12, 42, "A", "B", 500)
+  expect economy.findings() == ["A>C spin_off 12", "A>B merger 30"]
+  expect economy.repaired().findings[1].evidence.source_jobs == source_jobs
+}

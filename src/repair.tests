@@ -3,6 +3,7 @@ import random
 import ./calendar { Day, Period, earliest_day, latest_day }
 import ./counts { Counts }
 import ./economy { Economy }
+import ./notices { Kind }
 import ./spells { Spell }
 
 type Firm = a | b | c
@@ -249,4 +250,61 @@ fn Crowd.daily_counts(self, is_renumbered: Bool) -> List<Counts> {
 
 test "renumbering changes no figure, whatever jobs the staff have open elsewhere" (crowd: Crowd) {
   expect crowd.daily_counts(is_renumbered: true) == crowd.daily_counts(is_renumbered: false)
+}
+
+type Headcount = Int where 0 <= it <= 20
+type Slack = Int where -14 <= it <= 14
+
+// A is bought by B. Those who work at both just stop at A, each on a day of their own.
+test "however many staff a buyer shares, a large group is a merger and a handful links nothing" (
+  movers: Headcount,
+  shared_stops: List<Slack>,
+) {
+  var economy = Economy.new()
+  economy.start(0, movers, "A", 0)
+  economy.move(0, movers, "A", "B", 500)
+  economy.start(30, 50, "B", 0)
+  for at, slack in shared_stops {
+    for firm in ["A", "B"] { economy.start(100 + at, 101 + at, firm, 0) }
+    economy.stop(100 + at, 101 + at, "A", 500 + slack)
+  }
+
+  if movers >= 10 {
+    expect economy.findings() == ["A>B merger {movers}"]
+    expect economy.flows() == (0, shared_stops.size)
+  } else {
+    expect economy.findings() == []
+    expect economy.flows() == (movers, movers + shared_stops.size)
+  }
+}
+
+type Bystander = Int where 20 <= it <= 22
+
+// Twenty people move from a to b on days 7 and 8. Three others have any notices around then.
+test "the old employer's jobs are counted, but for those that end as their worker is at the new one" (
+  events: List<(Kind, Bystander, Firm, Soon)>,
+) {
+  var economy = Economy.new()
+  economy.move(0, 10, "a", "b", 7)
+  economy.move(10, 20, "a", "b", 8)
+  for (kind, worker, firm, day) in events { economy.file(kind, worker, worker + 1, firm.name, day) }
+  spells = pairing.pair(economy.notices, tight.max_gap).spells
+  Finding { starts, group, evidence, .. } = repair(economy.notices, tight).findings[0]
+
+  var source_jobs = 0
+  for at, spell in spells {
+    is_in_group = group.moves.any((_, move) => move.leaving == at)
+    has_stopped = spell.end is :stop(day) and day <= starts.last + tight.max_gap
+    is_at_target = spells.any(
+      other => other.worker == spell.worker and other.employer == "b" and other.covers(starts.last)
+    )
+    if spell.employer == "a"
+        and spell.enters() <= starts.last
+        and spell.leaves() >= starts.first - 1 - tight.max_gap
+        and (is_in_group or not has_stopped or not is_at_target) {
+      source_jobs += 1
+    }
+  }
+
+  expect evidence.source_jobs == source_jobs
 }

@@ -18,9 +18,6 @@
 - **Does a renewal show that an employer carries on?** We count it as we do a hire. So one renewal
   under the old number, well after a move, keeps its other jobs open, and leaves a group that has too
   few stop notices `unconfirmed`.
-- **Should people who work for both employers count against a merger?** They do, since they can't be
-  seen to move. If 30 of a firm's 100 already work for its buyer, or for another firm that it merges
-  with, the other 70 are `job_changes`. The alternative is to leave those 30 out of `from_jobs`.
 - **Is it a renaming if the old number is plainly still in use?** With enough stop notices it is, so a
   crew that alternates between a farm and a ski lift is renamed twice a year, and is never hired or
   recalled. Without them, only a later hire or renewal counts against it, and later stops don't. So 90
@@ -44,7 +41,8 @@
 1. Each month's opening jobs plus hires minus departures equal its closing jobs, and the next month
    opens with those.
 2. A transfer that's recognized as a reorganization creates no hire and no departure.
-3. A handful of workers moving together never links two employers.
+3. A handful of workers moving together never links two employers, however many of their staff the
+   two share.
 4. Only the latest revision of a notice counts, and the order of rows and files changes no figure.
 5. Nobody's job is counted twice: a worker's spells at one employer never overlap, and nor do the
    spells of one job.
@@ -81,6 +79,9 @@ Groups
   reported stop.
 - `from_jobs` counts the spells from `--max-gap` days before the eve of the first move until the last
   move. `to_jobs` counts those from the first move until `--max-gap` days after the last.
+- `from_jobs` leaves out a job that isn't in the group if its reported stop is at most `--max-gap` days
+  after the last move, and its worker has a job at the new employer on the day of that move. Such a job
+  is still a departure, unless another group transfers it.
 - A transfer moves the old spell's last day to the day before the new one's first.
 - If a renamed or merged employer has no start, renewal or ending more than `--max-gap` days after
   the group's last move, its open jobs end the day before the group's date, or on the day of their

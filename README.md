@@ -54,6 +54,8 @@ or a file that can't be read or written.
 A large group is at least 10 workers (`--min-group`, never below 6) from one employer who start at
 another within 31 days of each other (`--window`). Each has a stop notice within 14 days of the move
 (`--max-gap`), or none. The group is an employer's workforce if it holds 80% of its jobs (`--min-share`).
+The old employer's jobs leave out those of shared staff, which stop while the worker is at the new one
+already. Each is a departure, since two jobs became one.
 
 | Kind | When | Links the employers |
 |-|-|-|

@@ -103,8 +103,9 @@ pub fn Agenda.new(spells: [Spell], criteria: Criteria) -> Agenda {
   agenda
 }
 
-pub fn Agenda.employers(self) -> List<Text> {
-  @routes.unordered().flat_map(route => [copy route.from, copy route.to])
+// The old and new employers of the clusters that are still to be judged.
+pub fn Agenda.employers(self) -> List<(Text, Text)> {
+  @routes.unordered().map(route => (copy route.from, copy route.to))
 }
 
 // Takes the earliest cluster, or the largest of those. Its moves are all still possible in

@@ -4,6 +4,7 @@ import ./clusters { Agenda, Cluster, are_together, busiest_day, can_continue, is
 import ./criteria { Criteria }
 import ./history { Group, History, Move, can_transfer, is_linked, keeps_notices, transfer_count }
 import ./payroll { Payroll }
+import ./shared_staff { SharedStaff }
 import ./spells { Spell }
 import ./verdicts { Evidence, Verdict }
 
@@ -73,7 +74,9 @@ pub fn recognize(edit history: History, criteria: Criteria) -> List<Finding> {
   claim closes_only_jobs_left_behind(history.spells, result)
 
   var agenda = Agenda.new(history.spells, criteria)
-  var payrolls = payrolls_of(history, agenda.employers()), findings = List<Finding>()
+  routes = agenda.employers()
+  shared_staff = SharedStaff.new(history.spells, routes)
+  var payrolls = payrolls_of(history, routes), findings = List<Finding>()
   while agenda.next(history.spells, criteria) is some(cluster) {
     invariant agenda.is_about(history.spells, criteria.window)
     invariant keeps_notices(old history.spells, history.spells)
@@ -84,7 +87,7 @@ pub fn recognize(edit history: History, criteria: Criteria) -> List<Finding> {
 
     group = first_moves(history, cluster, criteria)
     starts = Period.around(group.moves.map((_, move) => move.day)) else panic("a cluster has moves")
-    evidence = weigh(group, starts, history, payrolls, criteria)
+    evidence = weigh(group, starts, history, payrolls, shared_staff, criteria)
     verdict = verdicts.classify(evidence, criteria) else continue
     if verdict.is_reorganization {
       edit source = payrolls[group.from]
@@ -163,7 +166,8 @@ fn latest_arrivals(spells: [Spell]) -> Map<Text, Day> {
   arrivals
 }
 
-fn payrolls_of(history: History, employers: [Text]) -> Map<Text, Payroll> {
+fn payrolls_of(history: History, routes: [(Text, Text)]) -> Map<Text, Payroll> {
+  employers = routes.flat_map(((from, to)) => [copy from, copy to])
   var payrolls = Map.of(employers, employer => (copy employer, Payroll.new()))
   for spell in history.spells {
     if edit payrolls.get(spell.employer) is some(payroll) { payroll.add(spell) }
@@ -199,9 +203,11 @@ fn weigh(
   starts: Period,
   history: History,
   payrolls: Map<Text, Payroll>,
+  shared_staff: SharedStaff,
   criteria: Criteria,
 ) -> Evidence {
   Period { first, last } = starts
+  since = first - 1 - criteria.max_gap
 
   // Jobs are counted over a stretch of days. On any one day, the last few to leave a firm that's
   // closing, or the first few to join one that's opening, could pass for its whole workforce.
@@ -211,7 +217,8 @@ fn weigh(
     stops_elsewhere: group.moves.count(
       (_, move) => has_only_another_stop(history.spells, move, criteria.max_gap)
     ),
-    source_jobs: payrolls[group.from].jobs_during(first - 1 - criteria.max_gap, last),
+    source_jobs: payrolls[group.from].jobs_during(since, last)
+      - shared_staff.jobs_ending(history.spells, group, since, last, criteria.max_gap),
     target_jobs: payrolls[group.to].jobs_during(first, last + criteria.max_gap),
     target_jobs_before: payrolls[group.to].jobs_during(first - 1, first - 1),
     source_hires_again: payrolls[group.from].has_start_after(last + criteria.max_gap),

@@ -13,10 +13,12 @@ pub table Verdict | is_reorganization: Bool | is_takeover: Bool {
 
 pub data Evidence {
   workers: Size,
-  reported_stops: Size,  // How many of them have a stop notice from the old employer.
+  reported_stops: Size,   // How many of them have a stop notice from the old employer.
   stops_elsewhere: Size,  // How many of the rest have one from another, that fits the same move.
-  source_jobs: Size,  // At the old employer around the time of the move, with the group's own.
-  target_jobs: Size,  // The same, at the new employer.
+  // At the old employer around the time of the move, with the group's own, but not those that stop
+  // while their workers are at the new one already.
+  source_jobs: Size,
+  target_jobs: Size,  // At the new employer around the time of the move, with the group's own.
   target_jobs_before: Size,  // At the new employer the day before the first of the group starts.
   source_hires_again: Bool,  // Renewing a job counts too.
 }

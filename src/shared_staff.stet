@@ -1,0 +1,79 @@
+// People who already work for a group's new employer can't be seen to move there. Their jobs at the
+// old one just stop.
+import ./calendar { Days }
+import ./history { Group }
+import ./spells { Spell }
+
+// By old employer and then new one, the stops at the old one of those who ever work for both, in
+// order of day. An employer may lose many groups, and this spares each a pass over all its stops.
+pub type SharedStaff { stops: Map<Text, Map<Text, List<Stop>>> }
+
+// The day of a stop notice, and the position of its spell.
+type Stop { day: Int, at: Size }
+
+// `spells` is in order of worker, and each of `routes` is an old employer and a new one.
+pub fn SharedStaff.new(spells: [Spell], routes: [(Text, Text)]) -> SharedStaff {
+  var stops = Map<Text, Map<Text, List<Stop>>>()
+  for (from, to) in routes { stops.get_or_insert(from, Map())[to] = [] }
+
+  var offset = 0
+  for career in spells.chunks_by(spell => spell.worker[..]) {
+    var employers = career.map(spell => spell.employer[..])
+    employers.sort()
+    employers.dedup()
+    for at, spell in career {
+      day = spell.reported_stop() else continue
+      edit by_target = stops.get(spell.employer) else continue
+      for to in employers {
+        if edit by_target.get(to) is some(found) { found.push(Stop { day, at: offset + at }) }
+      }
+    }
+
+    offset += career.size
+  }
+
+  for _, edit by_target in stops {
+    for _, edit found in by_target { found.sort_by_int(stop => stop.day) }
+  }
+
+  SharedStaff { stops }
+}
+
+// Counts the old employer's spells that include a day from `first` to `last`, the day of the
+// group's last move, but aren't the group's. Each has a stop notice within `max_gap` days after
+// `last`, or earlier, and its worker is at the new employer on that day.
+pub fn SharedStaff.jobs_ending(
+  self,
+  spells: [Spell],
+  group: Group,
+  first: Int,
+  last: Int,
+  max_gap: Days,
+) -> Size {
+  stops = @stops[group.from][group.to]
+
+  // A transfer can stretch a spell by up to `max_gap` days past its stop notice.
+  from = stops.partition_point(stop => stop.day < first - max_gap)
+  until = stops.partition_point(stop => stop.day <= last + max_gap)
+  stops[from..until].count(stop => {
+    spell = spells[stop.at]
+    group.moves.get(spell.worker)?.leaving != stop.at
+      and has_day_in(spell, first, last)
+      and is_also_at(spells, stop.at, group.to, last)
+  })
+}
+
+fn has_day_in(spell: Spell, first: Int, last: Int) -> Bool {
+  spell.enters() <= last and first <= (spell.last_day() else first)
+}
+
+// Whether the worker of the spell at this position has a job at `employer` on `day`.
+fn is_also_at(spells: [Spell], at: Size, employer: Str, day: Int) -> Bool {
+  worker = spells[at].worker
+  for spell in spells[spells.partition_point(spell => spell.worker < worker)..] {
+    if spell.worker != worker { break }
+    if spell.employer == employer and has_day_in(spell, day, day) { return true }
+  }
+
+  false
+}

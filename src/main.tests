@@ -212,3 +212,49 @@ test "a shared job counts if it stops late or never, or its worker leaves the bu
     ]) == ["2024-04-01,A,B,job_changes,10,10,13,29,20"]
   })
 }
+
+test "second jobs are no renaming if the first employer later files a stop" with scenarios {
+  with_tool(() => {
+    expect rows_of("months --from 2024-06", [
+      ("start", 1, 12, "A", "2020-01-01"),
+      ("start", 1, 10, "F", "2024-06-01"),
+      ("stop", 1, 10, "F", "2024-06-30"),
+      ("stop", 12, 12, "A", "2024-06-16"),
+    ]) == ["2024-06,12,10,11,11,0"]
+  })
+}
+
+test "a renaming stands if the later stop is ignored, and just half the jobs are brief"
+    with scenarios {
+  with_tool(() => {
+    expect rows_of("groups", [
+      ("start", 1, 12, "A", "2020-01-01"),
+      ("start", 1, 10, "N", "2024-06-01"),
+      ("stop", 12, 12, "A", "2024-06-15"),
+      ("stop", 12, 12, "A", "2024-09-30"),
+      ("stop", 1, 5, "N", "2024-06-15"),
+      ("stop", 6, 6, "N", "2024-06-16"),
+    ]) == ["2024-06-01,A,N,renaming,10,0,12,10,0"]
+  })
+}
+
+test "a quiet firm isn't renamed when all its staff work one election day" with scenarios {
+  with_tool(() => {
+    expect rows_of("groups", [
+      ("start", 1, 12, "A", "2020-01-01"),
+      ("start", 1, 12, "poll", "2024-06-09"),
+      ("stop", 1, 12, "poll", "2024-06-09"),
+    ]) == ["2024-06-09,A,poll,unconfirmed,12,0,12,12,0"]
+  })
+}
+
+test "a staff that only passes through a number is linked, with no stop notices" with scenarios {
+  with_tool(() => {
+    expect rows_of("groups", [
+      ("start", 1, 12, "A", "2020-01-01"),
+      ("start", 1, 12, "B", "2024-06-01"),
+      ("stop", 1, 12, "B", "2024-06-07"),
+      ("start", 1, 12, "C", "2024-06-08"),
+    ]) == ["2024-06-01,A,B,renaming,12,0,12,12,0", "2024-06-08,B,C,renaming,12,12,12,12,0"]
+  })
+}

@@ -401,3 +401,45 @@ test "a job that has already been transferred is left out only if it has a stop 
   expect economy.findings() == ["A>C spin_off 12", "A>B merger 30"]
   expect economy.repaired().findings[1].evidence.source_jobs == source_jobs
 }
+
+test "staff who take second jobs together link nothing, while their employer goes on filing stops" {
+  var economy = two_firms()
+  economy.start(0, 90, "camp", 500)
+  economy.stop(0, 90, "camp", 530)
+  economy.stop(95, 100, "A", 700)
+  expect economy.findings() == ["A>camp unconfirmed 90"]
+  expect economy.ends_at("A")[..90] == List.filled(90, End.open)
+}
+
+test "a later stop notice counts, even if a transfer has ended its job sooner" {
+  (day, kind) = each((514, "spin_off"), (515, "unconfirmed"))
+  var economy = two_firms()
+  economy.start(0, 30, "C", 500)
+  economy.start(30, 59, "D", 499)
+  economy.stop(30, 59, "A", 498)
+  economy.start(59, 60, "D", 505)
+  economy.stop(59, 60, "A", day)
+  expect economy.findings() == ["A>D spin_off 30", "A>C {kind} 30"]
+}
+
+test "enough stop notices confirm a renaming, however soon the new jobs end" {
+  (stops, kind) = each((9, "unconfirmed"), (10, "renaming"))
+  var economy = Economy.new()
+  economy.start(0, 12, "A", 0)
+  economy.stop(0, stops, "A", 499)
+  economy.start(0, 12, "B", 500)
+  economy.stop(0, 12, "B", 514)
+  expect economy.findings() == ["A>B {kind} 12"]
+}
+
+test "a brief job that has been transferred on already is no second job" {
+  var economy = Economy.new()
+  economy.start(0, 12, "A", 0)
+  economy.start(0, 4, "Z", 500)
+  economy.start(4, 7, "Z", 501)
+  economy.start(7, 12, "Z", 504)
+  economy.move(0, 7, "Z", "C", 503)
+  economy.move(7, 12, "Z", "C", 507)
+  expect economy.findings() == ["A>C unconfirmed 12", "Z>C renaming 12", "A>Z renaming 12"]
+  expect economy.flows() == (0, 0)
+}

@@ -50,6 +50,15 @@ pub spec fn links_only_workforces(findings: [Finding], window: Int) -> Bool {
   }
 }
 
+pub spec fn Finding.links_on_few_stops(self, criteria: Criteria) -> Bool {
+  @should_link() and @evidence.reported_stops < criteria.min_group
+}
+
+// The day is more than `max_gap` days after each of the group's moves.
+pub spec fn Finding.is_over_by(self, day: Int, max_gap: Days) -> Bool {
+  every _, move in @group.moves { day > move.day + max_gap }
+}
+
 // A job only ends with its employer's number if a renaming or a merger left it behind. One that was
 // transferred in once that had begun wasn't left behind.
 pub spec fn closes_only_jobs_left_behind(spells: [Spell], findings: [Finding]) -> Bool {

@@ -31,6 +31,17 @@ pub fn repair(take notices: List<Notice>, criteria: Criteria) -> Repaired {
   claim links_only_workforces(result.findings, criteria.window)
   claim closes_only_jobs_left_behind(result.history.spells, result.findings)
 
+  // An employer that's still starting or stopping jobs is never linked on too few stop notices.
+  claim every finding in result.findings {
+    if finding.links_on_few_stops(criteria) {
+      every notice in old notices {
+        notice.employer != finding.group.from
+          or not finding.is_over_by(notice.day, criteria.max_gap)
+          or any ignored in result.ignored { ignored.notice == notice }
+      }
+    }
+  }
+
   Paired { spells, ignored } = pairing.pair(notices, criteria.max_gap)
   var history = History.new(spells, criteria.max_gap)
   spec unrepaired = history.spells

@@ -4,7 +4,7 @@ import ./calendar { Day, Period, earliest_day, latest_day }
 import ./counts { Counts }
 import ./economy { Economy }
 import ./notices { Kind }
-import ./spells { Spell }
+import ./spells { End, Spell }
 
 type Firm = a | b | c
 type Worker = Int where 0 <= it <= 11
@@ -307,4 +307,34 @@ test "the old employer's jobs are counted, but for those that end as their worke
   }
 
   expect evidence.source_jobs == source_jobs
+}
+
+type Brief = Int where 0 <= it <= 3
+type Sequel = nothing | new_job(days_later: Stagger) | same_job_again
+
+// The staff of a silent firm all start at b, with no stop notices. Each stops there within days.
+test "a silent firm's jobs go on, if most of the new ones end at once and lead nowhere" (
+  stays: [(Brief, Sequel); 6],
+) {
+  var economy = Economy.new(), second_jobs = 0
+  economy.start(0, 6, "a", 0)
+  economy.start(0, 6, "b", 100)
+  for worker, (length, sequel) in stays {
+    last = 100 + length
+    economy.stop(worker, worker + 1, "b", last)
+    match sequel {
+      :nothing => {}
+      :new_job(days_later) => economy.start(worker, worker + 1, "c{worker}", last + 1 + days_later)
+      :same_job_again => economy.start(worker, worker + 1, "b", 110)
+    }
+
+    moves_on = sequel is :new_job(days_later) and days_later <= tight.max_gap
+    if length <= tight.max_gap and not moves_on { second_jobs += 1 }
+  }
+
+  for spell in repair(economy.notices, tight).history.spells {
+    if spell.employer == "a" {
+      expect spell.end == if second_jobs > 3 { End.open } else { End.transfer(99, none) }
+    }
+  }
 }

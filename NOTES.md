@@ -20,8 +20,7 @@
   few stop notices `unconfirmed`.
 - **Is it a renaming if the old number is plainly still in use?** With enough stop notices it is, so a
   crew that alternates between a farm and a ski lift is renamed twice a year, and is never hired or
-  recalled. Without them, only a later hire or renewal counts against it, and later stops don't. So 90
-  of 100 staff who take a month's second job can be renamed, and then depart when that ends.
+  recalled.
 - **How long must an old number be silent?** Any time will do. In the last `--max-gap` days of the
   records it always is, so ten people with second jobs at a new firm are then a spin-off. And anyone
   who's hired under the old number within `--max-gap` days of a takeover gets a one-day job if nothing
@@ -48,6 +47,8 @@
    spells of one job.
 6. A notice that fits no repaired spell is listed, and an ending that no notice gives is marked as
    inferred. A notice fits if it's dated within the spell, or is its reported stop.
+7. A group with fewer than `--min-group` stop notices never links two employers if the old one is still
+   starting or stopping jobs more than `--max-gap` days after the group's last move.
 
 ## Other rules
 Notices
@@ -82,6 +83,8 @@ Groups
 - `from_jobs` leaves out a job that isn't in the group if its reported stop is at most `--max-gap` days
   after the last move, and its worker has a job at the new employer on the day of that move. Such a job
   is still a departure, unless another group transfers it.
+- A brief job is followed by a move if its worker starts at any other employer, even the group's old
+  one, in a way that could continue it. That move needn't be a group's.
 - A transfer moves the old spell's last day to the day before the new one's first.
 - If a renamed or merged employer has no start, renewal or ending more than `--max-gap` days after
   the group's last move, its open jobs end the day before the group's date, or on the day of their

@@ -63,7 +63,14 @@ already. Each is a departure, since two jobs became one.
 | `merger` | It's the old employer's workforce, and isn't a renaming. | yes |
 | `spin_off` | It's only the new employer's workforce. | yes |
 | `job_changes` | It's the workforce of neither. | no |
-| `unconfirmed` | Fewer than `--min-group` have stop notices, and either the old employer later hires someone or renews a job, or most of the group have a stop notice from another employer instead. So these may be second jobs. This overrides the others. | no |
+| `unconfirmed` | Fewer than `--min-group` have stop notices, and there's a sign that these are second jobs. This overrides the others. | no |
+
+Any one of these is such a sign:
+- The old employer starts, renews or stops a job more than `--max-gap` days after the group's last
+  move. Ignored notices don't count.
+- More than half of the group have a stop notice from another employer instead.
+- More than half of the new jobs are brief: they stop at most `--max-gap` days after their first day,
+  and no move to another employer follows. So a staff that only passes through a number is still linked.
 
 A recall is a return after 60 to 400 days (`--min-off-season`, `--max-off-season`) to the same
 employer, or to one that it was renamed or merged into meanwhile. NOTES.md has the finer rules.
@@ -79,6 +86,9 @@ employer, or to one that it was renamed or merged into meanwhile. NOTES.md has t
 - Only groups of at least six different workers, who all start within `--window` days, are linked.
 - A group is only classed as a reorganization if it's more than half of the jobs that were counted at
   one of its employers, and of the old one's for a renaming or a merger. Counting those is only tested.
+- A group with fewer than `--min-group` stop notices is never linked if its old employer has any notice,
+  other than an ignored one, more than `--max-gap` days after the group's last move. Counting the group's
+  stop notices is only tested, and so are the other signs of second jobs.
 - Of the rows that were read, just each notice's highest revision counts, in whatever order they came,
   and two different rows with that revision are refused. Reading the rows is only tested.
 - A worker's spells at one employer never overlap, and nor do those with the same job number.

@@ -59,6 +59,22 @@ pub spec fn Finding.is_over_by(self, day: Int, max_gap: Days) -> Bool {
   every _, move in @group.moves { day > move.day + max_gap }
 }
 
+// If a group is linked on too few stop notices, its old employer had nothing more to say after it.
+pub spec fn links_no_busy_employer(
+  spells: [Spell],
+  findings: [Finding],
+  criteria: Criteria,
+) -> Bool {
+  every finding in findings {
+    if finding.links_on_few_stops(criteria) {
+      every spell in spells {
+        spell.employer != finding.group.from
+          or not finding.is_over_by(spell.latest_notice(), criteria.max_gap)
+      }
+    }
+  }
+}
+
 // A job only ends with its employer's number if a renaming or a merger left it behind. One that was
 // transferred in once that had begun wasn't left behind.
 pub spec fn closes_only_jobs_left_behind(spells: [Spell], findings: [Finding]) -> Bool {
@@ -80,6 +96,7 @@ pub fn recognize(edit history: History, criteria: Criteria) -> List<Finding> {
   claim links_every_reorganization(history.spells, result)
   claim links_nothing_else(history.spells, result)
   claim links_only_workforces(result, criteria.window)
+  claim links_no_busy_employer(old history.spells, result, criteria)
   claim closes_only_jobs_left_behind(history.spells, result)
 
   var agenda = Agenda.new(history.spells, criteria)
@@ -92,6 +109,8 @@ pub fn recognize(edit history: History, criteria: Criteria) -> List<Finding> {
     invariant links_every_reorganization(history.spells, findings)
     invariant links_nothing_else(history.spells, findings)
     invariant links_only_workforces(findings, criteria.window)
+    invariant links_no_busy_employer(old history.spells, findings, criteria)
+    invariant have_every_notice(payrolls, old history.spells)
     invariant closes_only_jobs_left_behind(history.spells, [])
 
     group = first_moves(history, cluster, criteria)
@@ -141,10 +160,11 @@ fn closures(
   for finding in findings {
     from = finding.group.from
     is_reused = arrivals.get(from) is some(day) and day >= finding.starts.first
+    limit = finding.starts.last + criteria.max_gap
     if finding.verdict.is_takeover
         and not is_reused
-        and not finding.evidence.source_hires_again
-        and not payrolls[from].has_end_after(finding.starts.last + criteria.max_gap) {
+        and not payrolls[from].has_start_after(limit)
+        and not payrolls[from].has_end_after(limit) {
       last_days[from] = finding.day - 1
     }
   }
@@ -175,7 +195,16 @@ fn latest_arrivals(spells: [Spell]) -> Map<Text, Day> {
   arrivals
 }
 
+spec fn have_every_notice(payrolls: Map<Text, Payroll>, spells: [Spell]) -> Bool {
+  every spell in spells {
+    payrolls.get(spell.employer) is not some(payroll)
+      or spell.latest_notice() <= payroll.latest_notice
+  }
+}
+
 fn payrolls_of(history: History, routes: [(Text, Text)]) -> Map<Text, Payroll> {
+  claim have_every_notice(result, history.spells)
+
   employers = routes.flat_map(((from, to)) => [copy from, copy to])
   var payrolls = Map.of(employers, employer => (copy employer, Payroll.new()))
   for spell in history.spells {
@@ -226,11 +255,14 @@ fn weigh(
     stops_elsewhere: group.moves.count(
       (_, move) => has_only_another_stop(history.spells, move, criteria.max_gap)
     ),
+    brief_jobs: group.moves.count(
+      (_, move) => is_brief_job(history.spells, move.joining, criteria.max_gap)
+    ),
     source_jobs: payrolls[group.from].jobs_during(since, last)
       - shared_staff.jobs_ending(history.spells, group, since, last, criteria.max_gap),
     target_jobs: payrolls[group.to].jobs_during(first, last + criteria.max_gap),
     target_jobs_before: payrolls[group.to].jobs_during(first - 1, first - 1),
-    source_hires_again: payrolls[group.from].has_start_after(last + criteria.max_gap),
+    source_carries_on: payrolls[group.from].has_notice_after(last + criteria.max_gap),
   }
 }
 
@@ -244,4 +276,18 @@ fn has_only_another_stop(spells: [Spell], move: Move, max_gap: Days) -> Bool {
   }
 
   false
+}
+
+// Whether the spell stops within `max_gap` days, and its worker doesn't move on from it. One that
+// has been transferred already doesn't end in a stop.
+fn is_brief_job(spells: [Spell], at: Size, max_gap: Days) -> Bool {
+  spell = spells[at]
+  :stop(last_day) = spell.end else return false
+  if last_day - spell.enters() > max_gap { return false }
+  for later in spells[at + 1..] {
+    if later.worker != spell.worker { break }
+    if can_continue(spell, later, max_gap) { return false }
+  }
+
+  true
 }

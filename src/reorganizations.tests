@@ -134,6 +134,7 @@ test "enough stop notices confirm a spin-off for the workers who have none" {
 test "jobs that left with no stop notice don't count as staff in a later move" {
   var economy = two_firms()
   economy.start(0, 50, "C", 500)
+  economy.stop(0, 10, "A", 499)
   economy.move(50, 100, "A", "B", 900)
   expect economy.findings() == ["A>C spin_off 50", "A>B merger 50"]
 }
@@ -315,13 +316,15 @@ test "a number that a staff only passes through is given up" {
   expect economy.ends_at("B").last() == :inferred_from_closure(509)
 }
 
-// Half of A is spun off with no stop notices, and that half joins D on day 900.
+// Sixty of A's 110 workers are spun off, 50 of them with no stop notices. They join D on day 900.
 fn spun_off_and_merged() -> Economy {
   var economy = Economy.new()
-  economy.start(0, 100, "A", 0)
+  economy.start(0, 110, "A", 0)
   economy.start(200, 300, "D", 0)
   economy.start(0, 50, "C", 500)
+  economy.move(100, 110, "A", "C", 500)
   economy.move(0, 50, "C", "D", 900)
+  economy.move(100, 110, "C", "D", 900)
   economy
 }
 
@@ -329,7 +332,7 @@ test "workers who were transferred away long ago don't split their old employer'
   var economy = spun_off_and_merged()
   economy.move(50, 80, "A", "D", 925)
   economy.move(80, 100, "A", "D", 935)
-  expect economy.findings() == ["A>C spin_off 50", "C>D merger 50", "A>D merger 50"]
+  expect economy.findings() == ["A>C spin_off 60", "C>D merger 60", "A>D merger 50"]
   expect economy.flows() == (0, 0)
 }
 

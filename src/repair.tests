@@ -197,11 +197,13 @@ test "groups are listed by date, which is the day when most of their own workers
 
 type Soon = Int where 0 <= it <= 12
 
-// Twelve of A's 28 workers are spun off to B. Later, each four go on to C on a day of their own.
+// Twelve of A's 28 workers are spun off to B, with six others whose stop notices confirm it. Later,
+// each four of the 28 go on to C on a day of their own.
 fn findings_after_spin_off(files_stops: Bool, days: [Soon]) -> List<Finding> {
   var economy = Economy.new()
   economy.start(0, 28, "A", 0)
   economy.start(0, 12, "B", 50)
+  economy.move(28, 34, "A", "B", 50)
   if files_stops { economy.stop(0, 12, "A", 49) }
   for at, day in days {
     economy.move(at * 4, at * 4 + 4, if at < 3 { "B" } else { "A" }, "C", 100 + day)
@@ -210,7 +212,7 @@ fn findings_after_spin_off(files_stops: Bool, days: [Soon]) -> List<Finding> {
   repair(economy.notices, tight).findings.filter(finding => finding.group.to == "C")
 }
 
-test "whether a spin-off came with stop notices changes no later group" (days: [Soon; 7]) {
+test "whether all of a spin-off had stop notices changes no later group" (days: [Soon; 7]) {
   expect findings_after_spin_off(false, days) == findings_after_spin_off(true, days)
 }
 
@@ -325,7 +327,8 @@ test "a silent firm's jobs go on, if most of the new ones end at once and lead n
     match sequel {
       :nothing => {}
       :new_job(days_later) => economy.start(worker, worker + 1, "c{worker}", last + 1 + days_later)
-      :same_job_again => economy.start(worker, worker + 1, "b", 110)
+      // These are far apart, so that they don't make a second group.
+      :same_job_again => economy.start(worker, worker + 1, "b", 110 + 10 * worker)
     }
 
     moves_on = sequel is :new_job(days_later) and days_later <= tight.max_gap

@@ -50,6 +50,9 @@ pub fn Spell.enters(self) -> Int { entry_day(@start) }
 // When the spell was begun or last renewed. No repair may end it before this day.
 pub fn Spell.latest_start(self) -> Int { @renewed else @enters() }
 
+// The day of the spell's latest start or stop notice, of those that weren't ignored.
+pub fn Spell.latest_notice(self) -> Int { max(@latest_start(), @reported_stop() else @enters()) }
+
 // The day on which the job leaves this employer's books. If it's open, that's after every day.
 pub fn Spell.leaves(self) -> Int { exit_day(@end) }
 

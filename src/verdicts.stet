@@ -15,12 +15,13 @@ pub data Evidence {
   workers: Size,
   reported_stops: Size,   // How many of them have a stop notice from the old employer.
   stops_elsewhere: Size,  // How many of the rest have one from another, that fits the same move.
+  brief_jobs: Size,       // How many of their new jobs soon stop, with no move to another employer.
   // At the old employer around the time of the move, with the group's own, but not those that stop
   // while their workers are at the new one already.
   source_jobs: Size,
   target_jobs: Size,  // At the new employer around the time of the move, with the group's own.
   target_jobs_before: Size,  // At the new employer the day before the first of the group starts.
-  source_hires_again: Bool,  // Renewing a job counts too.
+  source_carries_on: Bool,  // It starts, renews or stops a job well after the move.
 }
 
 // Returns none if the group isn't large.
@@ -40,10 +41,7 @@ pub fn classify(evidence: Evidence, criteria: Criteria) -> Verdict? {
 
   if evidence.workers < criteria.min_group { return none }
 
-  // Workers with no stop notice may only have taken second jobs, if the old employer carries on or
-  // most of them are known to have come from elsewhere.
-  if evidence.reported_stops < criteria.min_group
-      and (evidence.source_hires_again or 2 * evidence.stops_elsewhere > evidence.workers) {
+  if evidence.reported_stops < criteria.min_group and suggests_second_jobs(evidence) {
     return :unconfirmed
   }
 
@@ -53,6 +51,14 @@ pub fn classify(evidence: Evidence, criteria: Criteria) -> Verdict? {
     // A few managers often start under a new number ahead of the rest.
     is_target_new: evidence.target_jobs_before <= handful,
   )
+}
+
+// Workers with no stop notice may still have their jobs at the old employer, if it carries on, or
+// if most of them are known to have come from elsewhere, or most of their new jobs are brief.
+fn suggests_second_jobs(evidence: Evidence) -> Bool {
+  evidence.source_carries_on
+    or 2 * evidence.stops_elsewhere > evidence.workers
+    or 2 * evidence.brief_jobs > evidence.workers
 }
 
 table verdict_for(empties_source: Bool, fills_target: Bool, is_target_new: Bool) -> Verdict {

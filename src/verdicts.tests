@@ -3,10 +3,11 @@ fn verdict_on(workers: Size, source_jobs: Size, target_jobs: Size, before: Size 
     workers,
     reported_stops: workers,
     stops_elsewhere: 0,
+    brief_jobs: 0,
     source_jobs,
     target_jobs,
     target_jobs_before: before,
-    source_hires_again: true,
+    source_carries_on: true,
   }
 
   classify(evidence, Criteria {})

@@ -258,3 +258,32 @@ test "a staff that only passes through a number is linked, with no stop notices"
     ]) == ["2024-06-01,A,B,renaming,12,0,12,12,0", "2024-06-08,B,C,renaming,12,12,12,12,0"]
   })
 }
+
+test "contracts that overlap briefly are one job, if a stop is left over" with scenarios {
+  with_tool(() => {
+    expect rows_of("histories", [
+      ("start", 1, 5, "A", "2024-01-01"),
+      ("start", 1, 1, "A", "2024-06-29"),
+      ("start", 2, 2, "A", "2024-03-17"),
+      ("stop", 2, 2, "A", "2024-03-31"),
+      ("start", 2, 2, "A", "2024-06-30"),
+      ("start", 2, 2, "A", "2024-09-28"),
+      ("stop", 2, 2, "A", "2024-09-30"),
+      ("start", 3, 3, "A", "2024-06-15"),
+      ("start", 4, 5, "A", "2024-06-29"),
+      ("stop", 1, 5, "A", "2024-06-30"),
+      ("stop", 5, 5, "A", "2024-06-30"),
+      ("stop", 1, 3, "A", "2024-12-31"),
+    ])
+      == [
+        "w01,1,A,2024-01-01,2024-12-31,hire,stop,2024-12-31",
+        "w02,1,A,2024-01-01,2024-12-31,hire,stop,2024-12-31",
+        "w03,1,A,2024-01-01,2024-06-14,hire,inferred_from_restart,",
+        "w03,2,A,2024-06-15,2024-06-30,recall,stop,2024-06-30",
+        "w04,1,A,2024-01-01,2024-06-28,hire,inferred_from_restart,",
+        "w04,2,A,2024-06-29,2024-06-30,recall,stop,2024-06-30",
+        "w05,1,A,2024-01-01,2024-06-28,hire,inferred_from_restart,",
+        "w05,2,A,2024-06-29,2024-06-30,recall,stop,2024-06-30",
+      ]
+  })
+}

@@ -55,6 +55,45 @@ test "a renewal that's filed twice is still one job" {
   expect flaws(events) == [(51, :repeated_start)]
 }
 
+// The first contract runs from day 0, and the last until day 300.
+fn all_year(between: [(Kind, Day)]) -> List<(Kind, Day)> {
+  var events: List<(Kind, Day)> = [(:start, 0), (:stop, 300)]
+  events.extend(between)
+  events
+}
+
+test "an overlap of up to max_gap days renews a job, on its last day" {
+  (first, last) = each((100, 100), (100, 101), (100, 114), (5, 10), (0, 0), (0, 14))
+  paired = pair_one_job(all_year([(:start, first), (:stop, last)]))
+  expect paired.spells
+    == [Spell { worker: "ann", employer: "A", start: :hire(0), end: :stop(300), renewed: last }]
+  expect paired.ignored == []
+}
+
+test "three contracts can overlap at once, and the first start takes the first stop" {
+  events = all_year([(:start, 100), (:start, 110), (:stop, 112), (:stop, 124)])
+  expect spans(events) == [(:hire(0), :stop(300))] and flaws(events) == []
+}
+
+test "an overlap's stop that's filed twice is a repeat, and isn't the one that's left over" {
+  events = all_year([(:start, each(99, 100)), (:stop, 100), (:stop, 100)])
+  expect spans(events) == [(:hire(0), :stop(300))]
+  expect flaws(events) == [(100, :repeated_stop)]
+}
+
+test "contracts don't overlap unless each start has a stop of its own, soon enough" {
+  expect spans(all_year([(:start, 100), (:stop, 115)]))
+    == [(:hire(0), :inferred_from_restart(99)), (:hire(100), :stop(115))]
+  expect spans(all_year([(:start, 100), (:start, 100), (:stop, 101)]))
+    == [(:hire(0), :inferred_from_restart(99)), (:hire(100), :stop(101))]
+  expect spans(all_year([(:start, 100), (:stop, 101), (:start, 200)]))
+    == [(:hire(0), :inferred_from_restart(99)), (:hire(100), :stop(101)), (:hire(200), :stop(300))]
+}
+
+test "a one-day contract on a job's last day leaves it open" {
+  expect spans(all_year([(:start, 300), (:stop, 300)])) == [(:hire(0), :open)]
+}
+
 type Name = a | b
 type NearDay = Int where 0 <= it <= 30
 type SmallGap = Int where 0 <= it <= 3

@@ -446,3 +446,15 @@ test "a brief job that has been transferred on already is no second job" {
   expect economy.findings() == ["A>C unconfirmed 12", "Z>C renaming 12", "A>Z renaming 12"]
   expect economy.flows() == (0, 0)
 }
+
+test "a job with overlapping contracts can move only after the overlap's last day" {
+  (day, end) = each((100, End.stop(105)), (101, End.transfer(100, 105)))
+  var economy = Economy.new()
+  economy.start(0, 10, "A", 0)
+  economy.start(0, 10, "A", 95)
+  economy.stop(0, 10, "A", 100)
+  economy.stop(0, 10, "A", 105)
+  economy.start(0, 10, "B", day)
+  expect economy.ends_at("A") == List.filled(10, end)
+  expect economy.repaired().ignored == []
+}

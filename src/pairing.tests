@@ -3,13 +3,13 @@ import ./calendar { Day }
 import ./notices { Kind }
 import ./spells { End, Start }
 
-fn pair_one_job(events: [(Kind, Day)]) -> Paired {
+fn pair_one_job(events: [(Kind, Day)], max_gap: Days = 14) -> Paired {
   var notices = List<Notice>()
   for at, (kind, day) in events {
     notices.push(Notice { id: "n{at}", kind, worker: "ann", employer: "A", day })
   }
 
-  pair(notices, max_gap: 14)
+  pair(notices, max_gap)
 }
 
 fn spans(events: [(Kind, Day)]) -> List<(Start, End)> {
@@ -131,4 +131,125 @@ test "any notices give ordered spells that don't overlap, and each notice is acc
   var rng = random.new(seed)
   rng.shuffle(edit notices)
   expect pair(notices, max_gap) == paired
+}
+
+// A contract begins this many days after the one before it stops, and outlasts that one.
+type Contract { days_after: Handover, days_longer: Extension }
+type Handover = Int where -14 <= it <= 15
+type Extension = Int where 1 <= it <= 40
+
+test "contracts are one job, if no break or overlap is longer than max_gap days" (
+  first_stop: NearDay,
+  contracts: List<Contract>,
+) {
+  var first: Day = 0, last: Day = first_stop
+  var events: List<(Kind, Day)> = [(:start, first), (:stop, last)]
+  for Contract { days_after, days_longer } in contracts {
+    first = max(first, last + days_after)
+    last = max(first, last + days_longer)
+    events.extend([(:start, first), (:stop, last)])
+  }
+
+  expect spans(events) == [(:hire(0), :stop(last))]
+  expect flaws(events) == []
+}
+
+// A slow model of one worker at one employer, which follows NOTES.md a day at a time.
+type Model {
+  starts: List<Day>,
+  stops: List<Day>,
+  max_gap: Days,
+  spells: List<Spell> = [],
+  flaws: List<(Day, Flaw)> = [],
+}
+
+fn Model.run(edit self, last_day: Day) {
+  var day: Day = 0
+  while day <= last_day {
+    is_open = @spells.last()?.end == End.open
+    overlapping = @starts.filter(start => start >= day).sorted()
+    openers = if is_open { 0 } else { 1 }
+    if overlapping.get(openers) == day
+        and @renewal(overlapping[openers..], last_day) is some(found) {
+      (renewed, repeats, leftover) = found
+      if not is_open { @start(day) }
+      @spells[@spells.size - 1].renewed = renewed
+      for repeat in repeats { @flaws.push((repeat, :repeated_stop)) }
+      day = leftover
+      continue
+    }
+
+    for kind in if is_open { [Kind.stop, Kind.start] } else { [Kind.start, Kind.stop] } {
+      times = (if kind is :start { @starts } else { @stops }).count(other => other == day)
+      for _ in 0..times {
+        if kind is :start { @start(day) } else { @stop(day) }
+      }
+    }
+
+    day += 1
+  }
+}
+
+// Tries each day as that of the stop that's left over. Returns the last day of the overlaps, the
+// stops that no start needed, and that day.
+fn Model.renewal(self, starts: [Day], last_day: Day) -> (Day, List<Day>, Day)? {
+  for leftover in starts[0] + 1..=last_day {
+    if not @stops.has(leftover) or starts.has(leftover) { continue }
+    var unused = @stops.filter(stop => starts[0] <= stop < leftover).sorted(), used = List<Day>()
+    earlier = starts.filter(start => start < leftover)
+    for start in earlier {
+      if unused.find_where(stop => 0 <= stop - start <= @max_gap) is some(at) {
+        used.push(unused.remove(at))
+      }
+    }
+
+    if used.size == earlier.size { return (try used.max(), unused, leftover) }
+  }
+
+  none
+}
+
+fn Model.start(edit self, day: Day) {
+  if edit @spells.last() is some(spell) {
+    match spell.end {
+      :open if day - spell.latest_start() <= @max_gap => return @flaws.push((day, :repeated_start))
+      :open => spell.end = :inferred_from_restart(day - 1)
+      :stop(last) if day <= last + @max_gap + 1 => {
+        spell = Spell { ..spell, end: :open, renewed: day }
+        return
+      }
+      else => {}
+    }
+  }
+
+  @spells.push(Spell { worker: "ann", employer: "A", start: :hire(day), end: :open })
+}
+
+fn Model.stop(edit self, day: Day) {
+  if @spells.is_empty() {
+    @spells.push(Spell { worker: "ann", employer: "A", start: :unknown, end: :open })
+  }
+
+  edit spell = @spells[@spells.size - 1]
+  if spell.end is :open { spell.end = :stop(day) } else { @flaws.push((day, :repeated_stop)) }
+}
+
+type Fortnight = Int where 0 <= it <= 13
+
+test "any notices are paired as a slow model pairs them" (
+  starts: List<Fortnight>,
+  stops: List<Fortnight>,
+  max_gap: SmallGap,
+) {
+  var model = Model {
+    starts: starts.map(day => Day(day)),
+    stops: stops.map(day => Day(day)),
+    max_gap,
+  }
+
+  model.run(last_day: 13)
+  events = model.starts.map(day => (Kind.start, day)) + model.stops.map(day => (Kind.stop, day))
+  paired = pair_one_job(events, max_gap)
+  expect paired.spells == model.spells
+  expect paired.ignored.map(ignored => (ignored.notice.day, ignored.flaw)) == model.flaws
 }

@@ -30,9 +30,6 @@
 - **Should one early mover change a verdict?** Jobs are counted from a group's first move. So if a firm
   sheds 30 of 100 jobs and merges 20 days later, one person who moved a month ahead makes it
   `job_changes`. The alternative is to count around the busiest day.
-- **Can contracts at one employer overlap?** We take it that they can't. If the next one starts a day
-  before the last one stops, that stop ends the new one, and its own stop is ignored. Likewise, a
-  one-day contract on a job's last day renews the job, which then stays open.
 - **Do the notices have a placeholder id for unknown workers?** We assume not. It would be treated as
   one person, which is wrong and slow, and there's no option to leave it out.
 
@@ -46,7 +43,8 @@
 5. Nobody's job is counted twice: a worker's spells at one employer never overlap, and nor do the
    spells of one job.
 6. A notice that fits no repaired spell is listed, and an ending that no notice gives is marked as
-   inferred. A notice fits if it's dated within the spell, or is its reported stop.
+   inferred. A notice fits if it's dated within the spell, or is its reported stop. That holds too
+   for a job with overlapping contracts that's then transferred.
 7. A group with fewer than `--min-group` stop notices never links two employers if the old one is still
    starting or stopping jobs more than `--max-gap` days after the group's last move.
 
@@ -62,7 +60,15 @@ Notices
 Spells
 - A break of up to `--max-gap` days at one employer doesn't end the spell. The start after it is a
   *renewal*, and no repair ends a spell before its latest renewal.
-- A start and a stop on one day renew a job that's open, and are otherwise a one-day job.
+- An overlap of up to `--max-gap` days is a renewal too, on its last day, where the notices show it.
+  They do when, in an open job, there come one or more starts, each with a stop of its own on that day
+  or up to `--max-gap` days later, and then, on a later day, a stop that's left over. The job lasts
+  until that stop, and none of these notices is ignored.
+- All of one day's starts need such a stop, except one that opens a job. So a start that's filed twice
+  hides an overlap. An overlap's stop that's filed twice doesn't, and the second is ignored.
+- The next three rules are for notices that show no such overlap.
+- A start and a stop on one day renew a job that's open, and are otherwise a one-day job. So a one-day
+  contract on a job's last day leaves the job open.
 - A start in an open job is ignored if it's within `--max-gap` days of the spell's start or latest
   renewal. Otherwise the job ended the day before.
 - A stop in a job that has already stopped is ignored.

@@ -50,6 +50,10 @@ or a file that can't be read or written.
 - **`groups`**: each large group, its kind, and the numbers that decided it.
 - **`ignored`**: repeated starts and stops, which change no spell. The other commands warn if there are any.
 
+## How spells are built
+A spell is one worker's time at one employer. Contracts that follow each other are one spell if the
+break or the overlap between them is at most 14 days (`--max-gap`).
+
 ## How groups are judged
 A large group is at least 10 workers (`--min-group`, never below 6) from one employer who start at
 another within 31 days of each other (`--window`). Each has a stop notice within 14 days of the move
@@ -106,7 +110,7 @@ carry over as they're handed to the printer.
 **Checked on every run:** the spells have no transfers or closures before the groups are judged, which
 the proofs about those rely on, and only a hire is marked as a recall.
 
-**Only tested,** besides the above: which breaks are bridged, a group's date and kind, recognizing
+**Only tested,** besides the above: which breaks and overlaps are bridged, a group's date and kind, recognizing
 recalls, and which months are reported. Generated economies test that renumbering an employer changes
 no figure, that every recall follows a real absence, and that the order of notices changes no history,
 group or ignored notice. test/economy.py checks the built program against ten simulated years whose

@@ -21,7 +21,7 @@ data Options {
   window: Window = criteria.default_window,
   // the percentage of an employer's jobs that a group needs to be its workforce
   min_share: Majority = criteria.default_min_share,
-  // the longest break, or overlap in a move, that doesn't end a job, in days
+  // the longest break or overlap that doesn't end a job, in days
   max_gap: Days = criteria.default_max_gap,
   // the fewest days away before a seasonal recall
   min_off_season: Days = criteria.default_min_off_season,

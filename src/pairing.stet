@@ -1,6 +1,7 @@
 // Pairs start and stop notices into spells.
 import ./calendar { Day, Days }
 import ./notices { Kind, Notice }
+import ./overlaps { possible_overlaps }
 import ./runs { runs_are_sorted, runs_have_every_item }
 import ./spells { Spell, all_apart, is_by_worker }
 
@@ -49,7 +50,7 @@ pub spec fn is_backed_by(spell: Spell, notices: [Notice]) -> Bool {
     and (spell.reported_stop() is not some(last) or has_notice(notices, :stop, spell, last))
 }
 
-// A break of up to `max_gap` days at one employer doesn't end a spell.
+// A break or an overlap of up to `max_gap` days at one employer doesn't end a spell.
 pub fn pair(take notices: List<Notice>, max_gap: Days) -> Paired {
   claim all_apart(result.spells, max_gap) and is_by_worker(result.spells)
   claim every spell in result.spells { spell.includes_its_starts() }
@@ -143,6 +144,7 @@ fn pair_job(worker: Str, employer: Str, notices: [Notice], max_gap: Days) -> Pai
 
   var pairer = Pairer { worker, employer, max_gap, notices: proof_only(notices) }
   runs = notices.chunks_by(day_of)
+  overlaps = possible_overlaps(runs, max_gap)
   proof runs_are_sorted(notices, day_of, precedes)
   proof runs_have_every_item(notices, day_of)
   for at, on_day in runs {
@@ -158,6 +160,11 @@ fn pair_job(worker: Str, employer: Str, notices: [Notice], max_gap: Days) -> Pai
 
     invariant every done in 0..at {
       every notice in runs[done] { pairer.paired.accounts_for(notice) }
+    }
+
+    if pairer.has_overlap(on_day, overlaps[at]) {
+      pairer.add_overlap(on_day)
+      continue
     }
 
     // A start and a stop on the same day renew a job that's open, and otherwise are a one-day job.
@@ -181,6 +188,7 @@ type Pairer {
   max_gap: Days,
   notices: ProofOnly<List<Notice>>,
   paired: Paired = Paired {},
+  extra_contracts: Size = 0,  // How many are under way in the open job, besides one.
 }
   claim every spell in @paired.spells { is_backed_by(spell, @notices) }
   claim every spell in @paired.spells { spell.worker == @worker and spell.employer == @employer }
@@ -216,6 +224,42 @@ spec fn Pairer.can_take(self, notice: Notice) -> Bool {
     and notice.worker == @worker
     and notice.employer == @employer
     and @is_no_later_than(notice.day)
+}
+
+// Whether one day's notices begin an overlap or are in one, if up to `possible` starts could begin
+// one.
+fn Pairer.has_overlap(self, notices: [Notice], possible: Size) -> Bool {
+  starts = notices.count(notice => notice.kind is :start)
+  if @is_open() {
+    @extra_contracts > 0 or 0 < starts <= possible
+  } else {
+    0 < starts - 1 <= possible  // One of the starts opens the job.
+  }
+}
+
+// Adds one day's notices, in an overlap. Each such day renews the job, so its last day is kept.
+fn Pairer.add_overlap(edit self, notices: [Notice]) {
+  proved require notices.size > 0
+    and every notice in notices { @can_take(notice) and notice.day == notices[0].day }
+  proved require @is_open() or any notice in notices { notice.kind is :start }
+  claim @is_no_later_than(notices[0].day)
+  claim every notice in notices { @paired.accounts_for(notice) }
+
+  @extra_contracts += notices.count(notice => notice.kind is :start)
+  if not @is_open() {
+    @add(notices.first_where(notice => notice.kind is :start) else panic("a start opens the job"))
+    @extra_contracts -= 1
+  }
+
+  @paired.spells[@paired.spells.size - 1].renewed = notices[0].day
+  for notice in notices {
+    if notice.kind is :start { continue }
+    if @extra_contracts > 0 {
+      @extra_contracts -= 1
+    } else {
+      @paired.ignored.push(Ignored { notice, flaw: :repeated_stop })
+    }
+  }
 }
 
 // Adds those of one day's notices that are of this kind.

@@ -16,7 +16,8 @@ pub type End =
   | inferred_from_closure(Day)  // The employer's number was given up, and the worker didn't move.
   | transfer(Day, reported_stop: Day?)
 
-// `renewed` is the day of the latest start notice that followed a short break in the spell.
+// `renewed` is the day of the latest renewal: a start after a short break, or an overlap's last
+// day.
 pub data Spell { worker: Text, employer: Text, start: Start, end: End, renewed: Day? = none }
   where entry_day(start) <= exit_day(end)
 

@@ -1,44 +1,14 @@
 # Notes
 
 ## Open questions
-- **How many is a handful, and how large is a large group?** SPEC.md doesn't say. A handful is five
-  or fewer, and no option can link employers on so few. The other thresholds, and the input's format,
-  are our own choices too. README.md gives them.
-- **Is a seasonal recall a hire?** The balance in SPEC.md has no term for recalls, so they're counted
-  among the hires, and shown again in a column of their own.
-- **When did a job with no stop notice end?** Only when other notices show that it did. A start at an
-  unrelated employer doesn't, since people hold two jobs, so such a job stays open. Many of them would
-  inflate the stock of jobs, and can hide a merger unless `--min-share` is lowered.
-- **Is it a reorganization when a group is the workforce of neither employer,** as when a division is
-  sold to a large firm, or two firms each staff half of a joint venture? The notices look the same
-  as for a team that's poached, so it's listed as `job_changes`, and its hires and departures count.
-- **Is it two renamings when a whole staff goes to another number, and is back within `--max-gap`
-  days?** We take it that their jobs never ended, so the days elsewhere are second jobs, each with a
-  hire and a departure.
-- **Does a renewal show that an employer carries on?** We count it as we do a hire. So one renewal
-  under the old number, well after a move, keeps its other jobs open, and leaves a group that has too
-  few stop notices `unconfirmed`.
-- **Is it a renaming if the old number is plainly still in use?** With enough stop notices it is, so a
-  crew that alternates between a farm and a ski lift is renamed twice a year, and is never hired or
-  recalled.
-- **How long must an old number be silent?** Any time will do. In the last `--max-gap` days of the
-  records it always is, so ten people with second jobs at a new firm are then a spin-off. And anyone
-  who's hired under the old number within `--max-gap` days of a takeover gets a one-day job if nothing
-  more is heard, even a whole new staff. The alternative is to ask for some months of silence.
-- **Can jobs that a takeover left behind still move years later?** They can. If 12 of 15 such people
-  later start at one employer together, it's a merger, and not 12 departures and 12 hires.
-- **Should one early mover change a verdict?** Jobs are counted from a group's first move. So if a firm
-  sheds 30 of 100 jobs and merges 20 days later, one person who moved a month ahead makes it
-  `job_changes`. The alternative is to count around the busiest day.
-- **Do the notices have a placeholder id for unknown workers?** We assume not. It would be treated as
-  one person, which is wrong and slow, and there's no option to leave it out.
+None. README.md gives the thresholds, and the limits of what the notices can show.
 
 ## Rules that must always hold
 1. Each month's opening jobs plus hires minus departures equal its closing jobs, and the next month
    opens with those.
 2. A transfer that's recognized as a reorganization creates no hire and no departure.
-3. A handful of workers moving together never links two employers, however many of their staff the
-   two share.
+3. A handful of workers moving together, which is five or fewer, never links two employers, whatever
+   the options, and however many of their staff the two share.
 4. Only the latest revision of a notice counts, and the order of rows and files changes no figure.
 5. Nobody's job is counted twice: a worker's spells at one employer never overlap, and nor do the
    spells of one job.
@@ -56,6 +26,7 @@ Notices
   are ignored.
 - Identical rows count once. Two different rows with a notice's highest revision are refused.
 - Ids are printed as they came, with no escaping for spreadsheet formulas.
+- Every worker id is one person. None stands for an unknown worker.
 
 Spells
 - A break of up to `--max-gap` days at one employer doesn't end the spell. The start after it is a
@@ -74,6 +45,8 @@ Spells
 - A stop in a job that has already stopped is ignored.
 - A stop with no earlier notice ends a job that's older than the records: it's in every earlier
   month's stock, and is never a hire.
+- A job with no stop notice stays open until a restart, a transfer or a closure shows that it ended. A
+  start at an unrelated employer doesn't, since people hold two jobs.
 
 Groups
 - The fullest window of moves between two employers is a group, and then the fullest on each side of
@@ -83,12 +56,17 @@ Groups
 - The moves that a transfer rules out play no part in a later group's window or date. A group that this
   moves to an earlier date is judged next.
 - The new spell has to begin after the old one's start and renewals, and last at least until its
-  reported stop.
+  reported stop. So if a staff is back from another number within `--max-gap` days of its stop notices,
+  its jobs never ended, and the days elsewhere are second jobs, each with a hire and a departure.
 - `from_jobs` counts the spells from `--max-gap` days before the eve of the first move until the last
   move. `to_jobs` counts those from the first move until `--max-gap` days after the last.
 - `from_jobs` leaves out a job that isn't in the group if its reported stop is at most `--max-gap` days
   after the last move, and its worker has a job at the new employer on the day of that move. Such a job
   is still a departure, unless another group transfers it.
+- A group that's the workforce of neither employer is `job_changes`, even if it's a division that was
+  sold or half of a joint venture. Its hires and departures count.
+- A group with at least `--min-group` stop notices is judged by its shares alone, even if the old number
+  is still in use.
 - A brief job is followed by a move if its worker starts at any other employer, even the group's old
   one, in a way that could continue it. That move needn't be a group's.
 - A transfer moves the old spell's last day to the day before the new one's first.
@@ -96,6 +74,8 @@ Groups
   the group's last move, its open jobs end the day before the group's date, or on the day of their
   start or latest renewal if that's later. They all stay open if one of them was transferred to that
   employer on or after the day of the group's first move, since its number is then in use again.
+- Any length of silence will do for a closure or a verdict, even at the end of the records.
+- Closures come after all groups are judged, so a job that a takeover left behind can be in a later group.
 - Later notices can change a recent verdict that rests on missing stops.
 
 Months

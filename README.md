@@ -79,6 +79,16 @@ Any one of these is such a sign:
 A recall is a return after 60 to 400 days (`--min-off-season`, `--max-off-season`) to the same
 employer, or to one that it was renamed or merged into meanwhile. NOTES.md has the finer rules.
 
+## Limits
+The notices can't decide everything, and the program doesn't guess further.
+- A crew that alternates between two employers looks like renamings, and is never hired or recalled.
+- An old number that's silent, however briefly, is taken as given up. At the end of the records, that
+  can make second jobs look like a reorganization.
+- Jobs that a takeover left behind can still move later, even by years.
+- One early mover can change a verdict, since jobs are counted from a group's first move.
+- An overlap shows only once both contracts have stopped. Until then, it can look like a job's end.
+- A placeholder id for unknown workers counts as one person.
+
 ## How sure it is
 **Proved,** for any notices and options, on every run that finishes:
 - Each month's opening jobs plus hires minus departures equal its closing jobs, and the next month
@@ -112,8 +122,9 @@ the proofs about those rely on, and only a hire is marked as a recall.
 
 **Only tested,** besides the above: which breaks and overlaps are bridged, a group's date and kind, recognizing
 recalls, and which months are reported. Generated economies test that renumbering an employer changes
-no figure, that every recall follows a real absence, and that the order of notices changes no history,
-group or ignored notice. test/economy.py checks the built program against ten simulated years whose
+no figure, that shared staff who stop with the rest hide no merger, that every recall follows a real absence, and that the
+order of notices changes no history, group or ignored notice. Slow models test the pairing of notices
+and `from_jobs`. test/economy.py checks the built program against ten simulated years whose
 truth is known. It hasn't been tried on real notices.
 
 Everything is held in memory: 3.9 million rows took 6 seconds and 1.2 GB. Time grows with the square of

@@ -120,12 +120,12 @@ carry over as they're handed to the printer.
 **Checked on every run:** the spells have no transfers or closures before the groups are judged, which
 the proofs about those rely on, and only a hire is marked as a recall.
 
-**Only tested,** besides the above: which breaks and overlaps are bridged, a group's date and kind, recognizing
-recalls, and which months are reported. Generated economies test that renumbering an employer changes
-no figure, that shared staff who stop with the rest hide no merger, that every recall follows a real absence, and that the
-order of notices changes no history, group or ignored notice. Slow models test the pairing of notices
-and `from_jobs`. test/economy.py checks the built program against ten simulated years whose
-truth is known. It hasn't been tried on real notices.
+**Only tested,** besides the above: which breaks and overlaps are bridged, a group's date and kind,
+recognizing recalls, and which months are reported. Generated economies test that renumbering an
+employer changes no figure, that shared staff who stop with the rest hide no merger, that every recall
+follows a real absence, and that the order of notices changes no history, group or ignored notice. Slow
+models test the pairing of notices and `from_jobs`. test/economy.py checks the built program against ten
+simulated years whose truth is known. It hasn't been tried on real notices.
 
 Everything is held in memory: 3.9 million rows took 6 seconds and 1.2 GB. Time grows with the square of
 one worker's spells, so an id that stands for "unknown" adds 6 seconds in 30,000 jobs, and 77 in 100,000.

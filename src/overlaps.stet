@@ -4,10 +4,11 @@ import ./notices { Notice }
 
 // `days` has each day's notices, in order. Returns for each day how many of its starts could begin
 // an overlap, if the job were open. Each of those has a stop of its own within `max_gap` days, and
-// so does every later start, until a day that has only a stop, which is left over.
+// so does every later start, until a day with no start, whose stop is left over.
 //
 // This works backward, since looking ahead from each start could take quadratic time.
 pub fn possible_overlaps(days: [[Notice]], max_gap: Days) -> List<Size> {
+  proved require every notices in days { notices.size > 0 }
   claim result.size == days.size
 
   var overlaps = List<Size>.filled(days.size, 0)

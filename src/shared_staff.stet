@@ -39,9 +39,9 @@ pub fn SharedStaff.new(spells: [Spell], routes: [(Text, Text)]) -> SharedStaff {
   SharedStaff { stops }
 }
 
-// Counts the old employer's spells that include a day from `first` to `last`, the day of the
-// group's last move, but aren't the group's. Each has a stop notice within `max_gap` days after
-// `last`, or earlier, and its worker is at the new employer on that day.
+// `last` is the day of the group's last move. Of the old employer's spells from `first` to then,
+// counts those outside the group that have a stop notice at most `max_gap` days after `last`, and
+// whose worker is at the new employer on `last`.
 pub fn SharedStaff.jobs_ending(
   self,
   spells: [Spell],

@@ -458,3 +458,19 @@ test "a job with overlapping contracts can move only after the overlap's last da
   expect economy.ends_at("A") == List.filled(10, end)
   expect economy.repaired().ignored == []
 }
+
+test "a mover's earlier job at the old employer is left out, as it isn't in the group" {
+  var economy = staggered_move()
+  economy.stop(99, 100, "A", 485)
+  economy.start(99, 100, "A", 501)
+  expect economy.repaired().findings[0].evidence.source_jobs == 100
+}
+
+test "a late stop notice doesn't keep a number in use, if its job was transferred in time" {
+  var economy = two_firms()
+  economy.move(0, 89, "A", "C", 500)
+  economy.start(89, 99, "D", 505)
+  economy.stop(89, 99, "A", 515)
+  expect economy.findings() == ["A>C renaming 89", "A>D spin_off 10"]
+  expect economy.ends_at("A")[99] == :inferred_from_closure(499)
+}

@@ -8,15 +8,18 @@ None. README.md gives the thresholds, and the limits of what the notices can sho
    opens with those.
 2. A transfer that's recognized as a reorganization creates no hire and no departure.
 3. A handful of workers moving together, which is five or fewer, never links two employers, whatever
-   the options, and however many of their staff the two share.
+   the options or the register say, and however many of their staff the two share.
 4. Only the latest revision of a notice counts, and the order of rows and files changes no figure.
 5. Nobody's job is counted twice: a worker's spells at one employer never overlap, and nor do the
-   spells of one job.
+   spells of one job, however far a transfer stretches or cuts a spell.
 6. A notice that fits no repaired spell is listed, and an ending that no notice gives is marked as
    inferred. A notice fits if it's dated within the spell, or is its reported stop. That holds too
    for a job with overlapping contracts that's then transferred.
-7. A group with fewer than `--min-group` stop notices never links two employers if the old one is still
-   starting or stopping jobs more than `--max-gap` days after the group's last move.
+7. A group that the notices decide never links two employers on fewer than `--min-group` stop notices if
+   the old one is still starting or stopping jobs more than `--max-gap` days after the group's last move.
+   Nor does it unless its workers start within `--window` days, and are the workforce of one of the two.
+8. Every worker of a `linked` row of the register is transferred, with no hire or departure. No move that
+   an `unrelated` row covers is ever a transfer.
 
 ## Other rules
 Notices
@@ -63,8 +66,8 @@ Groups
 - `from_jobs` leaves out a job that isn't in the group if its reported stop is at most `--max-gap` days
   after the last move, and its worker has a job at the new employer on the day of that move. Such a job
   is still a departure, unless another group transfers it.
-- A group that's the workforce of neither employer is `job_changes`, even if it's a division that was
-  sold or half of a joint venture. Its hires and departures count.
+- Unless the register links it, a group that's the workforce of neither employer is `job_changes`, even
+  if it's a division that was sold or half of a joint venture. Its hires and departures count.
 - A group with at least `--min-group` stop notices is judged by its shares alone, even if the old number
   is still in use.
 - A brief job is followed by a move if its worker starts at any other employer, even the group's old
@@ -77,6 +80,24 @@ Groups
 - Any length of silence will do for a closure or a verdict, even at the end of the records.
 - Closures come after all groups are judged, so a job that a takeover left behind can be in a later group.
 - Later notices can change a recent verdict that rests on missing stops.
+
+The register
+- It's read as the notices are. Identical rows count once, whatever their other columns hold.
+- The run is refused for a blank id, equal ids, an unknown kind, a bad date, `last` before `first`, a
+  linking row of more than 366 days, or two different rows with one `from` and `to` that share a day.
+- A row covers the moves from `from` to `to` whose new spell begins in its period. The stop notice may be
+  anywhere in the period too, but the new spell still has to last until it. Only the worker's latest
+  spell at `from` that began before the new one can move.
+- A worker counts once for each row, by their earliest move. Their later moves in the period are covered
+  too, so a `linked` row neither transfers those nor leaves them to another group.
+- Rows are applied before any other group is judged, in order of `first`, `from` and `to`. A row doesn't
+  cover a move that an earlier row has ruled out, by transferring the same end of one of its spells, or
+  by cutting its new spell short of the stop notice. Stretching a spell never makes a new move.
+- A linking row that covers six or more workers makes them one group of its kind, whatever the thresholds
+  say. One that covers fewer changes nothing. The moves of any other row are in no other group.
+- A row's group is counted when the row is applied, so its `from_jobs` can have jobs that an earlier
+  group of the notices' takes away afterward. It always has the group's own, however long ago they stopped.
+- A move that's kept apart still counts for or against the signs of second jobs in other groups.
 
 Months
 - By default they run from the earliest notice's month to the latest's.

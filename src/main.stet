@@ -6,8 +6,9 @@ import time { YearMonth }
 import ./calendar { Days, Period }
 import ./counts
 import ./criteria { Criteria, GroupSize, Majority, Window }
+import ./input
 import ./months
-import ./notices { Notice, Register }
+import ./notices { Notice, Inbox }
 import ./repair { Repaired }
 import ./tables
 
@@ -62,9 +63,9 @@ fn Options.criteria(self) -> Criteria {
 }
 
 fn read_notices(files: [cli.File]) -> List<Notice> {
-  var register = Register.new()
-  for file in files { register.read(file.text(), io.read_text(file.path())) }
-  register.into_notices()
+  var inbox = Inbox.new()
+  for file in files { inbox.read(file.text(), io.read_text(file.path())) }
+  inbox.into_notices()
 }
 
 fn run(options: Options) {
@@ -97,7 +98,7 @@ fn main() -> u8 {
   options = cli.read<Options>("realjobs") catch e { return cli.report(e) }
   run(options) catch e {
     return match e {
-      notices.BadInput(bad) => report_error(1, bad.message())
+      input.BadInput(bad) => report_error(1, bad.message())
       io.Error(failure) => report_error(2, "{failure}")
     }
   }

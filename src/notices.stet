@@ -1,17 +1,12 @@
 // Reads payroll notices from CSV, and applies their corrections.
 import csv
-import time
-import unicode
 import ./calendar { Day }
+import ./input { BadInput, BadRow, cell, day_cell }
 
 pub type Kind = start | stop
 
 // `day` is the first day of the job for a start, and the last day for a stop.
 pub data Notice { id: Text, kind: Kind, worker: Text, employer: Text, day: Day }
-
-pub data BadInput { file: Text, line: Int, reason: Text }
-
-pub fn BadInput.message(self) -> Text { "{@file}: line {@line}: {@reason}" }
 
 const columns: List<Text> = ["notice", "revision", "kind", "worker", "employer", "date"]
 
@@ -24,7 +19,7 @@ type Latest { revision: Revision, conflict: Box<BadInput>? = none }
 
 // The latest revision of each notice that has been read so far, by the notice's id. The claims
 // describe it by the rows that were added, and say nothing of their order.
-pub type Register { latest: Map<Text, Latest>, rows: ProofOnly<List<Row>> = proof_only([]) }
+pub type Inbox { latest: Map<Text, Latest>, rows: ProofOnly<List<Row>> = proof_only([]) }
   claim every row in @rows { @latest.has(row.id) }
   claim every id, latest in @latest {
     is_highest(@rows, id, latest.revision)
@@ -46,34 +41,21 @@ spec fn is_contradicted(rows: [Row], id: Text, revision: Revision) -> Bool {
 
 spec fn Row.is_latest(self, rows: [Row]) -> Bool { is_highest(rows, @id, @revision) }
 
-pub fn Register.new() -> Register {
+pub fn Inbox.new() -> Inbox {
   claim result.rows.is_empty()
 
-  Register { latest: Map() }
+  Inbox { latest: Map() }
 }
 
 // Adds the rows of a CSV file. Its name is only for messages.
-pub fn Register.read(edit self, file: Str, text: Str) {
-  {
-    var rows = csv.named_reader(text, ',')
-    rows.rename_columns(name => unicode.trim(name))
-    if columns.first_where(name => not rows.names.has(name)) is some(missing) {
-      fail BadInput { file, line: 1, reason: "the header has no column named {missing}" }
-    }
-
-    while rows.next() {
-      (id, revision) = parse_row(rows) catch e {
-        fail BadInput { file, line: rows.line, reason: e.reason }
-      }
-
-      @add(id, revision, file, rows.line)
-    }
-  } catch csv.ParseError(e) {
-    fail BadInput { file, line: e.line, reason: "{e.kind.message()}" }
-  }
+pub fn Inbox.read(edit self, file: Str, text: Str) {
+  input.each_row(file, text, columns, row => {
+    (id, revision) = parse_row(row)
+    @add(id, revision, file, row.line)
+  })
 }
 
-fn Register.add(edit self, id: Str, take revision: Revision, file: Str, line: Int) {
+fn Inbox.add(edit self, id: Str, take revision: Revision, file: Str, line: Int) {
   claim @rows == old @rows + [Row { id, revision: old revision }]
 
   @rows = proof_only(@rows + [Row { id, revision }])
@@ -90,7 +72,7 @@ fn Register.add(edit self, id: Str, take revision: Revision, file: Str, line: In
 }
 
 // Returns the latest revision of each notice that hasn't been canceled.
-pub fn Register.into_notices(take self) -> List<Notice> {
+pub fn Inbox.into_notices(take self) -> List<Notice> {
   spec rows = (old self).rows
   claim fails == any row in rows {
     row.is_latest(rows) and is_contradicted(rows, row.id, row.revision)
@@ -112,8 +94,6 @@ pub fn Register.into_notices(take self) -> List<Notice> {
   notices
 }
 
-type BadRow { reason: Text }
-
 fn parse_row(row: csv.Reader) -> (Text, Revision) {
   id = cell(row, "notice")
   number = cell(row, "revision").to_u64()
@@ -125,14 +105,6 @@ fn parse_row(row: csv.Reader) -> (Text, Revision) {
     else fail BadRow { reason: "the kind should be start, stop or cancel" }
   worker = cell(row, "worker")
   employer = cell(row, "employer")
-  date = time.Date.parse(cell(row, "date"))
-    else fail BadRow { reason: "the date should be a real day, written as YYYY-MM-DD" }
-  (id, Revision { number, notice: Notice { id, kind, worker, employer, day: date.day_number() } })
-}
-
-// A stray space mustn't turn one employer into two, so cells are trimmed.
-fn cell(row: csv.Reader, column: Str) -> Str {
-  text = unicode.trim(row.get(column) else panic("the header was checked"))
-  if text.is_empty() { fail BadRow { reason: "the {column} is blank" } }
-  text
+  day = day_cell(row, "date")
+  (id, Revision { number, notice: Notice { id, kind, worker, employer, day } })
 }

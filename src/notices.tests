@@ -3,9 +3,9 @@ import random
 const header = "notice,revision,kind,worker,employer,date\n"
 
 fn read_files(files: [Text]) -> List<Notice> {
-  var register = Register.new()
-  for at, text in files { register.read("file{at + 1}", text) }
-  register.into_notices().sorted_by(notice => notice.id[..])
+  var inbox = Inbox.new()
+  for at, text in files { inbox.read("file{at + 1}", text) }
+  inbox.into_notices().sorted_by(notice => notice.id[..])
 }
 
 fn read_rows(rows: [Text]) -> List<Notice> { read_files([header + rows.join("\n")]) }

@@ -19,6 +19,8 @@ pub fn Period.around(days: [Day]) -> Period? {
   Period { first: try days.min(), last: try days.max() }
 }
 
+pub fn Period.has(self, day: Int) -> Bool { @first <= day <= @last }
+
 // No day between the periods is missed, and none is in two of them.
 pub spec fn are_consecutive(periods: [Period]) -> Bool {
   every at in 1..periods.size { periods[at].first == periods[at - 1].last + 1 }

@@ -1,8 +1,9 @@
 // Helps tests to make up an economy's notices, and to sum up what the program finds in them.
-import ./calendar { Day, Period, latest_day }
+import ./calendar { Day, Period, date_text, latest_day }
 import ./counts
 import ./criteria { Criteria }
 import ./notices { Kind, Notice }
+import ./register { Register, Row }
 import ./repair { Repaired }
 import ./spells { End }
 
@@ -33,6 +34,15 @@ pub fn Economy.move(edit self, from: Int, until: Int, source: Str, target: Str, 
 // Ends each worker's contract, and begins another on `day`, with no break.
 pub fn Economy.renew(edit self, from: Int, until: Int, employer: Str, day: Day) {
   @move(from, until, employer, employer, day)
+}
+
+pub fn register_of(rows: [Row]) -> Register {
+  var text = "from,to,kind,first,last\n"
+  for Row { from, to, kind, period } in rows {
+    text.add("{from},{to},{kind.name},{date_text(period.first)},{date_text(period.last)}\n")
+  }
+
+  Register.read("register", text) catch e { panic("{e.message()}") }
 }
 
 pub fn Economy.repaired(self) -> Repaired { repair.repair(@notices, Criteria {}) }

@@ -7,7 +7,7 @@ import ./register { Register, Row }
 import ./repair { Repaired }
 import ./spells { End }
 
-pub type Economy { pub notices: List<Notice> }
+pub type Economy { pub notices: List<Notice>, pub rows: List<Row> = [] }
 
 pub fn Economy.new() -> Economy { Economy { notices: [] } }
 
@@ -36,6 +36,10 @@ pub fn Economy.renew(edit self, from: Int, until: Int, employer: Str, day: Day) 
   @move(from, until, employer, employer, day)
 }
 
+pub fn Economy.register(edit self, from: Str, to: Str, kind: register.Kind, first: Day, last: Day) {
+  @rows.push(Row { from, to, kind, period: Period { first, last } })
+}
+
 pub fn register_of(rows: [Row]) -> Register {
   var text = "from,to,kind,first,last\n"
   for Row { from, to, kind, period } in rows {
@@ -45,13 +49,21 @@ pub fn register_of(rows: [Row]) -> Register {
   Register.read("register", text) catch e { panic("{e.message()}") }
 }
 
-pub fn Economy.repaired(self) -> Repaired { repair.repair(@notices, Criteria {}) }
+pub fn Economy.repaired(self) -> Repaired {
+  repair.repair(@notices, Criteria {}, register_of(@rows))
+}
 
 // Describes each large group, as in "A>B merger 12".
 pub fn Economy.findings(self) -> List<Text> {
   @repaired().findings.map(
     found => "{found.group.from}>{found.group.to} {found.verdict.name} {found.evidence.workers}"
   )
+}
+
+// Describes what came of each row of the register, as in "A>B linked 12".
+pub fn Economy.matches(self) -> List<Text> {
+  @repaired().matches
+    .map(found => "{found.row.from}>{found.row.to} {found.outcome.name} {found.workers}")
 }
 
 // How each spell at this employer ends, in order of the workers' numbers.

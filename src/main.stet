@@ -72,7 +72,7 @@ fn run(options: Options) {
   (:months(files, _) | :histories(files) | :groups(files) | :ignored(files)) = options.command
   all_notices = read_notices(files)
   span = Period.around(all_notices.map(notice => notice.day))
-  Repaired { history, findings, ignored } = repair.repair(all_notices, options.criteria())
+  Repaired { history, findings, ignored, .. } = repair.repair(all_notices, options.criteria())
   io.with_stdout(add => match options.command {
     :months(_, range) => {
       chosen = months.choose(span, range.from, range.to)

@@ -156,7 +156,8 @@ type Firm = a | b | c | d
 // Recalls don't depend on a group's workers or its evidence.
 fn finding_on(day: Day, from: Firm, to: Firm, verdict: Verdict, evidence: Evidence) -> Finding {
   group = Group { from: from.name, to: to.name, moves: Map() }
-  Finding { day, starts: Period { first: day, last: day }, group, verdict, evidence }
+  starts = Period { first: day, last: day }
+  Finding { day, starts, group, verdict, evidence, decided_by: :notices }
 }
 
 test "a job under the old number hasn't ended yet on its last day" (evidence: Evidence) {

@@ -1,15 +1,30 @@
 // Judges each large group of movers, and links the employers if it was a reorganization.
 import ./calendar { Day, Days, Period }
 import ./clusters { Agenda, Cluster, are_together, busiest_day, can_continue, is_move }
+import ./coverage { Candidates }
 import ./criteria { Criteria }
 import ./history { Group, History, Move, can_transfer, is_linked, keeps_notices, transfer_count }
+import ./matches { Match, outcome_of }
 import ./payroll { Payroll }
+import ./register { Register }
 import ./shared_staff { SharedStaff }
 import ./spells { Spell }
 import ./verdicts { Evidence, Verdict }
 
-// A large group, and what was made of it. Its workers started during `starts`, and most on `day`.
-pub data Finding { day: Day, starts: Period, group: Group, verdict: Verdict, evidence: Evidence }
+pub type Authority = notices | register
+
+// A group, and what was made of it. Its workers started during `starts`, and most on `day`.
+pub data Finding {
+  day: Day,
+  starts: Period,
+  group: Group,
+  verdict: Verdict,
+  evidence: Evidence,
+  decided_by: Authority,
+}
+
+// There's a match for each row of the register.
+pub data Recognized { findings: List<Finding>, matches: List<Match> }
 
 // The kinds are written out, so that a slip in Verdict's table can't change the claims too.
 spec fn Finding.should_link(self) -> Bool { @verdict is :renaming | :merger | :spin_off }
@@ -37,11 +52,11 @@ pub spec fn links_nothing_else(spells: [Spell], findings: [Finding]) -> Bool {
     }
 }
 
-// Those who link two employers moved together, and were most of the jobs that were counted at one
-// of them. In a renaming or a merger, that's the old one.
+// Those who link two employers by the notices moved together, and were most of the jobs that were
+// counted at one of them. In a renaming or a merger, that's the old one.
 pub spec fn links_only_workforces(findings: [Finding], window: Int) -> Bool {
   every finding in findings {
-    if finding.should_link() {
+    if finding.should_link() and finding.decided_by is :notices {
       Evidence { workers, source_jobs, target_jobs, .. } = finding.evidence
       are_together(finding.group.moves.values(), window)
         and (2 * workers > source_jobs
@@ -51,7 +66,7 @@ pub spec fn links_only_workforces(findings: [Finding], window: Int) -> Bool {
 }
 
 pub spec fn Finding.links_on_few_stops(self, criteria: Criteria) -> Bool {
-  @should_link() and @evidence.reported_stops < criteria.min_group
+  @should_link() and @decided_by is :notices and @evidence.reported_stops < criteria.min_group
 }
 
 // The day is more than `max_gap` days after each of the group's moves.
@@ -59,7 +74,7 @@ pub spec fn Finding.is_over_by(self, day: Int, max_gap: Days) -> Bool {
   every _, move in @group.moves { day > move.day + max_gap }
 }
 
-// If a group is linked on too few stop notices, its old employer had nothing more to say after it.
+// If the notices link a group on too few stops, its old employer had nothing more to say after it.
 pub spec fn links_no_busy_employer(
   spells: [Spell],
   findings: [Finding],
@@ -87,22 +102,27 @@ pub spec fn closes_only_jobs_left_behind(spells: [Spell], findings: [Finding]) -
   }
 }
 
-// Groups are judged in order of time, so each is judged on a history whose past has been repaired.
-pub fn recognize(edit history: History, criteria: Criteria) -> List<Finding> {
+// The register's rows come first. The other groups are judged in order of time, so each is judged
+// on a history whose past has been repaired.
+pub fn recognize(edit history: History, register: Register, criteria: Criteria) -> Recognized {
   proved require history.max_gap == criteria.max_gap
   proved require links_nothing_else(history.spells, [])
   proved require closes_only_jobs_left_behind(history.spells, [])
   claim keeps_notices(old history.spells, history.spells)
-  claim links_every_reorganization(history.spells, result)
-  claim links_nothing_else(history.spells, result)
-  claim links_only_workforces(result, criteria.window)
-  claim links_no_busy_employer(old history.spells, result, criteria)
-  claim closes_only_jobs_left_behind(history.spells, result)
+  claim links_every_reorganization(history.spells, result.findings)
+  claim links_nothing_else(history.spells, result.findings)
+  claim links_only_workforces(result.findings, criteria.window)
+  claim links_no_busy_employer(old history.spells, result.findings, criteria)
+  claim closes_only_jobs_left_behind(history.spells, result.findings)
 
   var agenda = Agenda.new(history.spells, criteria)
-  routes = agenda.employers()
+  routes = agenda.employers() + register.rows.map(row => (copy row.from, copy row.to))
   shared_staff = SharedStaff.new(history.spells, routes)
-  var payrolls = payrolls_of(history, routes), findings = List<Finding>()
+  var payrolls = payrolls_of(history, routes)
+  Recognized { findings: registered, matches } =
+    apply_register(edit history, edit payrolls, shared_staff, register, criteria)
+
+  var findings = registered
   while agenda.next(history.spells, criteria) is some(cluster) {
     invariant agenda.is_about(history.spells, criteria.window)
     invariant keeps_notices(old history.spells, history.spells)
@@ -114,18 +134,10 @@ pub fn recognize(edit history: History, criteria: Criteria) -> List<Finding> {
     invariant closes_only_jobs_left_behind(history.spells, [])
 
     group = first_moves(history, cluster, criteria)
-    starts = Period.around(group.moves.map((_, move) => move.day)) else panic("a cluster has moves")
-    evidence = weigh(group, starts, history, payrolls, shared_staff, criteria)
+    evidence = weigh(group, history, payrolls, shared_staff, criteria)
     verdict = verdicts.classify(evidence, criteria) else continue
-    if verdict.is_reorganization {
-      edit source = payrolls[group.from]
-      for _, move in group.moves { source.remove(history.spells[move.leaving]) }
-      history.link(group)
-      for _, move in group.moves { source.add(history.spells[move.leaving]) }
-    }
-
-    day = busiest_day(group.moves.values())
-    findings.push(Finding { day, starts, group, verdict, evidence })
+    if verdict.is_reorganization { link(edit history, edit payrolls, group) }
+    findings.push(Finding.new(group, verdict, evidence, decided_by: :notices))
   }
 
   // A group can turn out to be earlier than it looked while it waited for its turn.
@@ -135,7 +147,53 @@ pub fn recognize(edit history: History, criteria: Criteria) -> List<Finding> {
 
   // This comes last, since a job that one group leaves behind may belong to another.
   history.close(closures(history.spells, findings, payrolls, criteria))
-  findings
+  Recognized { findings, matches }
+}
+
+fn apply_register(
+  edit history: History,
+  edit payrolls: Map<Text, Payroll>,
+  shared_staff: SharedStaff,
+  register: Register,
+  criteria: Criteria,
+) -> Recognized {
+  candidates = Candidates.new(history.spells, register)
+  var findings = List<Finding>(), matches = List<Match>()
+  for row in register.rows {
+    cluster = candidates.covered_by(row, history.spells, criteria.max_gap)
+    group = first_moves(history, cluster, criteria)
+    outcome = outcome_of(row.kind, group.moves.size)
+    matches.push(Match { row, workers: group.moves.size, outcome })
+    if outcome is :linked and row.kind.verdict is some(verdict) {
+      evidence = weigh(group, history, payrolls, shared_staff, criteria)
+      link(edit history, edit payrolls, group)
+      findings.push(Finding.new(group, verdict, evidence, decided_by: :register))
+    }
+  }
+
+  Recognized { findings, matches }
+}
+
+// The old employer's payroll follows its spells' new endings.
+fn link(edit history: History, edit payrolls: Map<Text, Payroll>, group: Group) {
+  edit source = payrolls[group.from]
+  for _, move in group.moves { source.remove(history.spells[move.leaving]) }
+  history.link(group)
+  for _, move in group.moves { source.add(history.spells[move.leaving]) }
+}
+
+fn Finding.new(
+  take group: Group,
+  verdict: Verdict,
+  evidence: Evidence,
+  decided_by: Authority,
+) -> Finding {
+  day = busiest_day(group.moves.values())
+  Finding { day, starts: starts_of(group), group, verdict, evidence, decided_by }
+}
+
+fn starts_of(group: Group) -> Period {
+  Period.around(group.moves.map((_, move) => move.day)) else panic("a group has moves")
 }
 
 // Returns the last day of each employer that was taken over, and never heard from again.
@@ -238,13 +296,12 @@ fn first_moves(history: History, cluster: Cluster, criteria: Criteria) -> Group 
 
 fn weigh(
   group: Group,
-  starts: Period,
   history: History,
   payrolls: Map<Text, Payroll>,
   shared_staff: SharedStaff,
   criteria: Criteria,
 ) -> Evidence {
-  Period { first, last } = starts
+  Period { first, last } = starts_of(group)
   since = first - 1 - criteria.max_gap
 
   // Jobs are counted over a stretch of days. On any one day, the last few to leave a firm that's

@@ -1,16 +1,23 @@
 // Turns notices into repaired histories, by taking each step in its order.
 import ./criteria { Criteria }
 import ./history { History, keeps_notices }
+import ./matches { Match }
 import ./notices { Notice }
 import ./pairing { Ignored, Paired, is_backed_by }
 import ./recalls
+import ./register { Register }
 import ./reorganizations {
-  Finding, closes_only_jobs_left_behind, links_every_reorganization, links_nothing_else,
+  Finding, Recognized, closes_only_jobs_left_behind, links_every_reorganization, links_nothing_else,
   links_only_workforces,
 }
 import ./spells { Spell }
 
-pub data Repaired { history: History, findings: List<Finding>, ignored: List<Ignored> }
+pub data Repaired {
+  history: History,
+  findings: List<Finding>,
+  matches: List<Match>,
+  ignored: List<Ignored>,
+}
 
 // A transfer can move a spell's last day to before its stop notice, which it then still reports.
 spec fn fits(notice: Notice, spell: Spell) -> Bool {
@@ -19,7 +26,11 @@ spec fn fits(notice: Notice, spell: Spell) -> Bool {
     and (spell.includes(notice.day) or notice.kind is :stop and spell.reported_stop() == notice.day)
 }
 
-pub fn repair(take notices: List<Notice>, criteria: Criteria) -> Repaired {
+pub fn repair(
+  take notices: List<Notice>,
+  criteria: Criteria,
+  register: Register = Register.empty(),
+) -> Repaired {
   claim every notice in old notices {
     (any spell in result.history.spells { fits(notice, spell) })
       or any ignored in result.ignored { ignored.notice == notice }
@@ -31,7 +42,7 @@ pub fn repair(take notices: List<Notice>, criteria: Criteria) -> Repaired {
   claim links_only_workforces(result.findings, criteria.window)
   claim closes_only_jobs_left_behind(result.history.spells, result.findings)
 
-  // An employer that's still starting or stopping jobs is never linked on too few stop notices.
+  // The notices never link an employer that's still starting or stopping jobs on too few stops.
   claim every finding in result.findings {
     if finding.links_on_few_stops(criteria) {
       every notice in old notices {
@@ -45,7 +56,7 @@ pub fn repair(take notices: List<Notice>, criteria: Criteria) -> Repaired {
   Paired { spells, ignored } = pairing.pair(notices, criteria.max_gap)
   var history = History.new(spells, criteria.max_gap)
   spec unrepaired = history.spells
-  findings = reorganizations.recognize(edit history, criteria)
+  Recognized { findings, matches } = reorganizations.recognize(edit history, register, criteria)
   for at in recalls.find(history.spells, findings, criteria) {
     invariant keeps_notices(unrepaired, history.spells)
     invariant links_every_reorganization(history.spells, findings)
@@ -55,5 +66,5 @@ pub fn repair(take notices: List<Notice>, criteria: Criteria) -> Repaired {
     history.mark_recall(at)
   }
 
-  Repaired { history, findings, ignored }
+  Repaired { history, findings, matches, ignored }
 }

@@ -39,7 +39,7 @@ pub fn write_months(months: [YearMonth], all_counts: [Counts], add: fn([u8]) fai
 
 pub fn write_groups(findings: [Finding], add: fn([u8]) fails io.Error) {
   add("date,from,to,kind,workers,reported_stops,from_jobs,to_jobs,to_jobs_before\n")
-  for Finding { day, starts: _, group, verdict, evidence } in findings {
+  for Finding { day, group, verdict, evidence, .. } in findings {
     add(row([
       date_text(day),
       group.from,

@@ -1,0 +1,99 @@
+import ./economy { Economy }
+import ./spells { End }
+
+// Workers 0 to 99 are at A, and 100 to 199 at B.
+fn two_firms() -> Economy {
+  var economy = Economy.new()
+  economy.start(0, 100, "A", 0)
+  economy.start(100, 200, "B", 0)
+  economy
+}
+
+test "a linking row makes six workers a group of its kind, whatever their shares" {
+  kind = each(Kind.renaming, Kind.merger, Kind.spin_off)
+  var economy = two_firms()
+  economy.move(0, 6, "A", "B", 500)
+  economy.start(200, 201, "A", 600)
+  economy.register("A", "B", kind, 500, 500)
+  expect economy.matches() == ["A>B linked 6"]
+  expect economy.findings() == ["A>B {kind.name} 6"]
+  expect economy.flows() == (1, 0)
+}
+
+test "a handful links nothing, even if it moves again and again in the row's period" {
+  var economy = two_firms()
+  for day in 500..700 by 60 {
+    economy.move(0, 5, "A", "B", day)
+    economy.move(0, 5, "B", "A", day + 30)
+  }
+
+  economy.register("A", "B", :merger, 500, 700)
+  expect economy.matches() == ["A>B too_few 5"]
+  expect economy.findings() == []
+  expect economy.flows() == (40, 40)
+}
+
+test "a row links workers who start far apart, with no stop notices, from a busy employer" {
+  var economy = two_firms()
+  for worker in 0..6 { economy.start(worker, worker + 1, "B", 500 + 73 * worker) }
+  economy.start(200, 201, "A", 1000)
+  economy.register("A", "B", :spin_off, 500, 865)
+  expect economy.findings() == ["A>B spin_off 6"]
+  expect economy.flows() == (1, 0)
+}
+
+test "a transfer stretches a spell over a leave, or cuts it before a late stop notice" {
+  var economy = two_firms()
+  economy.stop(0, 3, "A", 400)
+  economy.stop(3, 6, "A", 700)
+  economy.start(0, 6, "B", 500)
+  economy.register("A", "B", :spin_off, 400, 700)
+  expect economy.ends_at("A")[2..4] == [End.transfer(499, 400), End.transfer(499, 700)]
+  expect economy.flows() == (0, 0)
+}
+
+test "a row's renaming or merger closes the jobs that it left, and its seasonal staff are recalled" {
+  (kind, end, recalls) = each(
+    (Kind.renaming, End.inferred_from_closure(499), 1),
+    (Kind.merger, End.inferred_from_closure(499), 1),
+    (Kind.spin_off, End.open, 0),
+  )
+  var economy = two_firms()
+  economy.start(0, 6, "B", 500)
+  economy.stop(0, 6, "A", 560)
+  economy.stop(6, 7, "A", 450)
+  economy.start(6, 7, "B", 600)
+  economy.register("A", "B", kind, 500, 560)
+  expect economy.ends_at("A")[7] == end
+  expect economy.repaired().history.spells.count(spell => spell.start is :recall(_)) == recalls
+}
+
+test "the row that begins first gets a spell that two could transfer, and else the first by id" {
+  (first, matches) =
+    each((499, "A>C linked 6, A>B too_few 0"), (500, "A>B linked 6, A>C too_few 0"))
+  var economy = two_firms()
+  economy.start(0, 6, "B", 500)
+  economy.start(0, 6, "C", 510)
+  economy.register("A", "C", :spin_off, first, 510)
+  economy.register("A", "B", :spin_off, 500, 510)
+  expect economy.matches().join(", ") == matches
+}
+
+test "a row comes before an earlier group of the notices', and is listed by its date" {
+  var economy = two_firms()
+  economy.start(0, 100, "C", 500)
+  economy.start(0, 6, "B", 900)
+  economy.register("A", "B", :spin_off, 900, 900)
+  expect economy.findings() == ["A>C renaming 94", "A>B spin_off 6"]
+}
+
+test "a second job that a row stretches doesn't become a move" {
+  var economy = two_firms()
+  economy.start(0, 100, "C", 495)
+  economy.stop(0, 100, "C", 497)
+  economy.stop(0, 100, "A", 500)
+  economy.start(0, 100, "D", 600)
+  economy.register("C", "D", :renaming, 400, 600)
+  if each(true, false) { economy.register("A", "C", :renaming, 495, 495) }
+  expect economy.findings() == ["C>D renaming 100"]
+}

@@ -2,6 +2,7 @@
 import ./calendar { Day, Days, earliest_day }
 import ./criteria { Criteria }
 import ./history { Move }
+import ./register { Row }
 import ./spells { Spell }
 
 // These moves are only candidates: one worker may have several. They're in order of day.
@@ -106,6 +107,22 @@ pub fn Agenda.new(spells: [Spell], criteria: Criteria) -> Agenda {
 // The old and new employers of the clusters that are still to be judged.
 pub fn Agenda.employers(self) -> List<(Text, Text)> {
   @routes.unordered().map(route => (copy route.from, copy route.to))
+}
+
+// Drops the moves that these rows are about, and those that are no longer possible in `spells`.
+pub fn Agenda.leave_out(edit self, rows: [Row], spells: [Spell], criteria: Criteria) {
+  by_route = rows.group_by(row => (copy row.from, copy row.to))
+  routes = replace(edit @routes, Heap())
+  for Route { from, to, moves, .. } in routes.unordered() {
+    var left = moves.filter(
+      move => can_continue(spells[move.leaving], spells[move.joining], criteria.max_gap)
+    )
+    if by_route.get((from, to)) is some(found) {
+      left.retain(move => not found.any(row => row.period.has(move.day)))
+    }
+
+    @add(from, to, left, criteria)
+  }
 }
 
 // Takes the earliest cluster, or the largest of those. Its moves are all still possible in

@@ -97,3 +97,68 @@ test "a second job that a row stretches doesn't become a move" {
   if each(true, false) { economy.register("A", "C", :renaming, 495, 495) }
   expect economy.findings() == ["C>D renaming 100"]
 }
+
+test "a crew that alternates between unrelated employers is hired and recalled every time" {
+  var economy = Economy.new()
+  economy.start(0, 10, "farm", 0)
+  for year in 0..3 {
+    economy.move(0, 10, "farm", "lift", 365 * year + 180)
+    economy.move(0, 10, "lift", "farm", 365 * year + 365)
+  }
+
+  economy.register("farm", "lift", :unrelated, 0, 2000)
+  economy.register("lift", "farm", :unrelated, 0, 2000)
+  expect economy.matches() == ["farm>lift kept_apart 10", "lift>farm kept_apart 10"]
+  expect economy.findings() == []
+  expect economy.flows() == (60, 60)
+  expect economy.repaired().history.spells.count(spell => spell.start is :recall(_)) == 50
+}
+
+test "an unrelated row keeps apart just the moves in its direction and its period" {
+  (from, to, first, last, workers) = each(
+    ("B", "A", 0, 1000, 100),
+    ("A", "B", 0, 499, 100),
+    ("A", "B", 0, 500, 99),
+    ("A", "B", 502, 1000, 98),
+    ("A", "B", 503, 1000, 100),
+  )
+  var economy = two_firms()
+  economy.move(0, 1, "A", "B", 500)
+  economy.move(1, 98, "A", "B", 501)
+  economy.move(98, 100, "A", "B", 502)
+  economy.register(from, to, :unrelated, first, last)
+  expect economy.matches() == ["{from}>{to} kept_apart {100 - workers}"]
+  expect economy.findings() == ["A>B merger {workers}"]
+}
+
+test "a linking row that covers too few leaves its moves to the notices" {
+  (movers, findings) = each((5, "A>C renaming 100"), (6, "A>C spin_off 6, A>C merger 94"))
+  var economy = two_firms()
+  economy.move(0, movers, "A", "C", 500)
+  economy.move(movers, 100, "A", "C", 501)
+  economy.register("A", "C", :spin_off, 400, 500)
+  expect economy.findings().join(", ") == findings
+}
+
+test "a worker's second move in a linked row's period is in no group" {
+  var economy = Economy.new()
+  economy.move(0, 10, "A", "B", 500)
+  economy.stop(0, 10, "B", 520)
+  economy.start(0, 10, "A", 560)
+  economy.move(0, 10, "A", "B", 600)
+  economy.register("A", "B", :spin_off, 500, 600)
+  expect economy.matches() == ["A>B linked 10"]
+  expect economy.repaired().findings.map(found => found.day) == [500]
+  expect economy.flows() == (20, 20)
+}
+
+test "the moves that a row rules out don't delay another group's turn" {
+  var economy = Economy.new()
+  economy.start(0, 21, "A", 0)
+  economy.start(10, 21, "B", 490)
+  economy.start(0, 10, "C", 500)
+  economy.start(10, 21, "C", 520)
+  economy.start(0, 10, "D", 510)
+  economy.register("A", "B", :spin_off, 490, 490)
+  expect economy.findings().has("A>C spin_off 10")
+}

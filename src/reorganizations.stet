@@ -4,7 +4,7 @@ import ./clusters { Agenda, Cluster, are_together, busiest_day, can_continue, is
 import ./coverage { Candidates }
 import ./criteria { Criteria }
 import ./history { Group, History, Move, can_transfer, is_linked, keeps_notices, transfer_count }
-import ./matches { Match, outcome_of }
+import ./matches { Match, deciding_rows, outcome_of }
 import ./payroll { Payroll }
 import ./register { Register }
 import ./shared_staff { SharedStaff }
@@ -121,6 +121,7 @@ pub fn recognize(edit history: History, register: Register, criteria: Criteria) 
   var payrolls = payrolls_of(history, routes)
   Recognized { findings: registered, matches } =
     apply_register(edit history, edit payrolls, shared_staff, register, criteria)
+  agenda.leave_out(deciding_rows(matches), history.spells, criteria)
 
   var findings = registered
   while agenda.next(history.spells, criteria) is some(cluster) {

@@ -162,3 +162,23 @@ test "the moves that a row rules out don't delay another group's turn" {
   economy.register("A", "B", :spin_off, 490, 490)
   expect economy.findings().has("A>C spin_off 10")
 }
+
+test "a row's from_jobs has its own jobs once each, however long before the move they stopped" {
+  var economy = two_firms()
+  economy.stop(0, 6, "A", each(400, 484, 485, 499))
+  economy.stop(6, 7, "A", 484)
+  economy.start(0, 6, "B", 500)
+  economy.register("A", "B", :spin_off, 400, 500)
+  expect economy.repaired().findings[0].evidence.source_jobs == 99
+}
+
+test "a shared job that a row has stretched far past its stop notice is still left out" {
+  var economy = two_firms()
+  economy.start(0, 30, "B", 0)
+  economy.stop(0, 30, "A", 121)
+  economy.start(0, 30, "C", 486)
+  economy.move(30, 100, "A", "B", 500)
+  economy.register("A", "C", :spin_off, 121, 486)
+  expect economy.findings() == ["A>C spin_off 30", "A>B merger 70"]
+  expect economy.repaired().findings[1].evidence.source_jobs == 70
+}

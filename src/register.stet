@@ -1,6 +1,6 @@
 // Reads the business register, which says what really passed between two employers.
 import csv
-import ./calendar { Day, Period }
+import ./calendar { Days, Period }
 import ./input { BadInput, BadRow, cell, day_cell }
 import ./verdicts { Verdict }
 
@@ -38,8 +38,14 @@ pub spec fn never_clash(rows: [Row]) -> Bool {
 
 pub fn Register.empty() -> Register { Register { rows: [] } }
 
-const columns: List<Text> = ["from", "to", "kind", "first", "last"]
 const max_linking_days = 366
+
+// No transfer stretches a spell further past its stop notice than this.
+pub fn Register.max_stretch(self, max_gap: Days) -> Days {
+  if @rows.is_empty() { max_gap } else { max(max_gap, max_linking_days) }
+}
+
+const columns: List<Text> = ["from", "to", "kind", "first", "last"]
 
 type Entry { row: Row, line: Int }
 

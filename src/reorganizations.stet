@@ -117,7 +117,7 @@ pub fn recognize(edit history: History, register: Register, criteria: Criteria) 
 
   var agenda = Agenda.new(history.spells, criteria)
   routes = agenda.employers() + register.rows.map(row => (copy row.from, copy row.to))
-  shared_staff = SharedStaff.new(history.spells, routes)
+  shared_staff = SharedStaff.new(history.spells, routes, register.max_stretch(criteria.max_gap))
   var payrolls = payrolls_of(history, routes)
   Recognized { findings: registered, matches } =
     apply_register(edit history, edit payrolls, shared_staff, register, criteria)
@@ -305,6 +305,9 @@ fn weigh(
   Period { first, last } = starts_of(group)
   since = first - 1 - criteria.max_gap
 
+  // Only a row of the register can have workers who stopped this long before they moved.
+  on_leave = group.moves.count((_, move) => history.spells[move.leaving].leaves() < since)
+
   // Jobs are counted over a stretch of days. On any one day, the last few to leave a firm that's
   // closing, or the first few to join one that's opening, could pass for its whole workforce.
   Evidence {
@@ -317,6 +320,7 @@ fn weigh(
       (_, move) => is_brief_job(history.spells, move.joining, criteria.max_gap)
     ),
     source_jobs: payrolls[group.from].jobs_during(since, last)
+      + on_leave
       - shared_staff.jobs_ending(history.spells, group, since, last, criteria.max_gap),
     target_jobs: payrolls[group.to].jobs_during(first, last + criteria.max_gap),
     target_jobs_before: payrolls[group.to].jobs_during(first - 1, first - 1),

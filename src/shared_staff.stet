@@ -6,13 +6,14 @@ import ./spells { Spell }
 
 // By old employer and then new one, the stops at the old one of those who ever work for both, in
 // order of day. An employer may lose many groups, and this spares each a pass over all its stops.
-pub type SharedStaff { stops: Map<Text, Map<Text, List<Stop>>> }
+// A transfer can stretch a spell by up to `max_stretch` days past its stop notice.
+pub type SharedStaff { stops: Map<Text, Map<Text, List<Stop>>>, max_stretch: Days }
 
 // The day of a stop notice, and the position of its spell.
 type Stop { day: Int, at: Size }
 
 // `spells` is in order of worker, and each of `routes` is an old employer and a new one.
-pub fn SharedStaff.new(spells: [Spell], routes: [(Text, Text)]) -> SharedStaff {
+pub fn SharedStaff.new(spells: [Spell], routes: [(Text, Text)], max_stretch: Days) -> SharedStaff {
   var stops = Map<Text, Map<Text, List<Stop>>>()
   for (from, to) in routes { stops.get_or_insert(from, Map())[to] = [] }
 
@@ -36,7 +37,7 @@ pub fn SharedStaff.new(spells: [Spell], routes: [(Text, Text)]) -> SharedStaff {
     for _, edit found in by_target { found.sort_by_int(stop => stop.day) }
   }
 
-  SharedStaff { stops }
+  SharedStaff { stops, max_stretch }
 }
 
 // `last` is the day of the group's last move. Of the old employer's spells from `first` to then,
@@ -51,9 +52,7 @@ pub fn SharedStaff.jobs_ending(
   max_gap: Days,
 ) -> Size {
   stops = @stops[group.from][group.to]
-
-  // A transfer can stretch a spell by up to `max_gap` days past its stop notice.
-  from = stops.partition_point(stop => stop.day < first - max_gap)
+  from = stops.partition_point(stop => stop.day < first - @max_stretch)
   until = stops.partition_point(stop => stop.day <= last + max_gap)
   stops[from..until].count(stop => {
     spell = spells[stop.at]

@@ -8,7 +8,8 @@ import ./counts
 import ./criteria { Criteria, GroupSize, Majority, Window }
 import ./input
 import ./months
-import ./notices { Notice, Inbox }
+import ./notices { Inbox, Notice }
+import ./register { Register }
 import ./repair { Repaired }
 import ./tables
 
@@ -16,6 +17,8 @@ import ./tables
 // The files need the columns notice, revision, kind (start, stop or cancel), worker, employer and
 // date.
 data Options {
+  // a CSV file of links to confirm or reject, with the columns from, to, kind, first and last
+  register: cli.File?,
   // the fewest workers who make a large group
   min_group: GroupSize = criteria.default_min_group,
   // a group's workers all start within this many days
@@ -29,13 +32,16 @@ data Options {
   // the most days away before a seasonal recall
   max_off_season: Days = criteria.default_max_off_season,
   command: Command,
-} where min_off_season <= max_off_season, "--min-off-season is above --max-off-season"
+}
+  where min_off_season <= max_off_season, "--min-off-season is above --max-off-season",
+    register is not none or command is not :matches(_), "matches needs --register"
 
 type Command =
   | months(files: Files, Range)  // each month's jobs, hires, departures and recalls
   | histories(files: Files)      // each worker's repaired spells
   | groups(files: Files)         // each large group that moved together, and what it was
   | ignored(files: Files)        // the notices that fit no spell
+  | matches(files: Files)        // what came of each row of the register
 
 data Range {
   from: YearMonth?,  // the first month to print, in place of the earliest notice's
@@ -68,11 +74,19 @@ fn read_notices(files: [cli.File]) -> List<Notice> {
   inbox.into_notices()
 }
 
+fn read_register(given: cli.File?) -> Register {
+  file = given else return Register.empty()
+  Register.read(file.text(), io.read_text(file.path()))
+}
+
 fn run(options: Options) {
-  (:months(files, _) | :histories(files) | :groups(files) | :ignored(files)) = options.command
+  (:months(files, _) | :histories(files) | :groups(files) | :ignored(files) | :matches(files)) =
+    options.command
+  register = read_register(options.register)
   all_notices = read_notices(files)
   span = Period.around(all_notices.map(notice => notice.day))
-  Repaired { history, findings, ignored, .. } = repair.repair(all_notices, options.criteria())
+  Repaired { history, findings, matches, ignored } =
+    repair.repair(all_notices, options.criteria(), register)
   io.with_stdout(add => match options.command {
     :months(_, range) => {
       chosen = months.choose(span, range.from, range.to)
@@ -80,13 +94,20 @@ fn run(options: Options) {
       tables.write_months(chosen, counts.count(history, periods), add)
     }
     :histories(_) => tables.write_histories(history, add)
-    :groups(_) => tables.write_groups(findings, add)
+    :groups(_) => tables.write_groups(findings, has_register: options.register is not none, add)
     :ignored(_) => tables.write_ignored(ignored, add)
+    :matches(_) => tables.write_matches(matches, add)
   })
 
   if not ignored.is_empty() and options.command is not :ignored(_) {
     count = ignored.size.with_noun("notice", "notices")
     io.print_error("realjobs: ignored {count}; `realjobs ignored` says which and why")
+  }
+
+  too_few = matches.count(found => found.outcome is :too_few)
+  if too_few > 0 and options.command is not :matches(_) {
+    count = too_few.with_noun("register row", "register rows")
+    io.print_error("realjobs: {count} covered too few workers; `realjobs matches` says which")
   }
 }
 

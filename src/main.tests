@@ -158,8 +158,7 @@ test "the example in README.md, which has inferred endings" with scenarios {
 // date.
 type Filing = (Text, Int, Int, Text, Text)
 
-// Runs a command on these notices, and returns the rows below the header. Nothing may go wrong.
-fn rows_of(command: Str, filings: [Filing]) -> List<Text> {
+fn write_filings(filings: [Filing]) {
   var text = copy header
   for at, (kind, first, last, employer, date) in filings {
     for number in first..=last {
@@ -168,6 +167,11 @@ fn rows_of(command: Str, filings: [Filing]) -> List<Text> {
   }
 
   write_file("filed", text)
+}
+
+// Runs a command on these notices, and returns the rows below the header. Nothing may go wrong.
+fn rows_of(command: Str, filings: [Filing]) -> List<Text> {
+  write_filings(filings)
   result = run_command("{command} filed")
   expect result.exit_code == 0
   result.stdout.lines()[1..].map(line => copy line)
@@ -285,5 +289,233 @@ test "contracts that overlap briefly are one job, if a stop is left over" with s
         "w05,1,A,2024-01-01,2024-06-28,hire,inferred_from_restart,",
         "w05,2,A,2024-06-29,2024-06-30,recall,stop,2024-06-30",
       ]
+  })
+}
+
+const register_header = "from,to,kind,first,last\n"
+
+const groups_header =
+  "date,from,to,kind,workers,reported_stops,from_jobs,to_jobs,to_jobs_before,decided_by"
+
+const too_few_warning =
+  "realjobs: 1 register row covered too few workers; `realjobs matches` says which\n"
+
+// Runs a command with these rows in the register, on these notices.
+fn run_registered(command: Str, rows: [Text], filings: [Filing]) -> CommandResult {
+  write_filings(filings)
+  write_file("register", register_header + rows.join("\n"))
+  run_command("{command} filed --register register")
+}
+
+test "groups says who decided each, if there's a register" with scenarios {
+  with_tool(() => {
+    rows: List<Text> = ["E,F,renaming,2024-06-30,2024-08-31", "A,B,spin_off,2024-04-01,2024-05-31"]
+    expect run_registered("groups", rows, [
+      ("start", 1, 15, "A", "2020-01-01"),
+      ("start", 21, 28, "B", "2020-01-01"),
+      ("stop", 1, 4, "A", "2024-03-31"),
+      ("start", 1, 5, "B", "2024-04-01"),
+      ("start", 6, 6, "B", "2024-05-20"),
+      ("start", 16, 16, "A", "2024-09-02"),
+      ("start", 31, 40, "C", "2020-01-01"),
+      ("stop", 31, 40, "C", "2024-01-31"),
+      ("start", 31, 40, "D", "2024-02-01"),
+      ("start", 41, 46, "E", "2020-01-01"),
+      ("stop", 41, 46, "E", "2024-06-30"),
+      ("start", 41, 46, "F", "2024-08-14"),
+    ])
+      == printed("""
+        {groups_header}
+        2024-02-01,C,D,renaming,10,10,10,10,0,notices
+        2024-04-01,A,B,spin_off,6,4,15,14,8,register
+        2024-08-14,E,F,renaming,6,6,6,6,0,register
+        """)
+    expect run_registered("groups", [], []) == printed(groups_header)
+  })
+}
+
+test "a firm that the register merges into two is closed, and its staff recalled" with scenarios {
+  with_tool(() => {
+    rows: List<Text> = ["A,B,merger,2024-04-01,2024-04-01", "A,C,merger,2024-04-01,2024-04-01"]
+    expect run_registered("months --from 2024-03", rows, [
+      ("start", 1, 14, "A", "2020-01-01"),
+      ("start", 21, 23, "B", "2020-01-01"),
+      ("start", 31, 33, "C", "2020-01-01"),
+      ("stop", 1, 12, "A", "2024-03-31"),
+      ("start", 1, 6, "B", "2024-04-01"),
+      ("start", 7, 12, "C", "2024-04-01"),
+      ("stop", 14, 14, "A", "2024-01-31"),
+      ("start", 14, 14, "C", "2024-05-06"),
+    ])
+      == printed("""
+        month,opening,hires,departures,closing,recalls
+        2024-03,19,0,1,18,0
+        2024-04,18,0,0,18,0
+        2024-05,18,1,0,19,1
+        """)
+  })
+}
+
+test "a row takes in the late stops and the leave in its period" with scenarios {
+  with_tool(() => {
+    expect run_registered(
+      "histories",
+      ["A,N,spin_off,2024-03-31,2024-05-31"],
+      [
+        ("start", 1, 11, "A", "2020-01-01"),
+        ("stop", 1, 1, "A", "2024-03-31"),
+        ("start", 1, 3, "N", "2024-04-01"),
+        ("stop", 2, 2, "A", "2024-05-31"),
+        ("stop", 3, 3, "A", "2024-06-01"),
+        ("stop", 4, 4, "A", "2024-03-31"),
+        ("start", 4, 5, "N", "2024-05-31"),
+        ("stop", 5, 5, "A", "2024-03-30"),
+        ("stop", 6, 6, "A", "2024-03-20"),
+        ("start", 6, 6, "N", "2024-03-31"),
+        ("stop", 7, 7, "A", "2024-05-31"),
+        ("start", 7, 7, "N", "2024-06-01"),
+        ("stop", 8, 9, "A", "2024-03-31"),
+        ("start", 8, 9, "A", "2024-04-22"),
+        ("stop", 8, 8, "A", "2024-04-26"),
+        ("stop", 9, 9, "A", "2024-07-31"),
+        ("start", 8, 9, "N", "2024-05-20"),
+        ("start", 10, 10, "N", "2024-04-01"),
+      ],
+    )
+      == printed("""
+        worker,job,employer,first_day,last_day,began,ended,reported_stop
+        w01,1,A,2020-01-01,2024-03-31,hire,transfer,2024-03-31
+        w01,1,N,2024-04-01,,transfer,open,
+        w02,1,A,2020-01-01,2024-03-31,hire,transfer,2024-05-31
+        w02,1,N,2024-04-01,,transfer,open,
+        w03,1,A,2020-01-01,2024-06-01,hire,stop,2024-06-01
+        w03,2,N,2024-04-01,,hire,open,
+        w04,1,A,2020-01-01,2024-05-30,hire,transfer,2024-03-31
+        w04,1,N,2024-05-31,,transfer,open,
+        w05,1,A,2020-01-01,2024-03-30,hire,stop,2024-03-30
+        w05,2,N,2024-05-31,,hire,open,
+        w06,1,A,2020-01-01,2024-03-30,hire,transfer,2024-03-20
+        w06,1,N,2024-03-31,,transfer,open,
+        w07,1,A,2020-01-01,2024-05-31,hire,stop,2024-05-31
+        w07,2,N,2024-06-01,,hire,open,
+        w08,1,A,2020-01-01,2024-03-31,hire,stop,2024-03-31
+        w08,2,A,2024-04-22,2024-05-19,hire,transfer,2024-04-26
+        w08,2,N,2024-05-20,,transfer,open,
+        w09,1,A,2020-01-01,2024-03-31,hire,stop,2024-03-31
+        w09,2,A,2024-04-22,2024-07-31,hire,stop,2024-07-31
+        w09,3,N,2024-05-20,,hire,open,
+        w10,1,A,2020-01-01,2024-03-31,hire,inferred_from_transfer,
+        w10,1,N,2024-04-01,,transfer,open,
+        w11,1,A,2020-01-01,,hire,open,
+        """)
+  })
+}
+
+test "unrelated rows keep a crew's two employers apart" with scenarios {
+  with_tool(() => {
+    rows: List<Text> = [
+      "farm,lift,unrelated,2020-01-01,2029-12-31", "lift,farm,unrelated,2020-01-01,2029-12-31",
+    ]
+    expect run_registered("months --from 2023-10", rows, [
+      ("start", 1, 10, "farm", "2023-05-01"),
+      ("stop", 1, 10, "farm", "2023-10-31"),
+      ("start", 1, 10, "lift", "2023-11-01"),
+      ("stop", 1, 10, "lift", "2024-04-30"),
+      ("start", 1, 10, "farm", "2024-05-01"),
+    ])
+      == printed("""
+        month,opening,hires,departures,closing,recalls
+        2023-10,10,0,10,0,0
+        2023-11,0,10,0,10,0
+        2023-12,10,0,0,10,0
+        2024-01,10,0,0,10,0
+        2024-02,10,0,0,10,0
+        2024-03,10,0,0,10,0
+        2024-04,10,0,10,0,0
+        2024-05,0,10,0,10,10
+        """)
+  })
+}
+
+test "matches lists each row once, in the order applied" with scenarios {
+  with_tool(() => {
+    write_filings([
+      ("start", 1, 11, "A", "2020-01-01"),
+      ("stop", 1, 5, "A", "2024-03-31"),
+      ("start", 1, 6, "B", "2024-04-01"),
+      ("stop", 7, 11, "A", "2024-03-31"),
+      ("start", 6, 11, "C", "2024-04-01"),
+      ("stop", 1, 2, "B", "2025-01-31"),
+      ("start", 1, 2, "A", "2025-02-01"),
+    ])
+    write_file(
+      "register",
+      """
+        kind,note,last,first,to,from
+        merger,row 0, 2024-04-01 ,2024-04-01,C,A
+        unrelated,row 1, 2025-12-31 ,2024-01-01,A,B
+        merger,row 2, 2024-04-01 ,2024-04-01,B,A
+        renaming,row 3, 2024-12-31 ,2024-01-01,b,A
+        merger,row 4, 2024-04-01 ,2024-04-01,C,A
+        unrelated,row 5, 2025-12-31 ,2024-04-02,B,A
+        """,
+    )
+    expect run_command("matches filed --register register") == printed("""
+      from,to,kind,first,last,workers,outcome
+      A,b,renaming,2024-01-01,2024-12-31,0,too_few
+      B,A,unrelated,2024-01-01,2025-12-31,2,kept_apart
+      A,B,merger,2024-04-01,2024-04-01,6,linked
+      A,C,merger,2024-04-01,2024-04-01,5,too_few
+      A,B,unrelated,2024-04-02,2025-12-31,0,kept_apart
+      """)
+  })
+}
+
+test "the notices decide what the rows leave, and too few workers bring a warning" with scenarios {
+  with_tool(() => {
+    rows: List<Text> = ["A,N,spin_off,2024-03-01,2024-03-31", "C,D,unrelated,2024-01-01,2024-06-01"]
+    result = run_registered("groups", rows, [
+      ("start", 1, 12, "A", "2020-01-01"),
+      ("stop", 1, 5, "A", "2024-03-24"),
+      ("start", 1, 5, "N", "2024-03-25"),
+      ("stop", 6, 12, "A", "2024-03-31"),
+      ("start", 6, 12, "N", "2024-04-01"),
+      ("start", 21, 32, "C", "2020-01-01"),
+      ("stop", 21, 22, "C", "2024-05-31"),
+      ("start", 21, 22, "D", "2024-06-01"),
+      ("stop", 23, 32, "C", "2024-06-01"),
+      ("start", 23, 32, "D", "2024-06-02"),
+    ])
+    expect result.exit_code == 0 and result.stderr == too_few_warning
+    expect result.stdout.lines()[1..] == [
+      "2024-04-01,A,N,renaming,12,12,12,12,0,notices",
+      "2024-06-02,C,D,renaming,10,10,10,12,2,notices",
+    ]
+    for command in ["months", "histories", "ignored"] {
+      expect run_command("{command} filed --register register").stderr == too_few_warning
+    }
+  })
+}
+
+test "a bad register exits with 1, and a missing one with 2" with scenarios {
+  with_tool(() => {
+    filings: List<Filing> = [
+      ("start", 1, 6, "A", "2020-01-01"),
+      ("stop", 1, 6, "A", "2024-03-31"),
+      ("start", 1, 6, "N", "2024-04-01"),
+    ]
+    rows: List<Text> = ["A,N,renaming,2024-04-01,2024-04-30", "A,N,unrelated,2024-04-30,2024-12-31"]
+    clash = "line 3: its period shares a day with line 2, which has the same from and to"
+    expect run_registered("months", rows, filings)
+      == CommandResult { exit_code: 1, stderr: "realjobs: register: {clash}\n" }
+
+    too_long = "line 2: the period of a renaming can be at most 366 days"
+    expect run_registered("histories", ["A,N,renaming,2024-01-01,2025-01-01"], filings)
+      == CommandResult { exit_code: 1, stderr: "realjobs: register: {too_long}\n" }
+    expect run_command("groups in --register x")
+      == CommandResult { exit_code: 2, stderr: "realjobs: \"x\": no such file or folder\n" }
+
+    refused = run_command("matches in")
+    expect refused.exit_code == 2 and refused.stderr.contains("matches needs --register")
   })
 }

@@ -5,6 +5,7 @@ import time { YearMonth }
 import ./calendar { Day, date_text }
 import ./counts { Counts, carries_over, is_balanced }
 import ./history { History }
+import ./matches { Match }
 import ./pairing { Flaw, Ignored }
 import ./reorganizations { Finding }
 import ./spells { End, Start }
@@ -37,10 +38,11 @@ pub fn write_months(months: [YearMonth], all_counts: [Counts], add: fn([u8]) fai
   }
 }
 
-pub fn write_groups(findings: [Finding], add: fn([u8]) fails io.Error) {
-  add("date,from,to,kind,workers,reported_stops,from_jobs,to_jobs,to_jobs_before\n")
-  for Finding { day, group, verdict, evidence, .. } in findings {
-    add(row([
+pub fn write_groups(findings: [Finding], has_register: Bool, add: fn([u8]) fails io.Error) {
+  add("date,from,to,kind,workers,reported_stops,from_jobs,to_jobs,to_jobs_before")
+  add(if has_register { ",decided_by\n" } else { "\n" })
+  for Finding { day, starts: _, group, verdict, evidence, decided_by } in findings {
+    var cells: List<Text> = [
       date_text(day),
       group.from,
       group.to,
@@ -50,6 +52,23 @@ pub fn write_groups(findings: [Finding], add: fn([u8]) fails io.Error) {
       "{evidence.source_jobs}",
       "{evidence.target_jobs}",
       "{evidence.target_jobs_before}",
+    ]
+    if has_register { cells.push(decided_by.name) }
+    add(row(cells))
+  }
+}
+
+pub fn write_matches(matches: [Match], add: fn([u8]) fails io.Error) {
+  add("from,to,kind,first,last,workers,outcome\n")
+  for found in matches {
+    add(row([
+      found.row.from,
+      found.row.to,
+      found.row.kind.name,
+      date_text(found.row.period.first),
+      date_text(found.row.period.last),
+      "{found.workers}",
+      found.outcome.name,
     ]))
   }
 }

@@ -1,9 +1,11 @@
 // Tries the rules in NOTES.md on generated economies.
+import arrays
 import random
 import ./calendar { Day, Period, earliest_day, latest_day }
 import ./counts { Counts }
-import ./economy { Economy }
+import ./economy { Economy, register_of }
 import ./notices { Kind }
+import ./register { Row }
 import ./spells { End, Spell }
 
 type Firm = a | b | c
@@ -65,7 +67,10 @@ test "the counts are those of whole jobs, whose spells follow with no gap or ove
   events: List<Event>,
   era: Era,
 ) {
-  history = repair(notices_of(events, era), tight).history
+  expect_whole_jobs(repair(notices_of(events, era), tight).history, era)
+}
+
+fn expect_whole_jobs(history: History, era: Era) {
   jobs = jobs_of(history)
   for job in jobs {
     for at in 1..job.size { expect job[at - 1].last_day() == job[at].enters() - 1 }
@@ -85,7 +90,10 @@ test "the counts are those of whole jobs, whose spells follow with no gap or ove
 }
 
 test "nobody has two spells at one employer at once" (events: List<Event>, era: Era) {
-  spells = repair(notices_of(events, era), tight).history.spells
+  expect_apart(repair(notices_of(events, era), tight).history.spells)
+}
+
+fn expect_apart(spells: [Spell]) {
   for at, spell in spells {
     expect not spells[..at].any(
       earlier => earlier.worker == spell.worker
@@ -340,4 +348,134 @@ test "a silent firm's jobs go on, if most of the new ones end at once and lead n
       expect spell.end == if second_jobs > 3 { End.open } else { End.transfer(99, none) }
     }
   }
+}
+
+// A row of the register, and one more move by its route that gives it something to cover.
+type Deal { from: Firm, to: Firm, kind: register.Kind, days: [Offset; 4], movers: Worker }
+
+// The rows that a register would be refused for are left out, but their moves still happen.
+fn with_deals(events: [Event], deals: [Deal], era: Era) -> (List<Notice>, Register) {
+  var economy = Economy { notices: notices_of(events, era) }
+  for Deal { from, to, kind, days, movers } in deals {
+    [stop, start, one_end, other_end] = arrays.map(days, offset => era.origin + offset)
+    economy.stop(0, movers, from.name, stop)
+    economy.start(0, 12, to.name, start)
+    (first, last) = (min(one_end, other_end), max(one_end, other_end))
+    clashes = economy.rows.any(
+      row => row.from == from.name
+        and row.to == to.name
+        and row.period.first <= last
+        and first <= row.period.last
+    )
+    if from != to and not clashes { economy.register(from.name, to.name, kind, first, last) }
+  }
+
+  (economy.notices, register_of(economy.rows))
+}
+
+// Whether the row covers a move between these two spells, as far as they now show.
+fn model_covers(row: Row, spells: [Spell], leaving: Size, joining: Size) -> Bool {
+  (before, after) = (spells[leaving], spells[joining])
+  :hire(day) = after.start else return false
+  latest = spells.find_last_where(
+    spell => spell.worker == after.worker and spell.employer == row.from and spell.enters() < day
+  )
+  after.employer == row.to
+    and row.period.first <= day <= row.period.last
+    and latest == leaving
+    and day > max(before.latest_start(), earliest_day)
+    and match before.end {
+      :open | :inferred_from_restart(_) => true
+      :stop(stop) => after.leaves() >= stop
+        and ((day - stop - 1).abs() <= tight.max_gap or row.period.first <= stop <= row.period.last)
+      else => false
+    }
+}
+
+// Each of `moves` is the positions of an old spell and a new one.
+fn model_from_jobs(row: Row, spells: [Spell], moves: [(Size, Size)]) -> Int {
+  Period { first, last } =
+    Period.around(moves.map(move => Day(spells[move.1].enters()))) else panic("there are moves")
+  var jobs = 0
+  for at, spell in spells {
+    is_around = spell.enters() <= last and (spell.last_day() else last) >= first - 1 - tight.max_gap
+    has_stopped = spell.reported_stop() is some(day) and day <= last + tight.max_gap
+    is_at_target = spells.any(
+      other => other.worker == spell.worker and other.employer == row.to and other.covers(last)
+    )
+    if moves.any(move => move.0 == at)
+        or spell.employer == row.from and is_around and not (has_stopped and is_at_target) {
+      jobs += 1
+    }
+  }
+
+  jobs
+}
+
+test "the rows cover, transfer and keep apart what a slow model says" (
+  events: List<Event>,
+  deals: List<Deal>,
+  era: Era,
+) {
+  (notices, register) = with_deals(events, deals, era)
+  repaired = repair(notices, tight, register)
+  unrepaired = pairing.pair(notices, tight.max_gap).spells
+  var spells = copy unrepaired
+  for at, row in register.rows {
+    var covered = List<(Size, Size)>(), earliest = Map<Text, (Size, Size)>()
+    for joining, spell in spells {
+      for leaving in 0..joining {
+        if spells[leaving].worker == spell.worker
+            and model_covers(row, unrepaired, leaving, joining)
+            and model_covers(row, spells, leaving, joining) {
+          covered.push((leaving, joining))
+          if not earliest.has(spell.worker) { earliest[spell.worker] = (leaving, joining) }
+        }
+      }
+    }
+
+    outcome = if row.kind is :unrelated {
+      "kept_apart"
+    } else if earliest.size >= 6 {
+      "linked"
+    } else {
+      "too_few"
+    }
+
+    expect repaired.matches[at].workers == earliest.size
+    expect repaired.matches[at].outcome.name == outcome
+    if outcome == "too_few" { continue }
+    if outcome == "linked" {
+      finding = repaired.findings.first_where(
+        found => found.group.from == row.from
+          and found.group.to == row.to
+          and row.period.has(found.day)
+      ) else panic("a linked row has a group")
+      expect finding.evidence.source_jobs == model_from_jobs(row, spells, earliest.values())
+    }
+
+    for (leaving, joining) in covered {
+      day = spells[joining].enters()
+      is_moved = outcome == "linked" and earliest.values().has((leaving, joining))
+      expect (repaired.history.spells[joining].start == :transfer(day, leaving)) == is_moved
+      if is_moved {
+        spells[leaving].end = :transfer(day - 1, spells[leaving].reported_stop())
+        spells[joining].start = :transfer(day, leaving)
+        expect repaired.history.spells[leaving].end == spells[leaving].end
+      }
+    }
+  }
+
+  expect_whole_jobs(repaired.history, era)
+  expect_apart(repaired.history.spells)
+}
+
+test "rows that cover too few change nothing" (events: List<Event>, deals: List<Deal>, era: Era) {
+  (notices, register) = with_deals(events, deals, era)
+  repaired = repair(notices, tight, register)
+  rows =
+    repaired.matches.filter(found => found.outcome is not :too_few).map(found => copy found.row)
+  without = repair(notices, tight, register_of(rows))
+  expect without.history.spells == repaired.history.spells
+  expect without.findings == repaired.findings
 }

@@ -1,12 +1,19 @@
 // Finds where many moves between the same two employers happen at about the same time.
 import ./calendar { Day, Days, earliest_day }
 import ./criteria { Criteria }
-import ./history { Move }
+import ./history { Move, can_transfer }
 import ./register { Row }
 import ./spells { Spell }
 
 // These moves are only candidates: one worker may have several. They're in order of day.
 pub data Cluster { from: Text, to: Text, moves: List<Move> }
+
+pub spec fn Cluster.can_transfer(self, spells: [Spell], max_gap: Days) -> Bool {
+  every move in @moves {
+    move.leaving < spells.size
+      and can_transfer(spells, spells[move.leaving].worker, @from, @to, move, max_gap)
+  }
+}
 
 // The clusters that are still to be judged. Each transfer rules out other moves from and to its
 // spells, so a cluster isn't settled until its turn comes.
@@ -76,6 +83,13 @@ pub spec fn Agenda.is_about(self, spells: [Spell], window: Int) -> Bool {
   }
 }
 
+// No move that's still to be judged is one that the row is about.
+pub spec fn Agenda.avoids(self, row: Row) -> Bool {
+  every route in @routes.items() {
+    every move in route.moves { not row.is_about(route.from, route.to, move.day) }
+  }
+}
+
 // `spells` is in order of worker and then first day.
 pub fn Agenda.new(spells: [Spell], criteria: Criteria) -> Agenda {
   claim result.is_about(spells, criteria.window)
@@ -111,14 +125,25 @@ pub fn Agenda.employers(self) -> List<(Text, Text)> {
 
 // Drops the moves that these rows are about, and those that are no longer possible in `spells`.
 pub fn Agenda.leave_out(edit self, rows: [Row], spells: [Spell], criteria: Criteria) {
+  proved require @is_about(spells, criteria.window)
+  claim @is_about(spells, criteria.window)
+  claim every row in rows { @avoids(row) }
+
   by_route = rows.group_by(row => (copy row.from, copy row.to))
   routes = replace(edit @routes, Heap())
   for Route { from, to, moves, .. } in routes.unordered() {
+    invariant @is_about(spells, criteria.window)
+    invariant every row in rows { @avoids(row) }
+
     var left = moves.filter(
       move => can_continue(spells[move.leaving], spells[move.joining], criteria.max_gap)
     )
     if by_route.get((from, to)) is some(found) {
       left.retain(move => not found.any(row => row.period.has(move.day)))
+    }
+
+    prove every row in rows {
+      every move in left { not row.is_about(from, to, move.day) }
     }
 
     @add(from, to, left, criteria)
@@ -138,8 +163,20 @@ pub fn Agenda.next(edit self, spells: [Spell], criteria: Criteria) -> Cluster? {
     }
   }
 
+  claim every row: Row {
+    if (old self).avoids(row) {
+      @avoids(row)
+        and if result is some(cluster) {
+          every move in cluster.moves { not row.is_about(cluster.from, cluster.to, move.day) }
+        }
+    }
+  }
+
   while @routes.pop(comes_first) is some(route) {
     invariant @is_about(spells, criteria.window)
+    invariant every row: Row {
+      if (old self).avoids(row) { @avoids(row) }
+    }
 
     Route { from, to, moves, wave, day: _ } = route
     possible = moves.filter(
@@ -159,6 +196,11 @@ pub fn Agenda.next(edit self, spells: [Spell], criteria: Criteria) -> Cluster? {
 // Moves with no cluster among them are dropped, since ruling some out can't make one.
 fn Agenda.add(edit self, from: Str, to: Str, moves: [Move], criteria: Criteria) {
   proved require is_by_day(moves)
+  claim every row: Row {
+    if (old self).avoids(row) and every move in moves { not row.is_about(from, to, move.day) } {
+      @avoids(row)
+    }
+  }
 
   wave = first_wave(moves, criteria) else return
   day = busiest_day(moves[wave.from..wave.until])

@@ -1,28 +1,46 @@
 // Finds the moves that each row of the register covers.
 import ./calendar { Days, latest_day, max_days }
-import ./clusters { Cluster, can_continue }
+import ./clusters { Cluster, can_continue, is_move }
 import ./history { Move }
 import ./register { Register, Row }
-import ./spells { Spell }
+import ./spells { Spell, is_by_first_day, is_by_worker, is_latest_before }
 
 // By old employer and then new one, the moves on the register's routes that some period could
-// cover, in order of day. They're found before any repair, so a transfer can only rule some out.
+// cover. They're found before any repair, so a transfer can only rule some out.
 pub type Candidates { moves: Map<Text, Map<Text, List<Move>>> }
 
-// `spells` is in order of worker and then first day.
+spec fn is_candidate(spells: [Spell], move: Move, from: Str, to: Str) -> Bool {
+  is_move(spells, move, from, to) and is_latest_before(spells, spells[move.leaving], move.day)
+}
+
+pub spec fn Candidates.is_about(self, spells: [Spell]) -> Bool { are_candidates(spells, @moves) }
+
+spec fn are_candidates(spells: [Spell], moves: Map<Text, Map<Text, List<Move>>>) -> Bool {
+  every from, by_target in moves {
+    every to, found in by_target {
+      every move in found { is_candidate(spells, move, from, to) }
+    }
+  }
+}
+
 pub fn Candidates.new(spells: [Spell], register: Register) -> Candidates {
+  proved require is_by_worker(spells) and is_by_first_day(spells)
+  claim result.is_about(spells)
+
   var moves = Map<Text, Map<Text, List<Move>>>()
   for row in register.rows { moves.get_or_insert(row.from, Map())[row.to] = [] }
 
   for leaving, spell in spells {
+    invariant are_candidates(spells, moves)
+
     edit by_target = moves.get(spell.employer) else continue
     for move in moves_from(spells, leaving) {
+      invariant every to, found in by_target {
+        every other in found { is_candidate(spells, other, spell.employer, to) }
+      }
+
       if edit by_target.get(spells[move.joining].employer) is some(found) { found.push(move) }
     }
-  }
-
-  for _, edit by_target in moves {
-    for _, edit found in by_target { found.sort_by_int(move => move.day) }
   }
 
   Candidates { moves }
@@ -30,9 +48,24 @@ pub fn Candidates.new(spells: [Spell], register: Register) -> Candidates {
 
 // The moves from this spell while it's its worker's latest at that employer, whenever it stopped.
 fn moves_from(spells: [Spell], leaving: Size) -> List<Move> {
+  proved require is_by_worker(spells) and is_by_first_day(spells)
+  claim every move in result {
+    move.joining < spells.size
+      and is_candidate(spells, move, spells[leaving].employer, spells[move.joining].employer)
+  }
+
   spell = spells[leaving]
   var moves = List<Move>(), returned: Int = latest_day
   for joining in leaving + 1..spells.size {
+    invariant every move in moves {
+      move.joining < spells.size
+        and is_candidate(spells, move, spell.employer, spells[move.joining].employer)
+    }
+
+    invariant every between in leaving + 1..joining {
+      spells[between].employer != spell.employer or spells[between].enters() >= returned
+    }
+
     later = spells[joining]
     if later.worker != spell.worker or later.enters() > returned { break }
     if later.employer == spell.employer { returned = later.enters() }
@@ -46,9 +79,14 @@ fn moves_from(spells: [Spell], leaving: Size) -> List<Move> {
 
 // The moves that one of the register's rows covers, of those that are still possible in `spells`.
 pub fn Candidates.covered_by(self, row: Row, spells: [Spell], max_gap: Days) -> Cluster {
-  moves = @moves[row.from][row.to].filter(
+  proved require @is_about(spells)
+  claim result.from == row.from and result.to == row.to and result.can_transfer(spells, max_gap)
+  claim every move in result.moves { row.period.first <= move.day <= row.period.last }
+
+  var moves = @moves[row.from][row.to].filter(
     move => row.period.has(move.day) and is_possible(row, spells, move, max_gap)
   )
+  moves.sort_by_int(move => move.day)
   Cluster { from: row.from, to: row.to, moves }
 }
 

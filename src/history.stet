@@ -1,6 +1,6 @@
 // Everyone's spells. Only this module can change them, so that a transfer always has both its ends.
 import ./calendar { Day, Days, earliest_day }
-import ./spells { Spell, all_apart, is_by_worker }
+import ./spells { Spell, all_apart, is_by_worker, is_latest_before }
 
 // So few workers moving together never link two employers, whatever the options say.
 pub const handful = 5
@@ -97,6 +97,7 @@ pub spec fn can_transfer(
     and match spells[move.leaving].end {
       :open => true
       :stop(last_day) => move.day <= last_day + max_gap + 1
+        or is_latest_before(spells, spells[move.leaving], move.day)
       :inferred_from_restart(last_day) => move.day <= last_day + 1
       :inferred_from_closure(_) | :transfer(_, _) => false
     }

@@ -3,7 +3,7 @@ import ./calendar { Day, Days }
 import ./notices { Kind, Notice }
 import ./overlaps { possible_overlaps }
 import ./runs { runs_are_sorted, runs_have_every_item }
-import ./spells { Spell, all_apart, is_by_worker }
+import ./spells { Spell, all_apart, is_by_first_day, is_by_worker }
 
 pub type Flaw = repeated_start | repeated_stop
 
@@ -53,6 +53,7 @@ pub spec fn is_backed_by(spell: Spell, notices: [Notice]) -> Bool {
 // A break or an overlap of up to `max_gap` days at one employer doesn't end a spell.
 pub fn pair(take notices: List<Notice>, max_gap: Days) -> Paired {
   claim all_apart(result.spells, max_gap) and is_by_worker(result.spells)
+  claim is_by_first_day(result.spells)
   claim every spell in result.spells { spell.includes_its_starts() }
   claim every spell in result.spells { is_backed_by(spell, old notices) }
   claim every notice in old notices { result.accounts_for(notice) }
@@ -73,6 +74,7 @@ pub fn pair(take notices: List<Notice>, max_gap: Days) -> Paired {
     }
 
     invariant all_apart(paired.spells, max_gap) and is_by_worker(paired.spells)
+    invariant is_by_first_day(paired.spells)
     invariant every spell in paired.spells { at > 0 and spell.worker <= runs[at - 1][0].worker }
 
     prove if at > 0 { runs[at - 1][0].worker < of_worker[0].worker }
@@ -98,7 +100,7 @@ spec fn precedes(a: Notice, b: Notice) -> Bool {
 
 fn pair_worker(worker: Str, notices: [Notice], max_gap: Days) -> Paired {
   proved require notices.sorted(precedes) and every notice in notices { notice.worker == worker }
-  claim all_apart(result.spells, max_gap)
+  claim all_apart(result.spells, max_gap) and is_by_first_day(result.spells)
   claim every spell in result.spells { spell.worker == worker and spell.includes_its_starts() }
   claim every spell in result.spells { is_backed_by(spell, notices) }
   claim every notice in notices { result.accounts_for(notice) }

@@ -16,7 +16,7 @@ pub data Row { from: Text, to: Text, kind: Kind, period: Period }
 
 // Whether the row speaks of someone who goes from one employer to another, and starts on `day`.
 pub spec fn Row.is_about(self, from: Str, to: Str, day: Int) -> Bool {
-  @from == from and @to == to and @period.has(day)
+  @from == from and @to == to and @period.first <= day <= @period.last
 }
 
 spec fn Row.clashes_with(self, other: Row) -> Bool {
@@ -61,6 +61,11 @@ pub fn Register.read(file: Str, text: Str) -> Register {
   // In this order, a row that shares a day with any earlier one shares one with its route's latest.
   var rows = List<Row>(), latest = Map<(Text, Text), Entry>()
   for entry in entries {
+    invariant never_clash(rows)
+    invariant every row in rows {
+      latest.get((row.from, row.to)) is some(other) and row.period.last <= other.row.period.last
+    }
+
     Entry { row, line } = entry
     route = (copy row.from, copy row.to)
     if latest.get(route) is some(other) and row.period.first <= other.row.period.last {

@@ -4,11 +4,11 @@ import ./clusters { Agenda, Cluster, are_together, busiest_day, can_continue, is
 import ./coverage { Candidates }
 import ./criteria { Criteria }
 import ./history { Group, History, Move, can_transfer, is_linked, keeps_notices, transfer_count }
-import ./matches { Match, deciding_rows, outcome_of }
+import ./matches { Match, deciding_rows, matches_every_row, outcome_of }
 import ./payroll { Payroll }
-import ./register { Register }
+import ./register { Register, Row, never_clash }
 import ./shared_staff { SharedStaff }
-import ./spells { Spell }
+import ./spells { Spell, is_by_first_day }
 import ./verdicts { Evidence, Verdict }
 
 pub type Authority = notices | register
@@ -102,10 +102,66 @@ pub spec fn closes_only_jobs_left_behind(spells: [Spell], findings: [Finding]) -
   }
 }
 
+// The group is this linked row's: it has the row's employers, kind and workers, in its period.
+spec fn Finding.comes_from(self, found: Match) -> Bool {
+  found.outcome is :linked
+    and @decided_by is :register
+    and (found.row.kind, @verdict) is (:renaming, :renaming)
+      | (:merger, :merger)
+      | (:spin_off, :spin_off)
+    and @group.from == found.row.from
+    and @group.to == found.row.to
+    and @evidence.workers == found.workers
+    and every _, move in @group.moves { found.row.is_about(@group.from, @group.to, move.day) }
+}
+
+spec fn Finding.avoids(self, row: Row) -> Bool {
+  every _, move in @group.moves { not row.is_about(@group.from, @group.to, move.day) }
+}
+
+// Each linked row has a group, and the register decides no other. A group of the notices' has no
+// move on the route and in the period of a row that's linked or kept apart.
+pub spec fn follows_register(findings: [Finding], matches: [Match]) -> Bool {
+  (every found in matches {
+    found.outcome is not :linked or any finding in findings { finding.comes_from(found) }
+  })
+    and every finding in findings {
+      if finding.decided_by is :register {
+        any found in matches { finding.comes_from(found) }
+      } else {
+        every found in matches { found.outcome is :too_few or finding.avoids(found.row) }
+      }
+    }
+}
+
+// Nobody is transferred on an unrelated row's route in its period.
+pub spec fn keeps_unrelated_apart(spells: [Spell], rows: [Row]) -> Bool {
+  every row in rows {
+    every spell in spells {
+      if row.kind is :unrelated and spell.start is :transfer(day, previous) {
+        previous < spells.size and not row.is_about(spells[previous].employer, spell.employer, day)
+      }
+    }
+  }
+}
+
+pub proof fn unrelated_stay_apart(
+  spells: [Spell],
+  findings: [Finding],
+  matches: [Match],
+  rows: [Row],
+) {
+  require never_clash(rows)
+    and matches_every_row(matches, rows)
+    and follows_register(findings, matches)
+  require links_every_reorganization(spells, findings) and links_nothing_else(spells, findings)
+  claim keeps_unrelated_apart(spells, rows)
+}
+
 // The register's rows come first. The other groups are judged in order of time, so each is judged
 // on a history whose past has been repaired.
 pub fn recognize(edit history: History, register: Register, criteria: Criteria) -> Recognized {
-  proved require history.max_gap == criteria.max_gap
+  proved require history.max_gap == criteria.max_gap and is_by_first_day(history.spells)
   proved require links_nothing_else(history.spells, [])
   proved require closes_only_jobs_left_behind(history.spells, [])
   claim keeps_notices(old history.spells, history.spells)
@@ -114,6 +170,8 @@ pub fn recognize(edit history: History, register: Register, criteria: Criteria) 
   claim links_only_workforces(result.findings, criteria.window)
   claim links_no_busy_employer(old history.spells, result.findings, criteria)
   claim closes_only_jobs_left_behind(history.spells, result.findings)
+  claim matches_every_row(result.matches, register.rows)
+  claim follows_register(result.findings, result.matches)
 
   var agenda = Agenda.new(history.spells, criteria)
   routes = agenda.employers() + register.rows.map(row => (copy row.from, copy row.to))
@@ -133,6 +191,8 @@ pub fn recognize(edit history: History, register: Register, criteria: Criteria) 
     invariant links_no_busy_employer(old history.spells, findings, criteria)
     invariant have_every_notice(payrolls, old history.spells)
     invariant closes_only_jobs_left_behind(history.spells, [])
+    invariant follows_register(findings, matches)
+    invariant every found in matches { found.outcome is :too_few or agenda.avoids(found.row) }
 
     group = first_moves(history, cluster, criteria)
     evidence = weigh(group, history, payrolls, shared_staff, criteria)
@@ -158,9 +218,33 @@ fn apply_register(
   register: Register,
   criteria: Criteria,
 ) -> Recognized {
+  proved require history.max_gap == criteria.max_gap and is_by_first_day(history.spells)
+  proved require links_nothing_else(history.spells, [])
+  proved require closes_only_jobs_left_behind(history.spells, [])
+  proved require have_every_notice(payrolls, history.spells)
+  claim history.max_gap == criteria.max_gap and keeps_notices(old history.spells, history.spells)
+  claim links_every_reorganization(history.spells, result.findings)
+  claim links_nothing_else(history.spells, result.findings)
+  claim closes_only_jobs_left_behind(history.spells, [])
+  claim have_every_notice(payrolls, old history.spells)
+  claim matches_every_row(result.matches, register.rows)
+  claim follows_register(result.findings, result.matches)
+  claim every finding in result.findings { finding.decided_by is :register }
+
   candidates = Candidates.new(history.spells, register)
   var findings = List<Finding>(), matches = List<Match>()
-  for row in register.rows {
+  for at, row in register.rows {
+    invariant history.max_gap == criteria.max_gap
+    invariant keeps_notices(old history.spells, history.spells)
+    invariant candidates.is_about(history.spells)
+    invariant links_every_reorganization(history.spells, findings)
+    invariant links_nothing_else(history.spells, findings)
+    invariant closes_only_jobs_left_behind(history.spells, [])
+    invariant have_every_notice(payrolls, old history.spells)
+    invariant matches_every_row(matches, register.rows[..at])
+    invariant follows_register(findings, matches)
+    invariant every finding in findings { finding.decided_by is :register }
+
     cluster = candidates.covered_by(row, history.spells, criteria.max_gap)
     group = first_moves(history, cluster, criteria)
     outcome = outcome_of(row.kind, group.moves.size)
@@ -177,6 +261,15 @@ fn apply_register(
 
 // The old employer's payroll follows its spells' new endings.
 fn link(edit history: History, edit payrolls: Map<Text, Payroll>, group: Group) {
+  proved require group.moves.size > 5
+  proved require every worker, move in group.moves {
+    can_transfer(history.spells, worker, group.from, group.to, move, history.max_gap)
+  }
+
+  claim every employer, payroll in payrolls {
+    (old payrolls).get(employer) is some(before) and before.latest_notice <= payroll.latest_notice
+  }
+
   edit source = payrolls[group.from]
   for _, move in group.moves { source.remove(history.spells[move.leaving]) }
   history.link(group)
@@ -275,11 +368,7 @@ fn payrolls_of(history: History, routes: [(Text, Text)]) -> Map<Text, Payroll> {
 
 // Takes each worker's first move.
 fn first_moves(history: History, cluster: Cluster, criteria: Criteria) -> Group {
-  proved require every move in cluster.moves {
-    is_move(history.spells, move, cluster.from, cluster.to)
-      and can_continue(history.spells[move.leaving], history.spells[move.joining], criteria.max_gap)
-  }
-
+  proved require cluster.can_transfer(history.spells, criteria.max_gap)
   claim every worker, move in result.moves {
     can_transfer(history.spells, worker, result.from, result.to, move, criteria.max_gap)
   }

@@ -1,14 +1,14 @@
 // Turns notices into repaired histories, by taking each step in its order.
 import ./criteria { Criteria }
 import ./history { History, keeps_notices }
-import ./matches { Match }
+import ./matches { Match, matches_every_row }
 import ./notices { Notice }
 import ./pairing { Ignored, Paired, is_backed_by }
 import ./recalls
 import ./register { Register }
 import ./reorganizations {
-  Finding, Recognized, closes_only_jobs_left_behind, links_every_reorganization, links_nothing_else,
-  links_only_workforces,
+  Finding, Recognized, closes_only_jobs_left_behind, follows_register, keeps_unrelated_apart,
+  links_every_reorganization, links_nothing_else, links_only_workforces,
 }
 import ./spells { Spell }
 
@@ -41,6 +41,9 @@ pub fn repair(
   claim links_nothing_else(result.history.spells, result.findings)
   claim links_only_workforces(result.findings, criteria.window)
   claim closes_only_jobs_left_behind(result.history.spells, result.findings)
+  claim matches_every_row(result.matches, register.rows)
+  claim follows_register(result.findings, result.matches)
+  claim keeps_unrelated_apart(result.history.spells, register.rows)
 
   // The notices never link an employer that's still starting or stopping jobs on too few stops.
   claim every finding in result.findings {
@@ -66,5 +69,6 @@ pub fn repair(
     history.mark_recall(at)
   }
 
+  proof reorganizations.unrelated_stay_apart(history.spells, findings, matches, register.rows)
   Repaired { history, findings, matches, ignored }
 }

@@ -121,3 +121,20 @@ pub spec fn is_by_worker(spells: [Spell]) -> Bool {
     every i in 0..j { spells[i].worker <= spells[j].worker }
   }
 }
+
+pub spec fn is_by_first_day(spells: [Spell]) -> Bool {
+  every j in 0..spells.size {
+    every i in 0..j {
+      spells[i].worker != spells[j].worker or spells[i].enters() <= spells[j].enters()
+    }
+  }
+}
+
+// The worker has no spell at this one's employer that begins after it and before `day`.
+pub spec fn is_latest_before(spells: [Spell], spell: Spell, day: Int) -> Bool {
+  every other in spells {
+    other.worker != spell.worker
+      or other.employer != spell.employer
+      or not (spell.enters() < other.enters() < day)
+  }
+}

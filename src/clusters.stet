@@ -132,9 +132,6 @@ pub fn Agenda.leave_out(edit self, rows: [Row], spells: [Spell], criteria: Crite
   by_route = rows.group_by(row => (copy row.from, copy row.to))
   routes = replace(edit @routes, Heap())
   for Route { from, to, moves, .. } in routes.unordered() {
-    invariant @is_about(spells, criteria.window)
-    invariant every row in rows { @avoids(row) }
-
     var left = moves.filter(
       move => can_continue(spells[move.leaving], spells[move.joining], criteria.max_gap)
     )

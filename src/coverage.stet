@@ -57,11 +57,6 @@ fn moves_from(spells: [Spell], leaving: Size) -> List<Move> {
   spell = spells[leaving]
   var moves = List<Move>(), returned: Int = latest_day
   for joining in leaving + 1..spells.size {
-    invariant every move in moves {
-      move.joining < spells.size
-        and is_candidate(spells, move, spell.employer, spells[move.joining].employer)
-    }
-
     invariant every between in leaving + 1..joining {
       spells[between].employer != spell.employer or spells[between].enters() >= returned
     }

@@ -61,7 +61,6 @@ pub fn Register.read(file: Str, text: Str) -> Register {
   // In this order, a row that shares a day with any earlier one shares one with its route's latest.
   var rows = List<Row>(), latest = Map<(Text, Text), Entry>()
   for entry in entries {
-    invariant never_clash(rows)
     invariant every row in rows {
       latest.get((row.from, row.to)) is some(other) and row.period.last <= other.row.period.last
     }

@@ -3,6 +3,7 @@
 
 The simulation knows the real hires, departures, recalls and reorganizations. Its notices are shuffled,
 some are wrong until a later revision, and some employers give up their number without filing stops.
+A second round adds sales of divisions, which only the business register knows of.
 To try another size, pass the number of firms.
 """
 import collections
@@ -125,30 +126,70 @@ def simulate():
                     truth[year, month]["recalls"] += year > 2015
 
 
-def run(command):
+def sell_divisions():
+    """Each sale is between two new going firms, and its stop notices are up to 100 days early or late."""
+    day = datetime.date(2020, 6, 1)
+    sales = set()
+    for _ in range(FIRMS):
+        seller, buyer = Firm(), Firm()
+        for firm in seller, buyer:
+            firm.staff = [new_id("w") for _ in range(20)]
+            for worker in firm.staff:
+                firm.hire(worker, datetime.date(2015, 1, 1))
+        for worker in seller.staff[:8]:
+            file("stop", worker, seller.number, day + datetime.timedelta(rng.randint(-100, 100)))
+            file("start", worker, buyer.number, day)
+        sales.add((str(day), seller.number, buyer.number, "spin_off", "8"))
+    return sales
+
+
+def write_notices():
+    rng.shuffle(rows)
+    with open("notices.csv", "w") as out:
+        out.write("notice,revision,kind,worker,employer,date\n")
+        out.writelines(rows)
+
+
+def run(command, options):
     began = time.monotonic()
     with open(f"{command}.csv", "w") as out:
-        subprocess.run([os.environ["PROGRAM"], command, "notices.csv"], stdout=out, check=True)
-    print(f"{command}: {len(rows):,} rows in {time.monotonic() - began:.1f} s")
+        subprocess.run([os.environ["PROGRAM"], command, "notices.csv", *options], stdout=out, check=True)
+    print(f"{' '.join([command, *options])}: {len(rows):,} rows in {time.monotonic() - began:.1f} s")
     with open(f"{command}.csv") as table:
         yield from csv.DictReader(table)
 
 
+def check(groups, options):
+    jobs = 0
+    for (year, month), row in zip(MONTHS, run("months", options), strict=True):
+        real = truth[year, month]
+        closing = jobs + real["hires"] - real["departures"]
+        expected = [f"{year}-{month:02}", jobs, real["hires"], real["departures"], closing, real["recalls"]]
+        assert list(row.values()) == [str(cell) for cell in expected], (row, expected)
+        jobs = closing
+
+    found = {(row["date"], row["from"], row["to"], row["kind"], row["workers"]) for row in run("groups", options)}
+    assert found == groups, found ^ groups
+    assert sum(row["ended"] == "open" for row in run("histories", options)) == jobs
+    assert not list(run("ignored", options))
+
+
 simulate()
-rng.shuffle(rows)
-with open("notices.csv", "w") as out:
-    out.write("notice,revision,kind,worker,employer,date\n")
-    out.writelines(rows)
+write_notices()
+check(reorganizations, [])
 
-jobs = 0
-for (year, month), row in zip(MONTHS, run("months"), strict=True):
-    real = truth[year, month]
-    closing = jobs + real["hires"] - real["departures"]
-    expected = [f"{year}-{month:02}", jobs, real["hires"], real["departures"], closing, real["recalls"]]
-    assert list(row.values()) == [str(cell) for cell in expected], (row, expected)
-    jobs = closing
+# The register confirms the reorganizations too, and says that their employers were unrelated before.
+sales = sell_divisions()
+write_notices()
+with open("register.csv", "w") as out:
+    out.write("from,to,kind,first,last\n")
+    for day, source, target, kind, _ in sorted(reorganizations):
+        out.write(f"{source},{target},{kind},{day},{day}\n")
+        out.write(f"{source},{target},unrelated,2000-01-01,{day[:4]}-01-31\n")
+    for _, source, target, kind, _ in sorted(sales):
+        out.write(f"{source},{target},{kind},2020-02-01,2020-09-30\n")
 
-found = {(row["date"], row["from"], row["to"], row["kind"], row["workers"]) for row in run("groups")}
-assert found == reorganizations, found ^ reorganizations
-assert sum(row["ended"] == "open" for row in run("histories")) == jobs
-assert not list(run("ignored"))
+options = ["--register", "register.csv"]
+check(reorganizations | sales, options)
+outcomes = collections.Counter(row["outcome"] for row in run("matches", options))
+assert outcomes == {"linked": len(reorganizations | sales), "kept_apart": len(reorganizations)}, outcomes

@@ -38,14 +38,18 @@ pub spec fn never_clash(rows: [Row]) -> Bool {
 
 pub fn Register.empty() -> Register { Register { rows: [] } }
 
-const max_linking_days = 366
-
 // No transfer stretches a spell further past its stop notice than this.
 pub fn Register.max_stretch(self, max_gap: Days) -> Days {
-  if @rows.is_empty() { max_gap } else { max(max_gap, max_linking_days) }
+  var days = max_gap
+  for Row { kind, period, .. } in @rows {
+    if kind.verdict is not none { days = max(days, period.last - period.first) }
+  }
+
+  days
 }
 
 const columns: List<Text> = ["from", "to", "kind", "first", "last"]
+const max_linking_days = 366
 
 type Entry { row: Row, line: Int }
 

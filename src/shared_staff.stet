@@ -56,8 +56,8 @@ pub fn SharedStaff.jobs_ending(
   until = stops.partition_point(stop => stop.day <= last + max_gap)
   stops[from..until].count(stop => {
     spell = spells[stop.at]
-    group.moves.get(spell.worker)?.leaving != stop.at
-      and has_day_in(spell, first, last)
+    has_day_in(spell, first, last)
+      and group.moves.get(spell.worker)?.leaving != stop.at
       and is_also_at(spells, stop.at, group.to, last)
   })
 }

@@ -68,8 +68,8 @@ Groups
   is still a departure, unless another group transfers it.
 - Unless the register links it, a group that's the workforce of neither employer is `job_changes`, even
   if it's a division that was sold or half of a joint venture. Its hires and departures count.
-- A group with at least `--min-group` stop notices is judged by its shares alone, even if the old number
-  is still in use.
+- The notices judge a group with at least `--min-group` stop notices by its shares alone, even if the old
+  number is still in use.
 - A brief job is followed by a move if its worker starts at any other employer, even the group's old
   one, in a way that could continue it. That move needn't be a group's.
 - A transfer moves the old spell's last day to the day before the new one's first.
@@ -82,7 +82,8 @@ Groups
 - Later notices can change a recent verdict that rests on missing stops.
 
 The register
-- It's read as the notices are. Identical rows count once, whatever their other columns hold.
+- It's read as the notices are. Identical rows count once, whatever their other columns hold. A run has
+  one register, so if `--register` is given twice, the last counts, as for any option.
 - The run is refused for a blank id, equal ids, an unknown kind, a bad date, `last` before `first`, a
   linking row of more than 366 days, or two different rows with one `from` and `to` that share a day.
 - A row covers the moves from `from` to `to` whose new spell begins in its period. The stop notice may be
@@ -97,7 +98,7 @@ The register
   say. One that covers fewer changes nothing. The moves of any other row are in no other group.
 - A row's group is counted when the row is applied, so its `from_jobs` can have jobs that an earlier
   group of the notices' takes away afterward. It always has the group's own, however long ago they stopped.
-- A move that's kept apart still counts for or against the signs of second jobs in other groups.
+- A move that's kept apart is still a move for the signs of second jobs in other groups.
 
 Months
 - By default they run from the earliest notice's month to the latest's.

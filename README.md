@@ -47,8 +47,11 @@ or a file that can't be read or written.
   and `ended`, and its `reported_stop`. Spells that a transfer joins have the same job number. An
   ending with no stop notice is `inferred_from_transfer`, `inferred_from_restart` (the worker started
   there again) or `inferred_from_closure` (the employer's number was given up).
-- **`groups`**: each large group, its kind, and the numbers that decided it.
+- **`groups`**: each large group, its kind, and the numbers that decided it. With `--register`, it has the
+  linked rows' groups too, and a last column `decided_by`, which is `register` or `notices`.
 - **`ignored`**: repeated starts and stops, which change no spell. The other commands warn if there are any.
+- **`matches`**: each row of the register in the order applied, how many `workers` it covered, and its
+  `outcome`. It needs `--register`. The other commands warn if any row is `too_few`.
 
 ## How spells are built
 A spell is one worker's time at one employer. Contracts that follow each other are one spell if the
@@ -79,9 +82,44 @@ Any one of these is such a sign:
 A recall is a return after 60 to 400 days (`--min-off-season`, `--max-off-season`) to the same
 employer, or to one that it was renamed or merged into meanwhile. NOTES.md has the finer rules.
 
+## The business register
+Every command takes `--register FILE`, whose rows confirm or reject links. In examples/sale.csv, a mill
+sells a line with six jobs to a going firm, and files one stop notice a month late. By the notices
+alone, that's six departures and six hires. With the register, it's none:
+
+    $ cat examples/register.csv
+    from,to,kind,first,last
+    mill,packer,spin_off,2024-04-01,2024-04-30
+    packer,mill,unrelated,2024-01-01,2029-12-31
+
+    $ ./realjobs matches examples/sale.csv --register examples/register.csv
+    from,to,kind,first,last,workers,outcome
+    packer,mill,unrelated,2024-01-01,2029-12-31,0,kept_apart
+    mill,packer,spin_off,2024-04-01,2024-04-30,6,linked
+
+    $ ./realjobs months examples/sale.csv --register examples/register.csv --from 2024-03
+    month,opening,hires,departures,closing,recalls
+    2024-03,14,0,0,14,0
+    2024-04,14,0,0,14,0
+
+A row covers the moves from `from` to `to`, in that direction, whose new spell begins in the period from
+`first` to `last`. A stop notice may be anywhere in the period, however far from the new start. Rows
+are applied in order of `first`, `from` and `to`, and then the notices decide the rest.
+
+| Kind | Workers covered | Outcome | What it does |
+|-|-|-|-|
+| `renaming`, `merger` or `spin_off` | six or more | `linked` | They're one group of that kind, whatever the thresholds and the signs of second jobs say. |
+| the same | five or fewer | `too_few` | Nothing. Look for a mistyped id or date. |
+| `unrelated` | any | `kept_apart` | Its moves are in no group. |
+
+Only an `unrelated` row may be longer than 366 days. Two different rows with the same `from` and `to`
+can't share a day.
+
 ## Limits
 The notices can't decide everything, and the program doesn't guess further.
-- A crew that alternates between two employers looks like renamings, and is never hired or recalled.
+- A crew that alternates between two employers looks like renamings, and is never hired or recalled,
+  unless the register has an `unrelated` row for each direction.
+- Ordinary job changers in a linked row's period are transferred too, so keep it short.
 - An old number that's silent, however briefly, is taken as given up. At the end of the records, that
   can make second jobs look like a reorganization.
 - Jobs that a takeover left behind can still move later, even by years.
@@ -90,22 +128,30 @@ The notices can't decide everything, and the program doesn't guess further.
 - A placeholder id for unknown workers counts as one person.
 
 ## How sure it is
-**Proved,** for any notices and options, on every run that finishes:
+**Proved,** for any notices, register and options, on every run that finishes:
 - Each month's opening jobs plus hires minus departures equal its closing jobs, and the next month
   opens with those. Each figure is the exact count of such spells in the repaired histories.
 - Every group that's classed as a renaming, a merger or a spin-off is linked in the final histories:
   each worker's old spell ends the day before the new one begins, with no departure and no hire.
   There are no other transfers, and they number exactly the `workers` of those groups. Finding the
   groups is only tested.
-- Only groups of at least six different workers, who all start within `--window` days, are linked.
-- A group is only classed as a reorganization if it's more than half of the jobs that were counted at
+- Only groups of at least six different workers are linked, whatever the register says.
+- A linking row is `linked` just when its `workers` are six or more. It then has a group of its kind and
+  employers, with that many workers, who start in its period and are all transferred. The register
+  decides no other group. Finding the moves that a row covers is only tested.
+- Nobody is transferred from an `unrelated` row's `from` to its `to` in its period. No group of the
+  notices' has such a move, or one between a `linked` row's employers, in its direction and period.
+- The notices only link a group whose workers all start within `--window` days.
+- They only class it as a reorganization if it's more than half of the jobs that were counted at
   one of its employers, and of the old one's for a renaming or a merger. Counting those is only tested.
-- A group with fewer than `--min-group` stop notices is never linked if its old employer has any notice,
+- They never link a group with fewer than `--min-group` stop notices if its old employer has any notice,
   other than an ignored one, more than `--max-gap` days after the group's last move. Counting the group's
   stop notices is only tested, and so are the other signs of second jobs.
 - Of the rows that were read, just each notice's highest revision counts, in whatever order they came,
-  and two different rows with that revision are refused. Reading the rows is only tested.
-- A worker's spells at one employer never overlap, and nor do those with the same job number.
+  and two different rows with that revision are refused. Reading the rows, and the register's, is only
+  tested.
+- A worker's spells at one employer never overlap, and nor do those with the same job number, however
+  far a transfer stretches or cuts them.
 - Every notice that counts is listed as ignored, or is dated within a repaired spell of that worker at
   that employer, or is such a spell's reported stop. That only repeats are ignored is only tested.
 - A spell's first day comes from a start notice, and its reported stop from a stop notice. An ending
@@ -120,14 +166,16 @@ carry over as they're handed to the printer.
 **Checked on every run:** the spells have no transfers or closures before the groups are judged, which
 the proofs about those rely on, and only a hire is marked as a recall.
 
-**Only tested,** besides the above: which breaks and overlaps are bridged, a group's date and kind,
-recognizing recalls, and which months are reported. Generated economies test that renumbering an
-employer changes no figure, that shared staff who stop with the rest hide no merger, that every recall
-follows a real absence, and that the order of notices changes no history, group or ignored notice. Slow
-models test the pairing of notices and `from_jobs`. test/economy.py checks the built program against ten
-simulated years whose truth is known. It hasn't been tried on real notices.
+**Only tested,** besides the above: which breaks and overlaps are bridged, a group's date and kind, the
+order of the register's rows, recognizing recalls, and which months are reported. Generated economies
+test that renumbering an employer changes no figure, that shared staff who stop with the rest hide no
+merger, that every recall follows a real absence, and that the order of notices changes no history,
+group or ignored notice. Slow models test the pairing of notices, `from_jobs`, and what the register's
+rows cover and transfer. test/economy.py checks the built program against ten simulated years whose
+truth is known, with a register and without. It hasn't been tried on real notices.
 
 Everything is held in memory: 3.9 million rows took 6 seconds and 1.2 GB. Time grows with the square of
 one worker's spells, so an id that stands for "unknown" adds 6 seconds in 30,000 jobs, and 77 in 100,000.
-Each group also takes a pass over the later moves between its two employers, which only shows if there
-are thousands of groups between the same two.
+A register that names all of that id's employers makes it about six times slower. Each group, and each row
+of the register, also takes a pass over the moves between its two employers, which only shows if there
+are thousands between the same two. A register of 8,000 rows added no time to 5 million notices.

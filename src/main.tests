@@ -519,3 +519,23 @@ test "a bad register exits with 1, and a missing one with 2" with scenarios {
     expect refused.exit_code == 2 and refused.stderr.contains("matches needs --register")
   })
 }
+
+const sale: [u8] = embed "../examples/sale.csv"
+const sale_register: [u8] = embed "../examples/register.csv"
+
+test "the example of a register in README.md" with scenarios {
+  with_tool(() => {
+    write_file("sale", sale)
+    write_file("register", sale_register)
+    expect run_command("matches sale --register register").stdout.lines()[1..] == [
+      "packer,mill,unrelated,2024-01-01,2029-12-31,0,kept_apart",
+      "mill,packer,spin_off,2024-04-01,2024-04-30,6,linked",
+    ]
+    expect run_command("groups sale --register register")
+      == printed("{groups_header}\n2024-04-01,mill,packer,spin_off,6,6,10,10,4,register")
+    expect run_command("months sale --from 2024-03").stdout.lines()[1..]
+      == ["2024-03,14,0,5,9,0", "2024-04,9,6,1,14,0"]
+    expect run_command("months sale --from 2024-03 --register register").stdout.lines()[1..]
+      == ["2024-03,14,0,0,14,0", "2024-04,14,0,0,14,0"]
+  })
+}

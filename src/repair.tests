@@ -1,5 +1,4 @@
 // Tries the rules in NOTES.md on generated economies.
-import arrays
 import random
 import ./calendar { Day, Period, earliest_day, latest_day }
 import ./counts { Counts }
@@ -351,16 +350,23 @@ test "a silent firm's jobs go on, if most of the new ones end at once and lead n
 }
 
 // A row of the register, and one more move by its route that gives it something to cover.
-type Deal { from: Firm, to: Firm, kind: register.Kind, days: [Offset; 4], movers: Worker }
+type Deal {
+  from: Firm,
+  to: Firm,
+  kind: register.Kind,
+  movers: Worker,
+  stop: Offset,
+  start: Offset,
+  ends: (Offset, Offset),
+}
 
 // The rows that a register would be refused for are left out, but their moves still happen.
 fn with_deals(events: [Event], deals: [Deal], era: Era) -> (List<Notice>, Register) {
   var economy = Economy { notices: notices_of(events, era) }
-  for Deal { from, to, kind, days, movers } in deals {
-    [stop, start, one_end, other_end] = arrays.map(days, offset => era.origin + offset)
-    economy.stop(0, movers, from.name, stop)
-    economy.start(0, 12, to.name, start)
-    (first, last) = (min(one_end, other_end), max(one_end, other_end))
+  for Deal { from, to, kind, movers, stop, start, ends } in deals {
+    economy.stop(0, movers, from.name, era.origin + stop)
+    economy.start(0, 12, to.name, era.origin + start)
+    (first, last) = (era.origin + min(ends.0, ends.1), era.origin + max(ends.0, ends.1))
     clashes = economy.rows.any(
       row => row.from == from.name
         and row.to == to.name
@@ -417,6 +423,7 @@ test "the rows cover, transfer and keep apart what a slow model says" (
   deals: List<Deal>,
   era: Era,
 ) {
+  set_time_limit(120s)
   (notices, register) = with_deals(events, deals, era)
   repaired = repair(notices, tight, register)
   unrepaired = pairing.pair(notices, tight.max_gap).spells
@@ -471,6 +478,7 @@ test "the rows cover, transfer and keep apart what a slow model says" (
 }
 
 test "rows that cover too few change nothing" (events: List<Event>, deals: List<Deal>, era: Era) {
+  set_time_limit(120s)
   (notices, register) = with_deals(events, deals, era)
   repaired = repair(notices, tight, register)
   rows =

@@ -1,11 +1,14 @@
 # Notes
 
 ## Open questions
-None. README.md gives the thresholds, and the limits of what the notices can show.
+**What should `months --employer` show for a month in which a reorganization moves jobs into or out of
+that employer?** In examples/mill.csv, `mill` opens April with 11 jobs and closes it with none, and nobody
+departs. With the same columns, that row has to break rule 1 or rule 2 below, so for now a table with such
+a month is refused. Columns for transfers in and out would show it, but rule 1 would have to count them.
 
 ## Rules that must always hold
 1. Each month's opening jobs plus hires minus departures equal its closing jobs, and the next month
-   opens with those.
+   opens with those. That holds for one employer's table too.
 2. A transfer that's recognized as a reorganization creates no hire and no departure.
 3. A handful of workers moving together, which is five or fewer, never links two employers, whatever
    the options or the register say, and however many of their staff the two share.
@@ -20,6 +23,7 @@ None. README.md gives the thresholds, and the limits of what the notices can sho
    Nor does it unless its workers start within `--window` days, and are the workforce of one of the two.
 8. Every worker of a `linked` row of the register is transferred, with no hire or departure. No move that
    an `unrelated` row covers is ever a transfer.
+9. If the notices name only one employer, its table of months is the whole table.
 
 ## Other rules
 Notices
@@ -106,3 +110,14 @@ Months
 - The off-season is measured from the worker's latest stop at that employer or at one that it took
   over meanwhile, or from that spell's start or latest renewal if it has no stop notice. Only the
   first return after it can be a recall. A return to a spin-off isn't one.
+
+One employer's months
+- `--employer` only chooses which repaired spells are counted: those under that id, and none under an
+  earlier or a later number. The months, the verdicts, the recalls and the warnings come from the whole input.
+- The id is trimmed as a cell is. It's refused if it's blank, or if no notice that counts has it as its
+  employer, even if the register does. Bad input is reported first.
+- A transfer is in the month of the new spell's first day, for both employers. So a job that's transferred
+  on the 1st is among the old employer's closing jobs of the month before.
+- The table is refused if, in one of its months, the jobs transferred in and out differ in number. The
+  message names the first such month. Transfers that cancel out, or are in other months, refuse nothing.
+- A run that refuses the id or the table gives no warnings.

@@ -115,6 +115,9 @@ are applied in order of `first`, `from` and `to`, and then the notices decide th
 Only an `unrelated` row may be longer than 366 days. Two different rows with the same `from` and `to`
 can't share a day.
 
+**Warning:** a `renaming` or `merger` row can close all the old employer's other open jobs, so a division
+that's sold needs `spin_off`.
+
 ## Limits
 The notices can't decide everything, and the program doesn't guess further.
 - A crew that alternates between two employers looks like renamings, and is never hired or recalled,

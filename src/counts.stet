@@ -46,14 +46,32 @@ pub spec fn carries_over(rows: [Counts]) -> Bool {
   every at in 1..rows.size { rows[at].opening == rows[at - 1].closing }
 }
 
-// The stocks and the flows are counted separately, so that the balance isn't true by definition.
 pub fn count(history: History, periods: [Period]) -> List<Counts> {
   claim result.size == periods.size
   claim every at, counts in result { are_true_counts(counts, history.spells, periods[at]) }
   claim every counts in result { is_balanced(counts) }
   claim if are_consecutive(periods) { carries_over(result) }
 
-  spells = history.spells
+  count_spells(history.spells, periods)
+}
+
+// In the period at this position, `net_transfers` more jobs were transferred in than out.
+pub data Unbalanced { at: Size, net_transfers: Int }
+
+// A transfer changes an employer's jobs with no hire or departure, so no true row can show it and
+// still balance. This fails at the first period whose transfers don't cancel out.
+pub fn count_employer(history: History, employer: Str, periods: [Period]) -> List<Counts> {
+  rows = count_spells(history.spells.filter(spell => spell.employer == employer), periods)
+  for at, row in rows {
+    net_transfers = row.closing - (row.opening + row.hires - row.departures)
+    if net_transfers != 0 { fail Unbalanced { at, net_transfers } }
+  }
+
+  rows
+}
+
+// The stocks and the flows are counted separately, so that the balance isn't true by definition.
+fn count_spells(spells: [Spell], periods: [Period]) -> List<Counts> {
   entered = Tally.new(spells.map(spell => spell.enters()))
   left = Tally.new(spells.map(spell => spell.leaves()))
   hired = Tally.new(hire_days(spells))

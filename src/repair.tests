@@ -1,7 +1,7 @@
 // Tries the rules in NOTES.md on generated economies.
 import random
 import ./calendar { Day, Period, earliest_day, latest_day }
-import ./counts { Counts }
+import ./counts { Counts, Unbalanced }
 import ./economy { Economy, register_of }
 import ./notices { Kind }
 import ./register { Row }
@@ -486,4 +486,68 @@ test "rows that cover too few change nothing" (events: List<Event>, deals: List<
   without = repair(notices, tight, register_of(rows))
   expect without.history.spells == repaired.history.spells
   expect without.findings == repaired.findings
+}
+
+// Counts a firm's jobs from the days that the histories table shows.
+fn model_counts(spells: [Spell], firm: Firm, period: Period) -> Counts {
+  own = spells.filter(spell => spell.employer == firm.name)
+  Counts {
+    opening: own.count(spell => spell.outlasts(period.first - 1)),
+    hires: own.count(spell => spell.start is :hire(day) | :recall(day) and period.has(day)),
+    departures: own.count(
+      spell => spell.end is not :transfer(_, _)
+        and spell.last_day() is some(day)
+        and period.has(day)
+    ),
+    closing: own.count(spell => spell.outlasts(period.last)),
+    recalls: own.count(spell => spell.start is :recall(day) and period.has(day)),
+  }
+}
+
+// The spell includes this day, and its job goes on after it, here or at another employer.
+fn Spell.outlasts(self, day: Int) -> Bool {
+  @covers(day) and (@last_day() != day or @end is :transfer(_, _))
+}
+
+test "an employer's counts are a slow model's, or are refused if transfers changed its jobs" (
+  events: List<Event>,
+  deals: List<Deal>,
+  era: Era,
+) {
+  set_time_limit(120s)
+  (notices, register) = with_deals(events, deals, era)
+  history = repair(notices, tight, register).history
+  for week in 0..8 {
+    period = Period { first: era.origin + week * 7, last: era.origin + week * 7 + 6 }
+    var net = Map<Text, Int>()
+    for spell in history.spells {
+      if spell.start is :transfer(day, previous) and period.has(day) {
+        net.get_or_insert(spell.employer, 0) += 1
+        net.get_or_insert(history.spells[previous].employer, 0) -= 1
+      }
+    }
+
+    for firm in Firm.all {
+      net_transfers = net.get(firm.name) else 0
+      rows = counts.count_employer(history, firm.name, [period]) catch refusal {
+        expect net_transfers != 0 and refusal == Unbalanced { at: 0, net_transfers }
+        continue
+      }
+
+      expect net_transfers == 0 and rows == [model_counts(history.spells, firm, period)]
+    }
+  }
+}
+
+test "if the notices name only one employer, its counts are the whole counts" (
+  events: List<Event>,
+  deals: List<Deal>,
+  era: Era,
+) {
+  set_time_limit(120s)
+  (notices, register) = with_deals(events, deals, era)
+  history = repair(notices.filter(notice => notice.employer == "a"), tight, register).history
+  days =
+    List.filled_by(61, offset => Period { first: era.origin + offset, last: era.origin + offset })
+  expect counts.count_employer(history, "a", days) == counts.count(history, days)
 }

@@ -3,9 +3,11 @@ import cli
 import io
 import system
 import time { YearMonth }
+import unicode
 import ./calendar { Days, Period }
-import ./counts
+import ./counts { Counts }
 import ./criteria { Criteria, GroupSize, Majority, Window }
+import ./history { History }
 import ./input
 import ./months
 import ./notices { Inbox, Notice }
@@ -37,15 +39,16 @@ data Options {
     register is not none or command is not :matches(_), "matches needs --register"
 
 type Command =
-  | months(files: Files, Range)  // each month's jobs, hires, departures and recalls
+  | months(files: Files, Scope)  // each month's jobs, hires, departures and recalls
   | histories(files: Files)      // each worker's repaired spells
   | groups(files: Files)         // each large group that moved together, and what it was
   | ignored(files: Files)        // the notices that fit no spell
   | matches(files: Files)        // what came of each row of the register
 
-data Range {
+data Scope {
   from: YearMonth?,  // the first month to print, in place of the earliest notice's
   to: YearMonth?,    // the last month to print, in place of the latest notice's
+  employer: Text?,   // count this employer's jobs alone
 } where is_in_order(from, to), "--from is after --to"
 
 fn is_in_order(from: YearMonth?, to: YearMonth?) -> Bool {
@@ -55,7 +58,13 @@ fn is_in_order(from: YearMonth?, to: YearMonth?) -> Bool {
 type Files = List<cli.File> where it.size > 0
 
 Options is cli.Cli { command as "COMMAND" }
-Range is cli.Cli { from as "--from YYYY-MM", to as "--to YYYY-MM" }
+
+Scope is cli.Cli {
+  from as "--from YYYY-MM", to as "--to YYYY-MM", employer as "--employer ID"
+}
+
+// Why there's no table for the employer that was asked for.
+data NoTable { reason: Text }
 
 fn Options.criteria(self) -> Criteria {
   Criteria {
@@ -79,19 +88,44 @@ fn read_register(given: cli.File?) -> Register {
   Register.read(file.text(), io.read_text(file.path()))
 }
 
+// Zeros for a mistyped id would look like an answer. No notice has a blank one.
+fn chosen_employer(command: Command, all_notices: [Notice]) -> Text? {
+  :months(_, scope) = command else return none
+  id = unicode.trim(try scope.employer)
+  if not all_notices.any(notice => notice.employer == id) {
+    fail NoTable { reason: "no notice that counts has the employer \"{id}\"" }
+  }
+
+  id
+}
+
+fn count_months(history: History, employer: Text?, chosen: [YearMonth]) -> List<Counts> {
+  periods = chosen.map(month => months.period(month))
+  id = employer else return counts.count(history, periods)
+  counts.count_employer(history, id, periods) catch e {
+    jobs = e.net_transfers.abs().with_noun("job", "jobs")
+    direction = if e.net_transfers > 0 { "into" } else { "out of" }
+    fail NoTable {
+      reason: "{chosen[e.at]} wouldn't add up, since reorganizations moved a net {jobs} {direction} "
+        + "\"{id}\" with no hire or departure; see `realjobs groups`, or leave that month out with "
+        + "--from or --to",
+    }
+  }
+}
+
 fn run(options: Options) {
   (:months(files, _) | :histories(files) | :groups(files) | :ignored(files) | :matches(files)) =
     options.command
   register = read_register(options.register)
   all_notices = read_notices(files)
+  employer = chosen_employer(options.command, all_notices)
   span = Period.around(all_notices.map(notice => notice.day))
   Repaired { history, findings, matches, ignored } =
     repair.repair(all_notices, options.criteria(), register)
   io.with_stdout(add => match options.command {
-    :months(_, range) => {
-      chosen = months.choose(span, range.from, range.to)
-      periods = chosen.map(month => months.period(month))
-      tables.write_months(chosen, counts.count(history, periods), add)
+    :months(_, scope) => {
+      chosen = months.choose(span, scope.from, scope.to)
+      tables.write_months(chosen, count_months(history, employer, chosen), add)
     }
     :histories(_) => tables.write_histories(history, add)
     :groups(_) => tables.write_groups(findings, has_register: options.register is not none, add)
@@ -120,6 +154,7 @@ fn main() -> u8 {
   run(options) catch e {
     return match e {
       input.BadInput(bad) => report_error(1, bad.message())
+      NoTable(refusal) => report_error(2, refusal.reason)
       io.Error(failure) => report_error(2, "{failure}")
     }
   }

@@ -46,6 +46,12 @@ pub spec fn carries_over(rows: [Counts]) -> Bool {
   every at in 1..rows.size { rows[at].opening == rows[at - 1].closing }
 }
 
+// How many more jobs were transferred into these spells in the period than out of them.
+spec fn net_transfers_in(spells: [Spell], period: Period) -> Int {
+  (transfers_in(spells, period.last + 1) - transfers_in(spells, period.first))
+    - (transfers_out(spells, period.last + 1) - transfers_out(spells, period.first))
+}
+
 pub fn count(history: History, periods: [Period]) -> List<Counts> {
   claim result.size == periods.size
   claim every at, counts in result { are_true_counts(counts, history.spells, periods[at]) }
@@ -61,6 +67,24 @@ pub data Unbalanced { at: Size, net_transfers: Int }
 // A transfer changes an employer's jobs with no hire or departure, so no true row can show it and
 // still balance. This fails at the first period whose transfers don't cancel out.
 pub fn count_employer(history: History, employer: Str, periods: [Period]) -> List<Counts> {
+  spec own = history.spells.filter(spell => spell.employer == employer)
+  claim fails == any period in periods { net_transfers_in(own, period) != 0 }
+  claim if succeeds {
+    result.size == periods.size
+      and every at, counts in result { are_true_counts(counts, own, periods[at]) }
+  }
+
+  claim if succeeds {
+    every counts in result { is_balanced(counts) }
+  }
+
+  claim if succeeds and are_consecutive(periods) { carries_over(result) }
+
+  // An only employer's table is the whole table.
+  claim if history.spells.all(spell => spell.employer == employer) {
+    succeeds and result == count(history, periods)
+  }
+
   rows = count_spells(history.spells.filter(spell => spell.employer == employer), periods)
   for at, row in rows {
     net_transfers = row.closing - (row.opening + row.hires - row.departures)
@@ -72,6 +96,13 @@ pub fn count_employer(history: History, employer: Str, periods: [Period]) -> Lis
 
 // The stocks and the flows are counted separately, so that the balance isn't true by definition.
 fn count_spells(spells: [Spell], periods: [Period]) -> List<Counts> {
+  claim result.size == periods.size
+  claim every at, counts in result { are_true_counts(counts, spells, periods[at]) }
+  claim every at, counts in result {
+    counts.opening + counts.hires - counts.departures + net_transfers_in(spells, periods[at])
+      == counts.closing
+  }
+
   entered = Tally.new(spells.map(spell => spell.enters()))
   left = Tally.new(spells.map(spell => spell.leaves()))
   hired = Tally.new(hire_days(spells))
@@ -152,10 +183,7 @@ proof fn flows_from_days(spells: [Spell], period: Period) {
 
 proof fn flows_explain_stocks(spells: [Spell], period: Period) {
   claim jobs_at(spells, period.last + 1) - jobs_at(spells, period.first)
-    == hires_in(spells, period)
-      - departures_in(spells, period)
-      + (transfers_in(spells, period.last + 1) - transfers_in(spells, period.first))
-      - (transfers_out(spells, period.last + 1) - transfers_out(spells, period.first))
+    == hires_in(spells, period) - departures_in(spells, period) + net_transfers_in(spells, period)
 }
 
 // The days on which something happened, once for each time.

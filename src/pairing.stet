@@ -45,9 +45,11 @@ spec fn has_notice(notices: [Notice], kind: Kind, spell: Spell, day: Day) -> Boo
 }
 
 // A start notice gives the spell's first day, and a stop notice its ending, unless that's inferred.
+// No spell is at an employer that the notices don't name.
 pub spec fn is_backed_by(spell: Spell, notices: [Notice]) -> Bool {
   (spell.first_day() is not some(first) or has_notice(notices, :start, spell, first))
     and (spell.reported_stop() is not some(last) or has_notice(notices, :stop, spell, last))
+    and any notice in notices { notice.employer == spell.employer }
 }
 
 // A break or an overlap of up to `max_gap` days at one employer doesn't end a spell.

@@ -22,7 +22,7 @@ MONTHS = [(year, month) for year in range(2015, 2025) for month in range(1, 13)]
 rng = random.Random(1)
 ids = itertools.count()
 rows = []
-truth = {month: collections.Counter() for month in MONTHS}
+truth = collections.defaultdict(collections.Counter)  # by employer, or None for all, year and month
 reorganizations = set()
 job_changers = set()
 
@@ -48,13 +48,17 @@ class Firm:
         self.staff = []
         self.seasonal = []
 
+    def count(self, figure, day, amount=1):
+        for employer in None, self.number:
+            truth[employer, day.year, day.month][figure] += amount
+
     def hire(self, worker, day):
         file("start", worker, self.number, day)
-        truth[day.year, day.month]["hires"] += 1
+        self.count("hires", day)
 
     def dismiss(self, worker, day):
         file("stop", worker, self.number, day)
-        truth[day.year, day.month]["departures"] += 1
+        self.count("departures", day)
 
     def hand_over(self, workers, target, day, kind, files_stops):
         for worker in workers:
@@ -62,6 +66,8 @@ class Firm:
                 file("stop", worker, self.number, day - datetime.timedelta(rng.randint(1, 4)))
             file("start", worker, target.number, day)
         target.staff += workers
+        self.count("transfers", day, -len(workers))
+        target.count("transfers", day, len(workers))
         reorganizations.add((str(day), self.number, target.number, kind, str(len(workers))))
 
 
@@ -123,7 +129,7 @@ def simulate():
                     firm.dismiss(worker, datetime.date(year, month, 30))
                 else:
                     firm.hire(worker, datetime.date(year, month, rng.randint(1, 9)))
-                    truth[year, month]["recalls"] += year > 2015
+                    firm.count("recalls", datetime.date(year, month, 1), year > 2015)
 
 
 def sell_divisions():
@@ -159,14 +165,37 @@ def run(command, options):
         yield from csv.DictReader(table)
 
 
-def check(groups, options):
+def true_months(employer):
     jobs = 0
-    for (year, month), row in zip(MONTHS, run("months", options), strict=True):
-        real = truth[year, month]
-        closing = jobs + real["hires"] - real["departures"]
-        expected = [f"{year}-{month:02}", jobs, real["hires"], real["departures"], closing, real["recalls"]]
-        assert list(row.values()) == [str(cell) for cell in expected], (row, expected)
+    for year, month in MONTHS:
+        real = truth[employer, year, month]
+        closing = jobs + real["hires"] - real["departures"] + real["transfers"]
+        yield [f"{year}-{month:02}", jobs, real["hires"], real["departures"], closing, real["recalls"]]
         jobs = closing
+
+
+def check_months(expected_rows, options):
+    for expected, row in zip(expected_rows, run("months", options), strict=True):
+        assert list(row.values()) == [str(cell) for cell in expected], (row, expected)
+
+
+def check_buyer():
+    """The last buyer in a merger has no table for the merger's month, and a true one after it."""
+    buyer = max(group for group in reorganizations if group[3] == "merger")[2]
+    moved = [at for at, month in enumerate(MONTHS) if truth[(buyer, *month)]["transfers"]]
+    months = list(true_months(buyer))
+    command = [os.environ["PROGRAM"], "months", "notices.csv", "--employer", buyer]
+    refused = subprocess.run(command, capture_output=True, text=True)
+    assert (refused.returncode, refused.stdout) == (2, ""), refused
+    assert f"{months[moved[0]][0]} wouldn't add up" in refused.stderr, refused
+    later = months[moved[-1] + 1:]
+    check_months(later, ["--employer", buyer, "--from", later[0][0]])
+
+
+def check(groups, options):
+    months = list(true_months(None))
+    check_months(months, options)
+    jobs = months[-1][4]
 
     found = {(row["date"], row["from"], row["to"], row["kind"], row["workers"]) for row in run("groups", options)}
     assert found == groups, found ^ groups
@@ -177,6 +206,7 @@ def check(groups, options):
 simulate()
 write_notices()
 check(reorganizations, [])
+check_buyer()
 
 # The register confirms the reorganizations too, and says that their employers were unrelated before.
 sales = sell_divisions()

@@ -39,8 +39,8 @@ Include the start notices of jobs that were already under way, and use `--from` 
 months. A job with no notice at all can't be seen, so its employer looks smaller than it is.
 
 ## Output
-Each command prints one CSV table. The exit code is 1 for a bad header or row, and 2 for a bad option
-or a file that can't be read or written.
+Each command prints one CSV table. The exit code is 1 for a bad header or row, and 2 for a bad option,
+an employer's table that's refused, or a file that can't be read or written.
 
 - **`months`**: opening jobs, hires, departures, closing jobs, and how many of the hires were recalls.
 - **`histories`**: each spell's `worker`, `job`, `employer`, `first_day`, `last_day`, how it `began`
@@ -52,6 +52,27 @@ or a file that can't be read or written.
 - **`ignored`**: repeated starts and stops, which change no spell. The other commands warn if there are any.
 - **`matches`**: each row of the register in the order applied, how many `workers` it covered, and its
   `outcome`. It needs `--register`. The other commands warn if any row is `too_few`.
+
+## One employer's months
+`months --employer ID` counts that employer's jobs alone, in the same months and columns. All the notices
+are still judged together, and the warnings are about all of them. Here w13 is recalled to the mill's new number:
+
+    $ ./realjobs months examples/mill.csv --employer mill-2024 --from 2024-05
+    month,opening,hires,departures,closing,recalls
+    2024-05,11,2,0,13,1
+
+    $ ./realjobs months examples/mill.csv --employer mill --to 2024-03
+    month,opening,hires,departures,closing,recalls
+    2024-01,0,13,0,13,0
+    2024-02,13,0,1,12,0
+    2024-03,12,0,1,11,0
+
+It prints no table, and exits with 2, in two cases:
+- The id is blank, or no notice that counts has it as its employer. Spaces around it are trimmed, and case matters.
+- In one of the table's months, reorganizations transfer more jobs into the employer than out of it, or
+  fewer. Those are neither hires nor departures, so the row wouldn't add up. Above, that's April, for both
+  numbers. The message gives the month and the net number of jobs. Use `--to` and `--from` for the months
+  on either side, and `histories` for that one.
 
 ## How spells are built
 A spell is one worker's time at one employer. Contracts that follow each other are one spell if the
@@ -134,6 +155,10 @@ The notices can't decide everything, and the program doesn't guess further.
 **Proved,** for any notices, register and options, on every run that finishes:
 - Each month's opening jobs plus hires minus departures equal its closing jobs, and the next month
   opens with those. Each figure is the exact count of such spells in the repaired histories.
+- With `--employer`, each figure is the exact count of that employer's spells, and they're refused just
+  when its transfers in and out differ in one of the months. If the notices name only one employer, its
+  figures are the whole table's. Trimming the id, refusing an unknown one, and the month and the number in
+  the message are only tested.
 - Every group that's classed as a renaming, a merger or a spin-off is linked in the final histories:
   each worker's old spell ends the day before the new one begins, with no departure and no hire.
   There are no other transfers, and they number exactly the `workers` of those groups. Finding the
@@ -167,15 +192,15 @@ the next, and printing them, are only tested, except that the months' rows are p
 carry over as they're handed to the printer.
 
 **Checked on every run:** the spells have no transfers or closures before the groups are judged, which
-the proofs about those rely on, and only a hire is marked as a recall.
+the proofs about those rely on, only a hire is marked as a recall, and one employer's rows balance.
 
 **Only tested,** besides the above: which breaks and overlaps are bridged, a group's date and kind, the
 order of the register's rows, recognizing recalls, and which months are reported. Generated economies
 test that renumbering an employer changes no figure, that shared staff who stop with the rest hide no
 merger, that every recall follows a real absence, and that the order of notices changes no history,
-group or ignored notice. Slow models test the pairing of notices, `from_jobs`, and what the register's
-rows cover and transfer. test/economy.py checks the built program against ten simulated years whose
-truth is known, with a register and without. It hasn't been tried on real notices.
+group or ignored notice. Slow models test the pairing of notices, `from_jobs`, one employer's figures, and
+what the register's rows cover and transfer. test/economy.py checks the built program against ten simulated
+years whose truth is known, with a register and without. It hasn't been tried on real notices.
 
 Everything is held in memory: 3.9 million rows took 6 seconds and 1.2 GB. Time grows with the square of
 one worker's spells, so an id that stands for "unknown" adds 6 seconds in 30,000 jobs, and 77 in 100,000.

@@ -152,47 +152,61 @@ The notices can't decide everything, and the program doesn't guess further.
 - A placeholder id for unknown workers counts as one person.
 
 ## How sure it is
-**Proved,** for any notices, register and options, on every run that finishes:
-- Each month's opening jobs plus hires minus departures equal its closing jobs, and the next month
-  opens with those. Each figure is the exact count of such spells in the repaired histories.
-- With `--employer`, each figure is the exact count of that employer's spells, and they're refused just
-  when its transfers in and out differ in one of the months. If the notices name only one employer, its
-  figures are the whole table's. Trimming the id, refusing an unknown one, and the month and the number in
-  the message are only tested.
-- Every group that's classed as a renaming, a merger or a spin-off is linked in the final histories:
-  each worker's old spell ends the day before the new one begins, with no departure and no hire.
-  There are no other transfers, and they number exactly the `workers` of those groups. Finding the
-  groups is only tested.
-- Only groups of at least six different workers are linked, whatever the register says.
-- A linking row is `linked` just when its `workers` are six or more. It then has a group of its kind and
-  employers, with that many workers, who start in its period and are all transferred. The register
-  decides no other group. Finding the moves that a row covers is only tested.
-- Nobody is transferred from an `unrelated` row's `from` to its `to` in its period. No group of the
-  notices' has such a move, or one between a `linked` row's employers, in its direction and period.
-- The notices only link a group whose workers all start within `--window` days.
-- They only class it as a reorganization if it's more than half of the jobs that were counted at
-  one of its employers, and of the old one's for a renaming or a merger. Counting those is only tested.
-- They never link a group with fewer than `--min-group` stop notices if its old employer has any notice,
-  other than an ignored one, more than `--max-gap` days after the group's last move. Counting the group's
-  stop notices is only tested, and so are the other signs of second jobs.
-- Of the rows that were read, just each notice's highest revision counts, in whatever order they came,
-  and two different rows with that revision are refused. Reading the rows, and the register's, is only
-  tested.
+**Proved,** for any notices, register and options, on every run that finishes.
+
+Notices and spells
+- Only each notice's highest revision counts, in whatever order the rows came. Two different rows with that
+  revision are refused.
+- Every notice that counts is listed as ignored, or is dated within a repaired spell of that worker at
+  that employer, or is such a spell's reported stop.
+- If a spell has a first day, a start notice gave it. If it has a reported stop, a stop notice gave it. Any
+  other ending is marked as inferred.
 - A worker's spells at one employer never overlap, and nor do those with the same job number, however
   far a transfer stretches or cuts them.
-- Every notice that counts is listed as ignored, or is dated within a repaired spell of that worker at
-  that employer, or is such a spell's reported stop. That only repeats are ignored is only tested.
-- A spell's first day comes from a start notice, and its reported stop from a stop notice. An ending
-  with no reported stop is marked as inferred. The days of inferred closures and restarts are only tested.
-- A job is only `inferred_from_closure` at an employer that was renamed or merged into another, and not
-  if it was transferred there once that had begun. That the employer then fell silent is only tested.
 
-The proofs stop at the values that the tables are written from. Passing those from one step of main to
-the next, and printing them, are only tested, except that the months' rows are proved to balance and
-carry over as they're handed to the printer.
+Which starts become hires, which stops become departures, and which notices are ignored are only tested. So
+is the day of an ending that's inferred from a restart or a closure.
 
-**Checked on every run:** the spells have no transfers or closures before the groups are judged, which
-the proofs about those rely on, only a hire is marked as a recall, and one employer's rows balance.
+Monthly figures
+- Each month's opening jobs plus hires minus departures equal its closing jobs, and the next month
+  opens with those. Each figure is an exact count of the spells in the repaired histories.
+- With `--employer`, each figure is an exact count of that employer's spells. A known employer's table is
+  refused just when its transfers in and out differ in number in one of the months.
+- If the notices name only one employer, its figures are the whole table's.
+
+Trimming the id, refusing an unknown one, and the month and the number in the message are only tested.
+
+Reorganizations
+- In a renaming, a merger or a spin-off, every worker of the group is transferred: the old spell ends the
+  day before the new one begins, with no departure and no hire. Nobody else is transferred, and the
+  transfers number exactly those groups' `workers`.
+- It takes at least six different workers to link two employers, whatever the register says.
+- Without a `linked` row of the register, a group links two employers only if all of these hold:
+  - Its workers all start within a stretch of `--window` days.
+  - Its `workers` are more than half of its `from_jobs`. For a spin-off, more than half of `to_jobs` will do.
+  - Its `reported_stops` reach `--min-group`, or else the old employer has no notice, ignored ones aside,
+    more than `--max-gap` days after the group's last move.
+- A job is only `inferred_from_closure` at an employer that was renamed or merged into another, and never
+  if it was transferred to that employer once the renaming or merger had begun.
+
+Finding the groups, and counting `from_jobs`, `to_jobs` and `reported_stops`, are only tested. So are the
+`--min-share` threshold, the other signs of second jobs, and that a closed employer had fallen silent.
+
+The register
+- A `renaming`, `merger` or `spin_off` row is `linked` just when its `workers` are six or more. It then has
+  a group of its kind and employers, with that many workers, who start in its period and are all
+  transferred. The register decides no other group.
+- Nobody is transferred from an `unrelated` row's `from` to its `to` in its period.
+- A group that the notices decide has no move in the direction and period of an `unrelated` or `linked` row.
+
+Finding the moves that a row covers is only tested.
+
+All of these proofs are about the steps between reading and printing. Reading the options and the files,
+passing results from one step to the next, and printing them are only tested. The exception is that the
+months are proved to add up and carry over as they go to be printed.
+
+**Checked on every run:** one employer's rows add up, only a hire is marked as a recall, and no spell has a
+transfer or a closure before the groups are judged, which the proofs about those rely on.
 
 **Only tested,** besides the above: which breaks and overlaps are bridged, a group's date and kind, the
 order of the register's rows, recognizing recalls, and which months are reported. Generated economies

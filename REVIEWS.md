@@ -85,3 +85,95 @@ Each of these follows a rule in README.md or NOTES.md, but could hurt. None give
 
 README.md's other limits are as it says: alternating crews, jobs left behind, an early mover, a placeholder
 id, and a `merger` row for a division.
+
+## 2027-01-09, second review, at f5e1ece
+Two more bugs: groups that are judged out of order, which gives false hires, and a second way to take minutes.
+The code hasn't changed since the first review, so its three bugs stand.
+
+**Tried,** all on the built program:
+- A model of groups, the register, closures and recalls, written for this review to the rules in README.md and
+  NOTES.md. It took its spells from the program. On 20,000 random economies, with all six thresholds varied
+  and a register in up to half, every history matched. In two, `groups` lacked a row because of bug 1.
+- About 40 economies made by hand: quick chains of moves, rows that cover part of a move, seasons that meet a
+  reorganization, missing starts, and the thresholds' extremes.
+- Corrections of bad rows, stray quotes, nameless columns, accented ids, and 30,000 files at once.
+- A simulated economy of 1.8 million rows with half of its stops missing, which took 2 s with wide or narrow
+  thresholds, and a steadily growing flow between two employers.
+
+### Bug 1: a group is judged before an earlier one, and false hires follow
+**With every stop notice.** A has 72 staff, who all start on 2020-01-01 and stop on 2024-03-31. Then, in 2024:
+
+| Workers | First number | Second number |
+|-|-|-|
+| 60 | B, from 04-01 to 04-11 | C, from 04-12 |
+| 12 | C, from 04-01 to 04-07 | D, from 04-08 |
+
+The 12 should go from A to C on 04-01 and from C to D on 04-08, with no hire or departure. NOTES.md says that
+groups are judged by date, and that "the moves that a transfer rules out play no part in a later group's
+window or date". README.md says that a staff that only passes through a number is still linked.
+
+The program lists neither group. It reports a `spin_off` from A to D on 04-08, and April has **12 hires and 12
+departures,** with no warning. If the 60 end up at E and not at C, it gets the 12 right.
+
+**With no stop notices.** A has 84 staff and D has 100, all since 2020-01-01. In 2024, 60 of A's start at B
+on 04-01, 12 at C on 04-02, and the last 12 at D on 04-25. The 60 then start at C on 05-01.
+
+The last 12 are all that's left of A, so theirs should be a `merger` with `from_jobs` 12, and the year should
+end with 184 jobs. The program prints `2024-04-25,A,D,job_changes,12,0,24,112,100`, though its own `histories`
+ends the other 12 of those 24 jobs on 04-01. It counts **12 hires, and 196 jobs from then on,** with no
+warning. Again, it's right if the 60 end up at E.
+
+### Bug 2: a few hundred groups between two employers take minutes
+An agency passes its trainees to one client every week, and each week has one more than the last.
+
+    import datetime as dt, sys
+    first, n = dt.date(2015, 1, 1), 0
+    print("notice,revision,kind,worker,employer,date")
+    for week in range(52 * int(sys.argv[1])):  # the argument is the number of years
+        d = first + dt.timedelta(7 * week)
+        for _ in range(100 + week):
+            n += 1
+            print(f"a{n},0,start,w{n},agency,{d}")
+            print(f"b{n},0,stop,w{n},agency,{d + dt.timedelta(90)}")
+            print(f"c{n},0,start,w{n},client,{d + dt.timedelta(91)}")
+
+| Years | Rows | Groups | `months --window 7` | The same with `--min-group 9999` | `months` |
+|-|-|-|-|-|-|
+| 10 | 560,820 | 520 | 15 s | 0.2 s | 1.2 s |
+| 15 | 1,145,430 | 780 | 63 s | 0.6 s | 4.2 s |
+| 20 | 1,932,840 | 1,040 | 184 s | 1.0 s | 11 s |
+
+It should take seconds. README.md says that each group takes "a pass over the moves between its two
+employers, which only shows if there are thousands". Here it shows at 520, and twice the groups take twelve
+times as long. Nobody has more than two spells, so this isn't the first review's day workers. Even growth is
+the worst that I found: with random noise in each week's number, the 20 years took 25 s.
+
+### For the owner to decide
+Each of these follows a rule in README.md or NOTES.md, but could hurt. None gives a warning unless it says so.
+
+1. **A true register row can undo a renaming.** All 100 of A stop on 2024-03-31, and 70 start at B that day and
+   30 the next. With no register, that's a `renaming`. With the row `A,B,renaming,2024-04-01,2024-04-30`, the
+   30 are `linked` and the 70 are `job_changes`: 70 hires and 70 departures. README.md advises short periods.
+2. **Missing starts undo a spin-off from years before.** Twelve of A's 100 form S in 2018. Four stops at S in
+   2024 with no start count as jobs there in 2018, which makes it `job_changes`, with 12 hires and departures.
+3. **A renaming at a season's end loses its recalls.** All 20 permanent staff move on 1 October, and 10 seasonal
+   workers stopped on 20 September. It's a `spin_off`, so their return in May is no recall. Had they stopped on
+   10 September, it would be a `renaming` and 10 recalls.
+4. **A few repeated moves hide a group,** since a window is filled by moves and not by workers. Twelve of A's 112
+   form B, half on 1 April and half on the 20th, with stops. Four colleagues work a day at B on both 2 and
+   18 March. The `spin_off` is lost, and the 12 are departures and hires. Either day alone does no harm.
+5. **A renewal can erase a job that's older than the records.** If its first notices are a stop and a start on
+   one day, it's a one-day job, with a hire and a departure, and is in no month's stock. If they're an overlap,
+   just the overlap's days are kept. There's a warning only once the job's real stop comes.
+6. **Ids can decide which employer was renamed.** Twelve workers go from A to B in 2018, which the register calls
+   `unrelated`, and start at C in 2024, all with no stops. A is renamed to C, and B's jobs stay open. If A's id
+   is Z, then B is renamed instead. The totals are the same, but each employer's figures aren't.
+7. **A late start at the new number is a seasonal recall.** A worker hired on 8 January, with no stop, is left
+   behind by a renaming on 1 April and starts there on 3 May. That's a recall after 32 days away, though
+   README.md's least is 60.
+8. **An `unrelated` row with a mistyped id does nothing.** The link that it was meant to reject is made. Only a
+   linking row that covers nobody brings a warning.
+9. **A correction can't mend a bad date.** Revision 0 has 2024-02-30 and revision 1 has 2024-02-29. The run is
+   refused with exit 1 until the old file is edited.
+10. **Two stray quotes in an unused column swallow the rows between them.** One note is `"5 inch` and a later one
+    is `pipe 5"`. That's valid CSV for one long cell, so the notices after the first, up to the second, are lost.

@@ -1,11 +1,5 @@
 # Notes
 
-## Open questions
-**What should `months --employer` show for a month in which a reorganization moves jobs into or out of
-that employer?** In examples/mill.csv, `mill` opens April with 11 jobs and closes it with none, and nobody
-departs. With the same columns, that row has to break rule 1 or rule 2 below, so for now a table with such
-a month is refused. Columns for transfers in and out would show it, but rule 1 would have to count them.
-
 ## Rules that must always hold
 1. Each month's opening jobs plus hires minus departures equal its closing jobs, and the next month
    opens with those. That holds for one employer's table too.

@@ -710,3 +710,48 @@ test "a sale is an employer's hires by the notices alone, and never once the reg
       == unbalanced("2024-04", "6 jobs into \"packer\"")
   })
 }
+
+test "a group is judged by its own date, though most of the staff reach its new number later"
+    with scenarios {
+  with_tool(() => {
+    filings: List<Filing> = [
+      ("start", 0, 83, "A", "2020-01-01"),
+      ("start", 100, 199, "D", "2020-01-01"),
+      ("start", 0, 59, "B", "2024-04-01"),
+      ("start", 60, 71, "C", "2024-04-02"),
+      ("start", 72, 83, "D", "2024-04-25"),
+      ("start", 0, 59, "C", "2024-05-01"),
+    ]
+    expect rows_of("groups", filings) == [
+      "2024-04-01,A,B,spin_off,60,0,84,60,0",
+      "2024-04-02,A,C,spin_off,12,0,84,12,0",
+      "2024-04-25,A,D,merger,12,0,12,112,100",
+      "2024-05-01,B,C,merger,60,0,60,72,12",
+    ]
+    expect rows_of("months --from 2024-04", filings)
+      == ["2024-04,184,0,0,184,0", "2024-05,184,0,0,184,0"]
+  })
+}
+
+test "two parts of a staff that pass through one number are both linked, with every stop filed"
+    with scenarios {
+  with_tool(() => {
+    expect rows_of("groups", [
+      ("start", 0, 71, "A", "2020-01-01"),
+      ("stop", 0, 59, "A", "2024-03-31"),
+      ("start", 0, 59, "B", "2024-04-01"),
+      ("stop", 0, 59, "B", "2024-04-13"),
+      ("start", 0, 59, "C", "2024-04-14"),
+      ("stop", 60, 71, "A", "2024-03-29"),
+      ("start", 60, 71, "C", "2024-03-30"),
+      ("stop", 60, 71, "C", "2024-04-07"),
+      ("start", 60, 71, "D", "2024-04-08"),
+    ])
+      == [
+        "2024-03-30,A,C,spin_off,12,12,72,12,0",
+        "2024-04-01,A,B,renaming,60,60,72,60,0",
+        "2024-04-08,C,D,renaming,12,12,12,12,0",
+        "2024-04-14,B,C,renaming,60,60,60,60,0",
+      ]
+  })
+}

@@ -474,3 +474,14 @@ test "a late stop notice doesn't keep a number in use, if its job was transferre
   expect economy.findings() == ["A>C renaming 89", "A>D spin_off 10"]
   expect economy.ends_at("A")[99] == :inferred_from_closure(499)
 }
+
+test "a group's turn isn't put off by its workers' later starts" {
+  var economy = Economy.new()
+  economy.start(0, 24, "A", 0)
+  economy.start(100, 200, "D", 0)
+  for worker in 0..12 { economy.start(worker, worker + 1, "C", 500 + worker) }
+  economy.stop(0, 2, "C", 502)
+  economy.move(12, 24, "A", "D", 526)
+  economy.start(0, 2, "C", 530)
+  expect economy.findings() == ["A>C spin_off 12", "A>D merger 12"]
+}

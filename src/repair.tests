@@ -3,6 +3,7 @@ import random
 import ./calendar { Day, Period, earliest_day, latest_day }
 import ./counts { Counts, Unbalanced }
 import ./economy { Economy, register_of }
+import ./history { Move }
 import ./notices { Kind }
 import ./register { Row }
 import ./spells { End, Spell }
@@ -399,7 +400,7 @@ fn model_covers(row: Row, spells: [Spell], leaving: Size, joining: Size) -> Bool
 }
 
 // Each of `moves` is the positions of an old spell and a new one.
-fn model_from_jobs(row: Row, spells: [Spell], moves: [(Size, Size)]) -> Int {
+fn model_from_jobs(from: Str, to: Str, spells: [Spell], moves: [(Size, Size)]) -> Int {
   Period { first, last } =
     Period.around(moves.map(move => Day(spells[move.1].enters()))) else panic("there are moves")
   var jobs = 0
@@ -407,10 +408,10 @@ fn model_from_jobs(row: Row, spells: [Spell], moves: [(Size, Size)]) -> Int {
     is_around = spell.enters() <= last and (spell.last_day() else last) >= first - 1 - tight.max_gap
     has_stopped = spell.reported_stop() is some(day) and day <= last + tight.max_gap
     is_at_target = spells.any(
-      other => other.worker == spell.worker and other.employer == row.to and other.covers(last)
+      other => other.worker == spell.worker and other.employer == to and other.covers(last)
     )
     if moves.any(move => move.0 == at)
-        or spell.employer == row.from and is_around and not (has_stopped and is_at_target) {
+        or spell.employer == from and is_around and not (has_stopped and is_at_target) {
       jobs += 1
     }
   }
@@ -458,7 +459,8 @@ test "the rows cover, transfer and keep apart what a slow model says" (
           and found.group.to == row.to
           and row.period.has(found.day)
       ) else panic("a linked row has a group")
-      expect finding.evidence.source_jobs == model_from_jobs(row, spells, earliest.values())
+      expect finding.evidence.source_jobs
+        == model_from_jobs(row.from, row.to, spells, earliest.values())
     }
 
     for (leaving, joining) in covered {
@@ -550,4 +552,132 @@ test "if the notices name only one employer, its counts are the whole counts" (
   days =
     List.filled_by(61, offset => Period { first: era.origin + offset, last: era.origin + offset })
   expect counts.count_employer(history, "a", days) == counts.count(history, days)
+}
+
+type Team = Int where 3 <= it <= 9
+type Wait = Int where 1 <= it <= 6
+
+// A crew begins at a, and goes from firm to firm. It stops at the one that it's at, or files no
+// stop there, and starts at the next after some days.
+type Crew { workers: Team, hops: [Hop; 3] }
+type Hop { to: Stopover, days_later: Wait, stop: Lag? }
+type Stopover = a | b | c | d
+type Lag = Int where -4 <= it <= 2  // The days from the new start to the stop.
+
+fn economy_of(crews: [Crew]) -> Economy {
+  var economy = Economy.new(), first = 0
+  for crew in crews {
+    until = first + crew.workers
+    var firm = Stopover.a, day = 100
+    economy.start(first, until, firm.name, 0)
+    for hop in crew.hops {
+      day += hop.days_later
+      if hop.stop is some(lag) { economy.stop(first, until, firm.name, day + lag) }
+      firm = hop.to
+      economy.start(first, until, firm.name, day)
+    }
+
+    first = until
+  }
+
+  economy
+}
+
+// `moves` is one route's, in order of day. Returns those of its earliest group.
+fn model_first_window(moves: [Move]) -> List<Move> {
+  windows =
+    moves.map(first => moves.filter(move => first.day <= move.day < first.day + tight.window))
+  fullest = windows.min_by(window => -window.size) else return []
+  if fullest.size < tight.min_group { return [] }
+  earlier = model_first_window(moves.filter(move => move.day < fullest[0].day))
+  if earlier.is_empty() { fullest } else { earlier }
+}
+
+// A group that's waiting to be judged. `moves` has each worker's first, and `last` is the day of
+// the latest move in its window.
+type Waiting { day: Day, from: Text, to: Text, moves: List<Move>, last: Day }
+
+// Works out every route's earliest group afresh, and returns the one whose turn it is.
+fn model_next_group(spells: [Spell], moves: [Move]) -> Waiting? {
+  routes =
+    moves.group_by(move => (copy spells[move.leaving].employer, copy spells[move.joining].employer))
+  var waiting = List<Waiting>()
+  for (from, to), on_route in routes {
+    window = model_first_window(on_route.sorted_by(move => move.day))
+    last = window.last() else continue
+    firsts = window.filter(
+      move => not window.any(
+        other => other.day < move.day
+          and spells[other.leaving].worker == spells[move.leaving].worker
+      )
+    )
+    busiest = firsts.min_by(move => -firsts.count(other => other.day == move.day))
+      else panic("a window has moves")
+    waiting.push(Waiting { day: busiest.day, from, to, moves: firsts, last: last.day })
+  }
+
+  waiting.min_by(group => (group.day, -group.moves.size, group.from[..], group.to[..]))
+}
+
+fn model_can_move(before: Spell, after: Spell) -> Bool {
+  :hire(day) = after.start else return false
+  before.worker == after.worker
+    and before.employer != after.employer
+    and day > max(before.latest_start(), earliest_day)
+    and match before.end {
+      :open => true
+      :inferred_from_restart(last) => day <= last + 1
+      :stop(stop) => after.leaves() >= stop and (day - stop - 1).abs() <= tight.max_gap
+      else => false
+    }
+}
+
+// Judges the groups one at a time, and expects the program to have found the same ones, with the
+// jobs that the earlier ones left. Only the verdicts are taken from the program.
+fn expect_judged_in_order(economy: Economy) {
+  findings = repair(economy.notices, tight).findings
+  var spells = pairing.pair(economy.notices, tight.max_gap).spells
+  var moves = List<Move>(), groups = 0
+  for joining, spell in spells {
+    :hire(day) = spell.start else continue
+    for leaving in 0..joining {
+      if model_can_move(spells[leaving], spell) { moves.push(Move { day, leaving, joining }) }
+    }
+  }
+
+  while model_next_group(spells, moves) is some(group) {
+    if group.moves.size >= tight.min_group {
+      groups += 1
+      found = findings.filter(
+        finding => (finding.day, finding.group.from, finding.group.to)
+          == (group.day, group.from, group.to)
+      )
+      expect found.map(finding => Set.of(finding.group.moves.values())) == [Set.of(group.moves)]
+      expect found[0].evidence.source_jobs == model_from_jobs(
+        group.from,
+        group.to,
+        spells,
+        group.moves.map(move => (move.leaving, move.joining)),
+      )
+      if found[0].verdict.is_reorganization {
+        for Move { day, leaving, joining } in group.moves {
+          spells[leaving].end = :transfer(day - 1, spells[leaving].reported_stop())
+          spells[joining].start = :transfer(day, leaving)
+        }
+      }
+    }
+
+    moves.retain(move => {
+      (before, after) = (spells[move.leaving], spells[move.joining])
+      is_judged =
+        before.employer == group.from and after.employer == group.to and move.day <= group.last
+      not is_judged and model_can_move(before, after)
+    })
+  }
+
+  expect findings.size == groups
+}
+
+test "groups are found, dated and judged in the order that a slow model says" (crews: [Crew; 5]) {
+  expect_judged_in_order(economy_of(crews))
 }

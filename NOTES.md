@@ -18,6 +18,8 @@
 8. Every worker of a `linked` row of the register is transferred, with no hire or departure. No move that
    an `unrelated` row covers is ever a transfer.
 9. If the notices name only one employer, its table of months is the whole table.
+10. A move that a transfer has ruled out never affects the window or the date of a group that's judged
+    later, or the order of judging.
 
 ## Other rules
 Notices
@@ -51,11 +53,10 @@ Spells
 
 Groups
 - The fullest window of moves between two employers is a group, and then the fullest on each side of
-  it. A group is dated by its busiest day.
-- Groups are judged by date, then the largest first, and then by their employers' ids. A spell is
-  transferred only once, so someone with a job at each of two merging employers has one departure.
-- The moves that a transfer rules out play no part in a later group's window or date. A group that this
-  moves to an earlier date is judged next.
+  it. A group has each worker's first move in its window, and is dated by the busiest day of those.
+- Groups are judged by date, then those with the most workers first, and then by their employers' ids. A spell
+  is transferred only once, so someone with a job at each of two merging employers has one departure.
+- A group that a transfer moves to a date that has already had its turn is judged next.
 - The new spell has to begin after the old one's start and renewals, and last at least until its
   reported stop. So if a staff is back from another number within `--max-gap` days of its stop notices,
   its jobs never ended, and the days elsewhere are second jobs, each with a hire and a departure.

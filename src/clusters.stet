@@ -1,7 +1,8 @@
 // Finds where many moves between the same two employers happen at about the same time.
 import ./calendar { Day, Days, earliest_day }
 import ./criteria { Criteria }
-import ./history { Move, can_transfer }
+import ./flows { Flow, Wave }
+import ./history { Group, Move, can_transfer }
 import ./register { Row }
 import ./spells { Spell }
 
@@ -17,16 +18,21 @@ pub spec fn Cluster.can_transfer(self, spells: [Spell], max_gap: Days) -> Bool {
 
 // The clusters that are still to be judged. Each transfer rules out other moves from and to its
 // spells, so a cluster isn't settled until its turn comes.
-pub type Agenda { routes: Heap<Route> }
+pub type Agenda {
+  routes: List<Route>,  // These are in order of their employers' ids.
+  flows: List<Flow>,    // There's one for each route.
+  // Each route's next wave has a turn here. A turn that's no longer that wave's is passed over.
+  turns: Heap<Turn>,
+  places: List<List<Place>>,  // For each spell, where the moves from it and to it are.
+}
 
-// The moves between two employers that are still to be judged, in order of day. `wave` is where
-// their next cluster is among them, and `day` is its busiest.
-type Route { from: Text, to: Text, moves: List<Move>, wave: Wave, day: Day }
+// All the moves between two employers, in order of day.
+pub type Route { pub readonly from: Text, pub readonly to: Text, moves: List<Move> }
 
-// A range of positions in a list of moves.
-type Wave { from: Size, until: Size }
+type Turn { day: Day, workers: Int, route: Size }
 
-fn Wave.size(self) -> Int { @until - @from }
+// The position of a route, and of a move in it.
+type Place { route: Size, at: Size }
 
 // Whether a worker's spell `joining` could be the same job as their spell `leaving`.
 pub fn can_continue(leaving: Spell, joining: Spell, max_gap: Days) -> Bool {
@@ -70,29 +76,29 @@ spec fn is_by_day(moves: [Move]) -> Bool {
   }
 }
 
-spec fn Wave.fits(self, moves: [Move], window: Int) -> Bool {
-  @from <= @until <= moves.size
-    and every at in @from..@until { moves[at].day < moves[@from].day + window }
+spec fn Route.is_about(self, spells: [Spell]) -> Bool {
+  are_moves(spells, @moves, @from, @to) and is_by_day(@moves)
+}
+
+pub spec fn are_routes(spells: [Spell], routes: [Route]) -> Bool {
+  every route in routes { route.is_about(spells) }
 }
 
 pub spec fn Agenda.is_about(self, spells: [Spell], window: Int) -> Bool {
-  every route in @routes.items() {
-    are_moves(spells, route.moves, route.from, route.to)
-      and is_by_day(route.moves)
-      and route.wave.fits(route.moves, window)
-  }
+  are_routes(spells, @routes) and every flow in @flows { flow.window == window }
 }
 
 // No move that's still to be judged is one that the row is about.
 pub spec fn Agenda.avoids(self, row: Row) -> Bool {
-  every route in @routes.items() {
+  every route in @routes {
     every move in route.moves { not row.is_about(route.from, route.to, move.day) }
   }
 }
 
-// `spells` is in order of worker and then first day.
-pub fn Agenda.new(spells: [Spell], criteria: Criteria) -> Agenda {
-  claim result.is_about(spells, criteria.window)
+// `spells` is in order of worker and then first day. Routes with no cluster are dropped, since
+// ruling some moves out can't make one.
+pub fn find_routes(spells: [Spell], criteria: Criteria) -> List<Route> {
+  claim are_routes(spells, result)
 
   var spells_by_employer = Map<Text, List<Size>>()
   for at, spell in spells {
@@ -104,37 +110,45 @@ pub fn Agenda.new(spells: [Spell], criteria: Criteria) -> Agenda {
   }
 
   // Taking one employer at a time keeps only its candidates in memory.
-  var agenda = Agenda { routes: Heap() }
+  var routes = List<Route>()
   for to, arrivals in spells_by_employer {
     if arrivals.size < criteria.min_group { continue }
     var by_source = moves_by_source(spells, to, arrivals, criteria.max_gap)
     for from, edit moves in by_source {
       if moves.size < criteria.min_group { continue }
       moves.sort_by_int(move => move.day)
-      agenda.add(from, to, moves, criteria)
+      if has_cluster(moves, criteria) { routes.push(Route { from, to, moves }) }
     }
   }
 
-  agenda
+  routes
 }
 
-// The old and new employers of the clusters that are still to be judged.
-pub fn Agenda.employers(self) -> List<(Text, Text)> {
-  @routes.unordered().map(route => (copy route.from, copy route.to))
+fn has_cluster(moves: [Move], criteria: Criteria) -> Bool {
+  for at, last in moves[criteria.min_group - 1..] {
+    if last.day - moves[at].day < criteria.window { return true }
+  }
+
+  false
 }
 
-// Drops the moves that these rows are about, and those that are no longer possible in `spells`.
-pub fn Agenda.leave_out(edit self, rows: [Row], spells: [Spell], criteria: Criteria) {
-  proved require @is_about(spells, criteria.window)
-  claim @is_about(spells, criteria.window)
-  claim every row in rows { @avoids(row) }
+// Leaves out the moves that these rows are about, and those that are no longer possible in
+// `spells`.
+pub fn Agenda.new(
+  take routes: List<Route>,
+  rows: [Row],
+  spells: [Spell],
+  criteria: Criteria,
+) -> Agenda {
+  proved require are_routes(spells, routes)
+  claim result.is_about(spells, criteria.window)
+  claim every row in rows { result.avoids(row) }
 
+  routes.sort_by(route => (route.from[..], route.to[..]))
   by_route = rows.group_by(row => (copy row.from, copy row.to))
-  routes = replace(edit @routes, Heap())
-  for Route { from, to, moves, .. } in routes.unordered() {
-    var left = moves.filter(
-      move => can_continue(spells[move.leaving], spells[move.joining], criteria.max_gap)
-    )
+  var agenda = Agenda { routes: [], flows: [], turns: Heap(), places: List.filled(spells.size, []) }
+  for Route { from, to, moves } in take routes {
+    var left = moves.filter(move => is_possible(move, spells, criteria.max_gap))
     if by_route.get((from, to)) is some(found) {
       left.retain(move => not found.any(row => row.period.has(move.day)))
     }
@@ -143,12 +157,21 @@ pub fn Agenda.leave_out(edit self, rows: [Row], spells: [Spell], criteria: Crite
       every move in left { not row.is_about(from, to, move.day) }
     }
 
-    @add(from, to, left, criteria)
+    route = agenda.routes.size
+    for at, move in left {
+      for spell in [move.leaving, move.joining] { agenda.places[spell].push(Place { route, at }) }
+    }
+
+    agenda.flows.push(Flow.new(left, spells, criteria.window))
+    agenda.routes.push(Route { from, to, moves: left })
+    agenda.schedule(route, criteria)
   }
+
+  agenda
 }
 
-// Takes the earliest cluster, or the largest of those. Its moves are all still possible in
-// `spells`.
+// Takes the earliest cluster, or the one of those with the most workers. Its moves are all still
+// possible in `spells`.
 pub fn Agenda.next(edit self, spells: [Spell], criteria: Criteria) -> Cluster? {
   proved require @is_about(spells, criteria.window)
   claim @is_about(spells, criteria.window)
@@ -169,43 +192,54 @@ pub fn Agenda.next(edit self, spells: [Spell], criteria: Criteria) -> Cluster? {
     }
   }
 
-  while @routes.pop(comes_first) is some(route) {
-    invariant @is_about(spells, criteria.window)
-    invariant every row: Row {
-      if (old self).avoids(row) { @avoids(row) }
-    }
+  while @turns.pop(comes_first) is some(turn) {
+    wave = @flows[turn.route].next_wave(criteria.min_group) else continue
+    if Turn.new(wave, turn.route) != turn { continue }
+    @flows[turn.route].pass(wave)
+    @schedule(turn.route, criteria)
 
-    Route { from, to, moves, wave, day: _ } = route
-    possible = moves.filter(
-      move => can_continue(spells[move.leaving], spells[move.joining], criteria.max_gap)
-    )
-    if possible.size == moves.size {
-      @add(from, to, moves[wave.until..], criteria)
-      return Cluster { from, to, moves: possible[wave.from..wave.until] }
-    }
-
-    @add(from, to, possible, criteria)
+    Route { from, to, moves } = @routes[turn.route]
+    first = moves.partition_point(move => move.day < wave.starts.first)
+    until = moves.partition_point(move => move.day <= wave.starts.last)
+    possible = moves[first..until].filter(move => is_possible(move, spells, criteria.max_gap))
+    return Cluster { from, to, moves: possible }
   }
 
   none
 }
 
-// Moves with no cluster among them are dropped, since ruling some out can't make one.
-fn Agenda.add(edit self, from: Str, to: Str, moves: [Move], criteria: Criteria) {
-  proved require is_by_day(moves)
-  claim every row: Row {
-    if (old self).avoids(row) and every move in moves { not row.is_about(from, to, move.day) } {
-      @avoids(row)
+// Drops the moves that this group's transfers have ruled out. That can bring a route's next cluster
+// forward as well as put it back, so it can't wait until the route's turn.
+pub fn Agenda.follow(edit self, linked: Group, spells: [Spell], criteria: Criteria) {
+  var changed = Set<Size>()
+  for _, transfer in linked.moves {
+    for spell in [transfer.leaving, transfer.joining] {
+      for Place { route, at } in @places[spell] {
+        if is_possible(@routes[route].moves[at], spells, criteria.max_gap) { continue }
+        @flows[route].rule_out(at)
+        changed.add(route)
+      }
     }
   }
 
-  wave = first_wave(moves, criteria) else return
-  day = busiest_day(moves[wave.from..wave.until])
-  @routes.push(Route { from, to, moves, wave, day }, comes_first)
+  for route in changed { @schedule(route, criteria) }
 }
 
-fn comes_first(a: Route, b: Route) -> Bool {
-  (a.day, -a.wave.size(), a.from[..], a.to[..]) < (b.day, -b.wave.size(), b.from[..], b.to[..])
+fn Agenda.schedule(edit self, route: Size, criteria: Criteria) {
+  wave = @flows[route].next_wave(criteria.min_group) else return
+  @turns.push(Turn.new(wave, route), comes_first)
+}
+
+fn Turn.new(wave: Wave, route: Size) -> Turn {
+  Turn { day: wave.day, workers: wave.workers, route }
+}
+
+fn comes_first(a: Turn, b: Turn) -> Bool {
+  (a.day, -a.workers, a.route) < (b.day, -b.workers, b.route)
+}
+
+fn is_possible(move: Move, spells: [Spell], max_gap: Days) -> Bool {
+  can_continue(spells[move.leaving], spells[move.joining], max_gap)
 }
 
 spec fn are_at(spells: [Spell], positions: [Size], employer: Str) -> Bool {
@@ -237,33 +271,8 @@ fn moves_by_source(
   by_source
 }
 
-// The fullest window is a wave, and so is the fullest on each side of it, and so on. Cutting time
-// into fixed windows could split a group, and joining neighboring moves would make one of a steady
-// trickle.
-fn first_wave(moves: [Move], criteria: Criteria) -> Wave? {
-  proved require is_by_day(moves)
-  claim if result is some(wave) { wave.fits(moves, criteria.window) }
-
-  var first: Wave? = none
-  loop {
-    wave = fullest_window(moves[..first?.from else moves.size], criteria.window)
-    if wave.size() < criteria.min_group { return first }
-    first = wave
-  }
+// `moves` is in order of day, and isn't empty. If there's a tie, it's the earliest.
+pub fn busiest_day(moves: [Move]) -> Day {
+  days = moves.chunks_by(move => move.day)
+  (days.min_by(day => -day.size) else panic("there are moves"))[0].day
 }
-
-// If there's a tie, it's the earliest.
-fn fullest_window(moves: [Move], window: Days) -> Wave {
-  claim if is_by_day(moves) and window > 0 { result.fits(moves, window) }
-
-  var best = Wave { from: 0, until: 0 }, until: Size = 0
-  for from, move in moves {
-    while until < moves.size and moves[until].day < move.day + window { until += 1 }
-    if until - from > best.size() { best = Wave { from, until } }
-  }
-
-  best
-}
-
-// `moves` is in order of day, and isn't empty.
-pub fn busiest_day(moves: [Move]) -> Day { moves[fullest_window(moves, window: 1).from].day }

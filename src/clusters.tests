@@ -30,7 +30,8 @@ fn clusters_of(days: [Day]) -> List<(Int, Int)> {
     spells.push(Spell { worker: "w{at}", employer: "B", start: :hire(day), end: :open })
   }
 
-  var agenda = Agenda.new(spells, Criteria {}), found = List<(Int, Int)>()
+  var agenda = Agenda.new(find_routes(spells, Criteria {}), [], spells, Criteria {})
+  var found = List<(Int, Int)>()
   while agenda.next(spells, Criteria {}) is some(cluster) {
     found.push((busiest_day(cluster.moves), cluster.moves.size))
   }

@@ -1,6 +1,6 @@
 // Judges each large group of movers, and links the employers if it was a reorganization.
 import ./calendar { Day, Days, Period }
-import ./clusters { Agenda, Cluster, are_together, busiest_day, can_continue, is_move }
+import ./clusters { Agenda, Cluster, are_together, busiest_day, can_continue, find_routes, is_move }
 import ./coverage { Candidates }
 import ./criteria { Criteria }
 import ./history { Group, History, Move, can_transfer, is_linked, keeps_notices, transfer_count }
@@ -173,14 +173,15 @@ pub fn recognize(edit history: History, register: Register, criteria: Criteria) 
   claim matches_every_row(result.matches, register.rows)
   claim follows_register(result.findings, result.matches)
 
-  var agenda = Agenda.new(history.spells, criteria)
-  routes = agenda.employers() + register.rows.map(row => (copy row.from, copy row.to))
-  shared_staff = SharedStaff.new(history.spells, routes, register.max_stretch(criteria.max_gap))
-  var payrolls = payrolls_of(history, routes)
+  routes = find_routes(history.spells, criteria)
+  pairs = routes.map(route => (copy route.from, copy route.to))
+    + register.rows.map(row => (copy row.from, copy row.to))
+  shared_staff = SharedStaff.new(history.spells, pairs, register.max_stretch(criteria.max_gap))
+  var payrolls = payrolls_of(history, pairs)
   Recognized { findings: registered, matches } =
     apply_register(edit history, edit payrolls, shared_staff, register, criteria)
-  agenda.leave_out(deciding_rows(matches), history.spells, criteria)
 
+  var agenda = Agenda.new(routes, deciding_rows(matches), history.spells, criteria)
   var findings = registered
   while agenda.next(history.spells, criteria) is some(cluster) {
     invariant agenda.is_about(history.spells, criteria.window)
@@ -197,7 +198,11 @@ pub fn recognize(edit history: History, register: Register, criteria: Criteria) 
     group = first_moves(history, cluster, criteria)
     evidence = weigh(group, history, payrolls, shared_staff, criteria)
     verdict = verdicts.classify(evidence, criteria) else continue
-    if verdict.is_reorganization { link(edit history, edit payrolls, group) }
+    if verdict.is_reorganization {
+      link(edit history, edit payrolls, group)
+      agenda.follow(group, history.spells, criteria)
+    }
+
     findings.push(Finding.new(group, verdict, evidence, decided_by: :notices))
   }
 

@@ -1,0 +1,129 @@
+// Finds the waves among the moves between two employers, and dates them.
+import ./calendar { Day, Period }
+import ./criteria { GroupSize, Window }
+import ./history { Move }
+import ./spells { Spell }
+
+// The moves between two employers, counted by day. Thousands of transfers may each rule out a few
+// of them, so finding the next wave again mustn't take a pass over the moves themselves.
+pub type Flow {
+  pub readonly window: Window,
+  entries: List<Entry> = [],  // There's one for each move.
+  days: List<Tally> = [],
+  judged: Size = 0,  // How many of the days have had their turn.
+  // How many moves follow another by the same worker within a window, by their day and then that
+  // one's.
+  repeats: Map<Day, Map<Day, Int>> = Map(),
+}
+
+type Tally { day: Day, moves: Int }
+
+// `tally` is a position in `days`. `previous` and `next` are the same worker's nearest moves that
+// haven't been ruled out.
+type Entry { tally: Size, previous: Size?, next: Size? = none, is_ruled_out: Bool = false }
+
+// The moves during `starts`. Each worker counts once, by their first, and most of those are on
+// `day`.
+pub data Wave { starts: Period, day: Day, workers: Int }
+
+// A range of positions in a list of days, and how many moves they have.
+type Span { from: Size, until: Size, moves: Int }
+
+// `moves` is in order of day.
+pub fn Flow.new(moves: [Move], spells: [Spell], window: Window) -> Flow {
+  claim result.window == window
+
+  var flow = Flow { window }, latest = Map<Text, Size>()
+  for at, move in moves {
+    if flow.days.last()?.day != move.day { flow.days.push(Tally { day: move.day, moves: 0 }) }
+    previous = latest.put(spells[move.leaving].worker, at)
+    if previous is some(earlier) { flow.entries[earlier].next = at }
+    flow.entries.push(Entry { tally: flow.days.size - 1, previous })
+    flow.count(at, 1)
+  }
+
+  flow
+}
+
+// Stops counting the move at this position among those that the flow was made from.
+pub fn Flow.rule_out(edit self, at: Size) {
+  Entry { previous, next, is_ruled_out, .. } = @entries[at]
+  if is_ruled_out { return }
+  @count(at, -1)
+  @entries[at].is_ruled_out = true
+  if previous is some(earlier) { @entries[earlier].next = next }
+  if next is some(later) {
+    @count(later, -1)
+    @entries[later].previous = previous
+    @count(later, 1)
+  }
+}
+
+fn Flow.count(edit self, at: Size, amount: Int) {
+  entry = @entries[at]
+  @days[entry.tally].moves += amount
+  previous = entry.previous else return
+  (day, earlier) = (@days[entry.tally].day, @days[@entries[previous].tally].day)
+  if day - earlier < @window {
+    @repeats.get_or_insert(day, Map()).get_or_insert(earlier, 0) += amount
+  }
+}
+
+// No later wave has any move of this one's, or from before it.
+pub fn Flow.pass(edit self, wave: Wave) {
+  @judged = @days.partition_point(tally => tally.day <= wave.starts.last)
+}
+
+// The fullest window is a wave, and so is the fullest on each side of it, and so on. Cutting time
+// into fixed windows could split a group, and joining neighboring moves would make one of a steady
+// trickle.
+pub fn Flow.next_wave(self, min_moves: GroupSize) -> Wave? {
+  claim if result is some(wave) { wave.starts.last - wave.starts.first < @window }
+
+  days = @days[@judged..]
+  var first: Span? = none
+  loop {
+    span = first_peak(days[..first?.from else days.size], @window, min_moves) else break
+    first = span
+  }
+
+  Span { from, until, .. } = try first
+  @wave_on(days[from..until])
+}
+
+// The earliest window with `min_moves` that's fuller than all before it, and as full as all that
+// begin within it. A fuller one further on can't cut it short, so the search can end there.
+fn first_peak(days: [Tally], window: Window, min_moves: GroupSize) -> Span? {
+  var best: Span? = none, until: Size = 0, moves = 0
+  for from, tally in days {
+    if best is some(peak) and from >= peak.until { break }
+    while until < days.size and days[until].day < tally.day + window {
+      moves += days[until].moves
+      until += 1
+    }
+
+    if moves >= min_moves and moves > (best?.moves else 0) { best = Span { from, until, moves } }
+    moves -= tally.moves
+  }
+
+  best
+}
+
+// If two days are equally busy, the earlier is the wave's.
+fn Flow.wave_on(self, days: [Tally]) -> Wave {
+  starts = Period { first: days[0].day, last: days[days.size - 1].day }
+  var wave = Wave { starts, day: starts.first, workers: 0 }, most = 0
+  for Tally { day, moves } in days {
+    var workers = moves
+    if @repeats.get(day) is some(by_earlier) {
+      for earlier, repeats in by_earlier {
+        if starts.has(earlier) { workers -= repeats }
+      }
+    }
+
+    wave.workers += workers
+    if workers > most { (wave.day, most) = (day, workers) }
+  }
+
+  wave
+}

@@ -755,3 +755,18 @@ test "two parts of a staff that pass through one number are both linked, with ev
       ]
   })
 }
+
+test "stops from 17 March to 15 April link a move on 1 April" with scenarios {
+  with_tool(() => {
+    var filings = List<Filing>()
+    for at, stop in ["2024-03-16", "2024-03-17", "2024-04-15", "2024-04-16"] {
+      (first, last) = (12 * at, 12 * at + 11)
+      filings.push(("start", first, last, "A{at + 1}", "2020-01-01"))
+      filings.push(("start", first, last, "B{at + 1}", "2024-04-01"))
+      filings.push(("stop", first, last, "A{at + 1}", stop))
+    }
+
+    expect rows_of("groups", filings)
+      == ["2024-04-01,A2,B2,renaming,12,12,12,12,0", "2024-04-01,A3,B3,renaming,12,12,12,12,0"]
+  })
+}

@@ -1,6 +1,6 @@
 // Tries the rules in NOTES.md on generated economies.
 import random
-import ./calendar { Day, Period, earliest_day, latest_day }
+import ./calendar { Day, Days, Period, earliest_day, latest_day }
 import ./counts { Counts, Unbalanced }
 import ./economy { Economy, register_of }
 import ./history { Move }
@@ -680,4 +680,31 @@ fn expect_judged_in_order(economy: Economy) {
 
 test "groups are found, dated and judged in the order that a slow model says" (crews: [Crew; 5]) {
   expect_judged_in_order(economy_of(crews))
+}
+
+type Leeway = Int where 0 <= it <= 15
+
+// Twelve workers' contracts stop on day 500, and their next ones begin before or after that.
+// Returns their hires and departures around then.
+fn flows_at_handover(next_employer: Str, start: Day, max_gap: Days, has_row: Bool) -> (Int, Int) {
+  var economy = Economy.new()
+  economy.start(0, 12, "A", 0)
+  economy.stop(0, 12, "A", 500)
+  economy.start(0, 12, next_employer, start)
+  economy.stop(0, 12, next_employer, 1000)
+  if has_row { economy.register("A", "B", :renaming, start, start) }
+  history = repair(economy.notices, Criteria { max_gap }, register_of(economy.rows)).history
+  total = counts.count(history, [Period { first: 400, last: 600 }])[0]
+  (total.hires, total.departures)
+}
+
+test "dates that make one job at one employer make one across a renaming, and no others do" (
+  max_gap: Leeway,
+  has_row: Bool,
+) {
+  for start in 480..=520 {
+    is_one_job = flows_at_handover("A", start, max_gap, has_row) == (0, 0)
+    expect flows_at_handover("B", start, max_gap, has_row)
+      == if is_one_job { (0, 0) } else { (12, 12) }
+  }
 }

@@ -80,8 +80,13 @@ break or the overlap between them is at most 14 days (`--max-gap`).
 
 ## How groups are judged
 A large group is at least 10 workers (`--min-group`, never below 6) from one employer who start at
-another within 31 days of each other (`--window`). Each has a stop notice within 14 days of the move
-(`--max-gap`), or none. The group is an employer's workforce if it holds 80% of its jobs (`--min-share`).
+another within 31 days of each other (`--window`).
+
+Each has no stop notice, or one that's near the move. It may leave a break of up to 14 days (`--max-gap`), or
+be dated up to 14 days after the new spell's first day. So for a start on 1 April, stops from 17 March to
+15 April link. The same dates would make one job at one employer.
+
+The group is an employer's workforce if it holds 80% of its jobs (`--min-share`).
 The old employer's jobs leave out those of shared staff, which stop while the worker is at the new one
 already. Each is a departure, since two jobs became one.
 

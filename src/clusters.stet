@@ -42,8 +42,9 @@ pub fn can_continue(leaving: Spell, joining: Spell, max_gap: Days) -> Bool {
   }
 
   match leaving.end {
-    // A job that's over before the old one is was only a second job.
-    :stop(last_day) => (day - last_day - 1).abs() <= max_gap and joining.leaves() >= last_day
+    // The edges are a renewal's. A job that's over before the old one is was only a second job.
+    :stop(last_day) =>
+      last_day - max_gap <= day <= last_day + 1 + max_gap and joining.leaves() >= last_day
     // With no stop notice, the job may have ended at any time. The group's verdict decides.
     :open => true
     :inferred_from_restart(last_day) => day <= last_day + 1

@@ -7,8 +7,8 @@ fn continues(end: End, day: Day, new_end: End = :open) -> Bool {
 }
 
 test "a move may have a gap or an overlap of up to max_gap days" {
-  expect continues(:stop(100), each(87, 100, 101, 115))
-  expect not continues(:stop(100), 86) and not continues(:stop(100), 116)
+  expect continues(:stop(100), each(86, 87, 100, 101, 115))
+  expect not continues(:stop(100), 85) and not continues(:stop(100), 116)
 }
 
 test "a job that starts no later than another, or ends before it, doesn't continue it" {

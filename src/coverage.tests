@@ -28,9 +28,9 @@ test "the new spell has to begin in the period" {
 }
 
 test "the stop notice is anywhere in the period, or within max_gap days of the move" {
-  (stop, start) = each((100, 200), (200, 100), (85, 100), (213, 200))
+  (stop, start) = each((100, 200), (200, 100), (85, 100), (214, 200))
   expect covered(mover(stop, start)) == [(0, start)]
-  (far_stop, far_start) = each((99, 200), (201, 100), (84, 100), (214, 200))
+  (far_stop, far_start) = each((99, 200), (201, 100), (84, 100), (215, 200))
   expect covered(mover(far_stop, far_start)) == []
 }
 

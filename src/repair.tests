@@ -380,6 +380,11 @@ fn with_deals(events: [Event], deals: [Deal], era: Era) -> (List<Notice>, Regist
   (economy.notices, register_of(economy.rows))
 }
 
+// The stop is up to max_gap days after the start, or leaves a break of up to that many before it.
+fn model_is_near(stop: Day, start: Day) -> Bool {
+  if stop >= start { stop - start <= tight.max_gap } else { start - stop - 1 <= tight.max_gap }
+}
+
 // Whether the row covers a move between these two spells, as far as they now show.
 fn model_covers(row: Row, spells: [Spell], leaving: Size, joining: Size) -> Bool {
   (before, after) = (spells[leaving], spells[joining])
@@ -394,7 +399,7 @@ fn model_covers(row: Row, spells: [Spell], leaving: Size, joining: Size) -> Bool
     and match before.end {
       :open | :inferred_from_restart(_) => true
       :stop(stop) => after.leaves() >= stop
-        and ((day - stop - 1).abs() <= tight.max_gap or row.period.first <= stop <= row.period.last)
+        and (model_is_near(stop, day) or row.period.first <= stop <= row.period.last)
       else => false
     }
 }
@@ -627,7 +632,7 @@ fn model_can_move(before: Spell, after: Spell) -> Bool {
     and match before.end {
       :open => true
       :inferred_from_restart(last) => day <= last + 1
-      :stop(stop) => after.leaves() >= stop and (day - stop - 1).abs() <= tight.max_gap
+      :stop(stop) => after.leaves() >= stop and model_is_near(stop, day)
       else => false
     }
 }

@@ -770,3 +770,25 @@ test "stops from 17 March to 15 April link a move on 1 April" with scenarios {
       == ["2024-04-01,A2,B2,renaming,12,12,12,12,0", "2024-04-01,A3,B3,renaming,12,12,12,12,0"]
   })
 }
+
+// Half of each staff moves on 1 March. The rest of A's moves on 1 April, and of C's on the 2nd.
+const two_halves: List<Filing> = [
+  ("start", 0, 11, "A", "2020-01-01"),
+  ("stop", 0, 5, "A", "2024-02-29"),
+  ("start", 0, 5, "B", "2024-03-01"),
+  ("stop", 6, 11, "A", "2024-03-31"),
+  ("start", 6, 11, "B", "2024-04-01"),
+  ("start", 12, 23, "C", "2020-01-01"),
+  ("stop", 12, 17, "C", "2024-02-29"),
+  ("start", 12, 17, "D", "2024-03-01"),
+  ("stop", 18, 23, "C", "2024-04-01"),
+  ("start", 18, 23, "D", "2024-04-02"),
+]
+
+test "starts on 1 March and 1 April are one group, but not in a window of 31 days" with scenarios {
+  with_tool(() => {
+    expect rows_of("groups", two_halves) == ["2024-03-01,A,B,renaming,12,12,12,12,0"]
+    expect rows_of("months --window 31 --from 2024-02", two_halves)
+      == ["2024-02,24,0,12,12,0", "2024-03,12,12,6,18,0", "2024-04,18,12,6,24,0"]
+  })
+}

@@ -1,5 +1,6 @@
 // Tries the rules in NOTES.md on generated economies.
 import random
+import time { YearMonth }
 import ./calendar { Day, Days, Period, earliest_day, latest_day }
 import ./counts { Counts, Unbalanced }
 import ./economy { Economy, register_of }
@@ -712,4 +713,25 @@ test "dates that make one job at one employer make one across a renaming, and no
     expect flows_at_handover("B", start, max_gap, has_row)
       == if is_one_job { (0, 0) } else { (12, 12) }
   }
+}
+
+// Half of a staff moves to a new number on each of two days.
+fn is_one_group(first: Day, second: Day, criteria: Criteria) -> Bool {
+  var economy = Economy.new()
+  economy.move(0, 6, "A", "B", first)
+  economy.move(6, 12, "A", "B", second)
+  repair(economy.notices, criteria).findings.map(found => found.evidence.workers) == [12]
+}
+
+type Ordinal = Int where 1 <= it <= 28
+
+test "starts on the same date of one month and the next are one group by default" (date: Ordinal) {
+  dates = YearMonth { year: 2023, month: 1 }.through(YearMonth { year: 2025, month: 1 })
+    .map(month => Day(month.first_day().day_number() + date - 1))
+  for at in 1..dates.size { expect is_one_group(dates[at - 1], dates[at], Criteria {}) }
+}
+
+test "a window is a stretch of that many days, with both ends counted" (window: Length) {
+  expect is_one_group(1, window, Criteria { window })
+  expect not is_one_group(1, window + 1, Criteria { window })
 }

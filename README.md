@@ -80,7 +80,8 @@ break or the overlap between them is at most 14 days (`--max-gap`).
 
 ## How groups are judged
 A large group is at least 10 workers (`--min-group`, never below 6) from one employer who start at
-another within 31 days of each other (`--window`).
+another within 31 days of each other, as on 1 March and 1 April. That's a stretch of 32 days with both ends
+counted, which is what `--window` gives, so its default is 32.
 
 Each has no stop notice, or one that's near the move. It may leave a break of up to 14 days (`--max-gap`), or
 be dated up to 14 days after the new spell's first day. So for a start on 1 April, stops from 17 March to

@@ -43,8 +43,8 @@ fn on(day: Day, workers: Size) -> List<Day> { List.filled(workers, day) }
 
 test "a cluster needs min_group moves within the window, and is dated by its busiest day" {
   expect clusters_of(on(100, 9)) == []
-  expect clusters_of(on(100, 4) + on(130, 6)) == [(130, 10)]
-  expect clusters_of(on(100, 4) + on(131, 6)) == []
+  expect clusters_of(on(100, 4) + on(131, 6)) == [(131, 10)]
+  expect clusters_of(on(100, 4) + on(132, 6)) == []
 }
 
 test "a steady trickle is no cluster, however long it lasts" {

@@ -7,7 +7,7 @@ pub type Majority = Int where 51 <= it <= 100
 pub type Window = Int where 1 <= it <= max_days
 
 pub const default_min_group = 10
-pub const default_window = 31
+pub const default_window = 32  // Both ends count, so 1 March and 1 April need this many.
 pub const default_min_share = 80
 pub const default_max_gap = 14
 pub const default_min_off_season = 60

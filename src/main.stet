@@ -23,7 +23,7 @@ data Options {
   register: cli.File?,
   // the fewest workers who make a large group
   min_group: GroupSize = criteria.default_min_group,
-  // a group's workers all start within this many days
+  // a group's workers all start in a stretch of this many days, with both ends counted
   window: Window = criteria.default_window,
   // the percentage of an employer's jobs that a group needs to be its workforce
   min_share: Majority = criteria.default_min_share,

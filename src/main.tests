@@ -792,3 +792,14 @@ test "starts on 1 March and 1 April are one group, but not in a window of 31 day
       == ["2024-02,24,0,12,12,0", "2024-03,12,12,6,18,0", "2024-04,18,12,6,24,0"]
   })
 }
+
+test "the help says how --window counts, and gives its default" with scenarios {
+  with_tool(() => {
+    help = run_command("--help").stdout
+    expect help.lines().any(
+      line => line.contains("--window")
+        and line.contains("both ends")
+        and line.contains("32 by default")
+    )
+  })
+}

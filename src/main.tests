@@ -803,3 +803,54 @@ test "the help says how --window counts, and gives its default" with scenarios {
     )
   })
 }
+
+test "a row that covers only the last day of a renaming makes no hires" with scenarios {
+  with_tool(() => {
+    rows: List<Text> = ["A,B,renaming,2024-04-01,2024-04-30"]
+    filings: List<Filing> = [
+      ("start", 0, 99, "A", "2020-01-01"),
+      ("stop", 0, 99, "A", "2024-03-31"),
+      ("start", 0, 69, "B", "2024-03-31"),
+      ("start", 70, 99, "B", "2024-04-01"),
+    ]
+    expect run_registered("months --from 2024-03", rows, filings) == printed("""
+      month,opening,hires,departures,closing,recalls
+      2024-03,100,0,0,100,0
+      2024-04,100,0,0,100,0
+      """)
+    expect run_registered("groups", rows, filings) == printed("""
+      {groups_header}
+      2024-03-31,A,B,renaming,70,70,70,70,0,notices
+      2024-04-01,A,B,renaming,30,30,30,100,70,register
+      """)
+  })
+}
+
+test "a row's jobs are left out only for a group on its route, and within a window" with scenarios {
+  with_tool(() => {
+    rows: List<Text> = ["A,B,spin_off,2024-03-01,2024-03-01", "C,D,spin_off,2024-03-01,2024-03-01"]
+    expect run_registered("groups", rows, [
+      ("start", 300, 339, "E", "2020-01-01"),
+      ("stop", 300, 311, "E", "2024-03-10"),
+      ("start", 300, 311, "D", "2024-03-11"),
+      ("start", 0, 59, "A", "2020-01-01"),
+      ("stop", 0, 19, "A", "2024-02-29"),
+      ("start", 0, 19, "B", "2024-03-01"),
+      ("stop", 20, 31, "A", "2024-03-31"),
+      ("start", 20, 31, "B", "2024-04-01"),
+      ("start", 100, 159, "C", "2020-01-01"),
+      ("stop", 100, 119, "C", "2024-02-29"),
+      ("start", 100, 119, "D", "2024-03-01"),
+      ("stop", 120, 131, "C", "2024-04-01"),
+      ("start", 120, 131, "D", "2024-04-02"),
+    ])
+      == printed("""
+        {groups_header}
+        2024-03-01,A,B,spin_off,20,20,60,20,0,register
+        2024-03-01,C,D,spin_off,20,20,60,32,0,register
+        2024-03-11,E,D,job_changes,12,12,40,32,20,notices
+        2024-04-01,A,B,spin_off,12,12,40,12,0,notices
+        2024-04-02,C,D,job_changes,12,12,40,44,32,notices
+        """)
+  })
+}

@@ -1,4 +1,6 @@
-import ./economy { Economy }
+import ./criteria { Criteria }
+import ./economy { Economy, register_of }
+import ./repair
 import ./spells { End }
 
 // Workers 0 to 99 are at A, and 100 to 199 at B.
@@ -181,4 +183,17 @@ test "a shared job that a row has stretched far past its stop notice is still le
   economy.register("A", "C", :spin_off, 121, 486)
   expect economy.findings() == ["A>C spin_off 30", "A>B merger 70"]
   expect economy.repaired().findings[1].evidence.source_jobs == 70
+}
+
+test "a handful beside a linked row links nothing, though it's all that the row left" {
+  (movers, findings) = each((5, "A>B spin_off 30"), (6, "A>B spin_off 30, A>B renaming 6"))
+  var economy = Economy.new()
+  economy.move(0, 30, "A", "B", 500)
+  economy.move(30, 30 + movers, "A", "B", 501)
+  economy.register("A", "B", :spin_off, 500, 500)
+  repaired = repair.repair(economy.notices, Criteria { min_group: 6 }, register_of(economy.rows))
+  expect repaired.findings
+      .map(found => "A>B {found.verdict.name} {found.evidence.workers}")
+      .join(", ")
+    == findings
 }

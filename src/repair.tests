@@ -405,12 +405,20 @@ fn model_covers(row: Row, spells: [Spell], leaving: Size, joining: Size) -> Bool
     }
 }
 
-// Each of `moves` is the positions of an old spell and a new one.
-fn model_from_jobs(from: Str, to: Str, spells: [Spell], moves: [(Size, Size)]) -> Int {
+// Each of `moves` is the positions of an old spell and a new one. The spells at the positions in
+// `left_out` aren't counted.
+fn model_from_jobs(
+  from: Str,
+  to: Str,
+  spells: [Spell],
+  moves: [(Size, Size)],
+  left_out: List<Size> = [],
+) -> Int {
   Period { first, last } =
     Period.around(moves.map(move => Day(spells[move.1].enters()))) else panic("there are moves")
   var jobs = 0
   for at, spell in spells {
+    if left_out.has(at) { continue }
     is_around = spell.enters() <= last and (spell.last_day() else last) >= first - 1 - tight.max_gap
     has_stopped = spell.reported_stop() is some(day) and day <= last + tight.max_gap
     is_at_target = spells.any(
@@ -638,10 +646,44 @@ fn model_can_move(before: Spell, after: Spell) -> Bool {
     }
 }
 
+fn model_transfer(edit spells: List<Spell>, moves: [Move]) {
+  for Move { day, leaving, joining } in moves {
+    spells[leaving].end = :transfer(day - 1, spells[leaving].reported_stop())
+    spells[joining].start = :transfer(day, leaving)
+  }
+}
+
+// Returns the group's from_jobs, to_jobs and to_jobs_before. `registered` has the rows' transfers.
+fn model_jobs(group: Waiting, spells: [Spell], registered: [Move]) -> (Int, Int, Int) {
+  left_out = registered
+    .filter(
+      move => is_on(spells, move, group.from, group.to)
+        and (move.day - group.day).abs() < tight.window
+    )
+    .flat_map(move => [move.leaving, move.joining])
+  (first, last) = (group.moves[0].day, group.moves[group.moves.size - 1].day)
+  var to_jobs = 0, to_jobs_before = 0
+  for at, spell in spells {
+    if spell.employer != group.to or left_out.has(at) { continue }
+    if spell.enters() <= last + tight.max_gap and (spell.last_day() else first) >= first {
+      to_jobs += 1
+    }
+
+    if spell.covers(first - 1) { to_jobs_before += 1 }
+  }
+
+  moves = group.moves.map(move => (move.leaving, move.joining))
+  (model_from_jobs(group.from, group.to, spells, moves, left_out), to_jobs, to_jobs_before)
+}
+
+fn is_on(spells: [Spell], move: Move, from: Str, to: Str) -> Bool {
+  spells[move.leaving].employer == from and spells[move.joining].employer == to
+}
+
 // Judges the groups one at a time, and expects the program to have found the same ones, with the
-// jobs that the earlier ones left. Only the verdicts are taken from the program.
+// jobs that the earlier ones left. The verdicts and what the rows did are taken from the program.
 fn expect_judged_in_order(economy: Economy) {
-  findings = repair(economy.notices, tight).findings
+  Repaired { findings, matches, .. } = repair(economy.notices, tight, register_of(economy.rows))
   var spells = pairing.pair(economy.notices, tight.max_gap).spells
   var moves = List<Move>(), groups = 0
   for joining, spell in spells {
@@ -649,6 +691,16 @@ fn expect_judged_in_order(economy: Economy) {
     for leaving in 0..joining {
       if model_can_move(spells[leaving], spell) { moves.push(Move { day, leaving, joining }) }
     }
+  }
+
+  registered = findings
+    .filter(finding => finding.decided_by is :register)
+    .flat_map(finding => finding.group.moves.values())
+  model_transfer(edit spells, registered)
+  moves.retain(move => model_can_move(spells[move.leaving], spells[move.joining]))
+  for Match { row, outcome, .. } in matches {
+    if outcome is :too_few { continue }
+    moves.retain(move => not (is_on(spells, move, row.from, row.to) and row.period.has(move.day)))
   }
 
   while model_next_group(spells, moves) is some(group) {
@@ -659,33 +711,66 @@ fn expect_judged_in_order(economy: Economy) {
           == (group.day, group.from, group.to)
       )
       expect found.map(finding => Set.of(finding.group.moves.values())) == [Set.of(group.moves)]
-      expect found[0].evidence.source_jobs == model_from_jobs(
-        group.from,
-        group.to,
-        spells,
-        group.moves.map(move => (move.leaving, move.joining)),
-      )
-      if found[0].verdict.is_reorganization {
-        for Move { day, leaving, joining } in group.moves {
-          spells[leaving].end = :transfer(day - 1, spells[leaving].reported_stop())
-          spells[joining].start = :transfer(day, leaving)
-        }
-      }
+      evidence = found[0].evidence
+      expect (evidence.source_jobs, evidence.target_jobs, evidence.target_jobs_before)
+        == model_jobs(group, spells, registered)
+      if found[0].verdict.is_reorganization { model_transfer(edit spells, group.moves) }
     }
 
     moves.retain(move => {
-      (before, after) = (spells[move.leaving], spells[move.joining])
-      is_judged =
-        before.employer == group.from and after.employer == group.to and move.day <= group.last
-      not is_judged and model_can_move(before, after)
+      is_judged = is_on(spells, move, group.from, group.to) and move.day <= group.last
+      not is_judged and model_can_move(spells[move.leaving], spells[move.joining])
     })
   }
 
-  expect findings.size == groups
+  expect findings.count(finding => finding.decided_by is :notices) == groups
 }
 
 test "groups are found, dated and judged in the order that a slow model says" (crews: [Crew; 5]) {
   expect_judged_in_order(economy_of(crews))
+}
+
+// A row from a to each other firm covers up to three days of the crews' moves.
+test "the groups beside the register's rows have the jobs that a slow model says" (
+  crews: [Crew; 8],
+  rows: [(register.Kind, Wait, Brief); 3],
+) {
+  var economy = economy_of(crews)
+  for at, (kind, first, more_days) in rows {
+    economy.register("a", Stopover.all[at + 1].name, kind, 100 + first, 100 + first + more_days)
+  }
+
+  expect_judged_in_order(economy)
+}
+
+type Month = Int where 0 <= it <= 31
+
+// All of A moves to B within a window, a batch at a time, and the row's period has some of the
+// days.
+test "a true row makes no hires, unless fewer than min_group workers start outside its period" (
+  batches: [(Headcount, Month); 4],
+  ends: (Month, Month),
+  files_stops: Bool,
+) {
+  (first, last) = (min(ends.0, ends.1), max(ends.0, ends.1))
+  var economy = Economy.new(), staff = 0, outside = 0
+  for (workers, day) in batches {
+    economy.start(staff, staff + workers, "A", 0)
+    economy.start(staff, staff + workers, "B", 500 + day)
+    if files_stops { economy.stop(staff, staff + workers, "A", 499 + day) }
+    staff += workers
+    if day < first or day > last { outside += workers }
+  }
+
+  economy.register("A", "B", :renaming, 500 + first, 500 + last)
+  is_linked = staff - outside > 5
+  left = if is_linked { outside } else { staff }
+  unlinked = if left < 10 { left } else { 0 }
+  (hires, departures) = economy.flows()
+  expect hires == unlinked
+
+  // With no stop notice, an unlinked worker's old job ends only if A is closed.
+  if files_stops or unlinked == 0 { expect departures == unlinked }
 }
 
 type Leeway = Int where 0 <= it <= 15

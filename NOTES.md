@@ -5,7 +5,7 @@
    opens with those. That holds for one employer's table too.
 2. A transfer that's recognized as a reorganization creates no hire and no departure.
 3. A handful of workers moving together, which is five or fewer, never links two employers, whatever
-   the options or the register say, and however many of their staff the two share.
+   the options or the register say, even beside a `linked` row, and however many of their staff the two share.
 4. Only the latest revision of a notice counts, and the order of rows and files changes no figure.
 5. Nobody's job is counted twice: a worker's spells at one employer never overlap, and nor do the
    spells of one job, however far a transfer stretches or cuts a spell.
@@ -97,6 +97,8 @@ The register
   say. One that covers fewer changes nothing. The moves of any other row are in no other group.
 - A row's group is counted when the row is applied, so its `from_jobs` can have jobs that an earlier
   group of the notices' takes away afterward. It always has the group's own, however long ago they stopped.
+- A row's group leaves out no other row's jobs. A group of the notices' leaves a row's job out only once, even
+  if it's a shared one too. The stop notices of those jobs can still show that the old employer carries on.
 - A move that's kept apart is still a move for the signs of second jobs in other groups.
 
 Months

@@ -133,6 +133,12 @@ A row covers the moves from `from` to `to`, in that direction, whose new spell b
 `first` to `last`. A stop notice may be anywhere in the period, however far from the new start. Rows
 are applied in order of `first`, `from` and `to`, and then the notices decide the rest.
 
+**A period should cover every start of its move.** The workers left outside it need a group of their own,
+so if they're fewer than `--min-group`, they're still hires and departures. When the notices judge a group,
+its `from_jobs`, `to_jobs` and `to_jobs_before` leave out the jobs that a `linked` row transferred from the
+same old employer to the same new one, if their new spells begin fewer than `--window` days before or after
+the group's date.
+
 | Kind | Workers covered | Outcome | What it does |
 |-|-|-|-|
 | `renaming`, `merger` or `spin_off` | six or more | `linked` | They're one group of that kind, whatever the thresholds and the signs of second jobs say. |
@@ -149,7 +155,7 @@ that's sold needs `spin_off`.
 The notices can't decide everything, and the program doesn't guess further.
 - A crew that alternates between two employers looks like renamings, and is never hired or recalled,
   unless the register has an `unrelated` row for each direction.
-- Ordinary job changers in a linked row's period are transferred too, so keep it short.
+- Ordinary job changers in a linked row's period are transferred too, so make it no longer than the move.
 - An old number that's silent, however briefly, is taken as given up. At the end of the records, that
   can make second jobs look like a reorganization.
 - Jobs that a takeover left behind can still move later, even by years.

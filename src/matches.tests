@@ -134,7 +134,7 @@ test "an unrelated row keeps apart just the moves in its direction and its perio
 }
 
 test "a linking row that covers too few leaves its moves to the notices" {
-  (movers, findings) = each((5, "A>C renaming 100"), (6, "A>C spin_off 6, A>C merger 94"))
+  (movers, findings) = each((5, "A>C renaming 100"), (6, "A>C spin_off 6, A>C renaming 94"))
   var economy = two_firms()
   economy.move(0, movers, "A", "C", 500)
   economy.move(movers, 100, "A", "C", 501)

@@ -2,7 +2,7 @@
 import ./calendar { Day, Days, Period }
 import ./clusters { Agenda, Cluster, are_together, busiest_day, can_continue, find_routes, is_move }
 import ./coverage { Candidates }
-import ./criteria { Criteria }
+import ./criteria { Criteria, Window }
 import ./history { Group, History, Move, can_transfer, is_linked, keeps_notices, transfer_count }
 import ./matches { Match, deciding_rows, matches_every_row, outcome_of }
 import ./payroll { Payroll }
@@ -182,6 +182,7 @@ pub fn recognize(edit history: History, register: Register, criteria: Criteria) 
     apply_register(edit history, edit payrolls, shared_staff, register, criteria)
 
   var agenda = Agenda.new(routes, deciding_rows(matches), history.spells, criteria)
+  row_moves = moves_by_route(registered)
   var findings = registered
   while agenda.next(history.spells, criteria) is some(cluster) {
     invariant agenda.is_about(history.spells, criteria.window)
@@ -196,7 +197,8 @@ pub fn recognize(edit history: History, register: Register, criteria: Criteria) 
     invariant every found in matches { found.outcome is :too_few or agenda.avoids(found.row) }
 
     group = first_moves(history, cluster, criteria)
-    evidence = weigh(group, history, payrolls, shared_staff, criteria)
+    left_out = moves_beside(group, row_moves, criteria.window)
+    evidence = weigh(group, left_out, history, payrolls, shared_staff, criteria)
     verdict = verdicts.classify(evidence, criteria) else continue
     if verdict.is_reorganization {
       link(edit history, edit payrolls, group)
@@ -255,7 +257,7 @@ fn apply_register(
     outcome = outcome_of(row.kind, group.moves.size)
     matches.push(Match { row, workers: group.moves.size, outcome })
     if outcome is :linked and row.kind.verdict is some(verdict) {
-      evidence = weigh(group, history, payrolls, shared_staff, criteria)
+      evidence = weigh(group, left_out: [], history, payrolls, shared_staff, criteria)
       link(edit history, edit payrolls, group)
       findings.push(Finding.new(group, verdict, evidence, decided_by: :register))
     }
@@ -389,37 +391,72 @@ fn first_moves(history: History, cluster: Cluster, criteria: Criteria) -> Group 
   Group { from: cluster.from, to: cluster.to, moves }
 }
 
+// By old employer and new one, these groups' moves in order of day.
+fn moves_by_route(findings: [Finding]) -> Map<(Text, Text), List<Move>> {
+  var routes = Map<(Text, Text), List<Move>>()
+  for Finding { group, .. } in findings {
+    routes.get_or_insert((copy group.from, copy group.to), []).append(group.moves.values())
+  }
+
+  for _, edit moves in routes { moves.sort_by_int(move => move.day) }
+  routes
+}
+
+// The rows' moves on the group's route, fewer than `window` days from its date. A row's period may
+// have only part of a move, and the jobs in that part mustn't count against the rest.
+fn moves_beside(
+  group: Group,
+  row_moves: Map<(Text, Text), List<Move>>,
+  window: Window,
+) -> List<Move> {
+  moves = row_moves.get((group.from, group.to)) else return []
+  day = busiest_day(group.moves.values())
+  from = moves.partition_point(move => move.day <= day - window)
+  until = moves.partition_point(move => move.day < day + window)
+  copy moves[from..until]
+}
+
+// Neither spell of a move in `left_out` is among the employers' jobs.
 fn weigh(
   group: Group,
+  left_out: [Move],
   history: History,
   payrolls: Map<Text, Payroll>,
   shared_staff: SharedStaff,
   criteria: Criteria,
 ) -> Evidence {
+  spells = history.spells
   Period { first, last } = starts_of(group)
-  since = first - 1 - criteria.max_gap
+  (since, until) = (first - 1 - criteria.max_gap, last + criteria.max_gap)
+  old_spells = left_out.map(move => move.leaving)
+  new_spells = left_out.map(move => move.joining)
 
   // Only a row of the register can have workers who stopped this long before they moved.
-  on_leave = group.moves.count((_, move) => history.spells[move.leaving].leaves() < since)
+  on_leave = group.moves.count((_, move) => spells[move.leaving].leaves() < since)
 
   // Jobs are counted over a stretch of days. On any one day, the last few to leave a firm that's
   // closing, or the first few to join one that's opening, could pass for its whole workforce.
   Evidence {
     workers: group.moves.size,
-    reported_stops: group.moves.count((_, move) => history.spells[move.leaving].end is :stop(_)),
+    reported_stops: group.moves.count((_, move) => spells[move.leaving].end is :stop(_)),
     stops_elsewhere: group.moves.count(
-      (_, move) => has_only_another_stop(history.spells, move, criteria.max_gap)
+      (_, move) => has_only_another_stop(spells, move, criteria.max_gap)
     ),
     brief_jobs: group.moves.count(
-      (_, move) => is_brief_job(history.spells, move.joining, criteria.max_gap)
+      (_, move) => is_brief_job(spells, move.joining, criteria.max_gap)
     ),
-    source_jobs: payrolls[group.from].jobs_during(since, last)
+    source_jobs: jobs_during(payrolls[group.from], spells, old_spells, since, last)
       + on_leave
-      - shared_staff.jobs_ending(history.spells, group, since, last, criteria.max_gap),
-    target_jobs: payrolls[group.to].jobs_during(first, last + criteria.max_gap),
-    target_jobs_before: payrolls[group.to].jobs_during(first - 1, first - 1),
-    source_carries_on: payrolls[group.from].has_notice_after(last + criteria.max_gap),
+      - shared_staff.jobs_ending(spells, group, old_spells, since, last, criteria.max_gap),
+    target_jobs: jobs_during(payrolls[group.to], spells, new_spells, first, until),
+    target_jobs_before: jobs_during(payrolls[group.to], spells, new_spells, first - 1, first - 1),
+    source_carries_on: payrolls[group.from].has_notice_after(until),
   }
+}
+
+// The payroll's spells from `first` to `last`, other than those at the positions in `left_out`.
+fn jobs_during(payroll: Payroll, spells: [Spell], left_out: [Size], first: Int, last: Int) -> Size {
+  payroll.jobs_during(first, last) - left_out.count(at => spells[at].has_day_in(first, last))
 }
 
 // Whether the move has no stop notice, while the new spell could continue another job that has one.

@@ -42,11 +42,12 @@ pub fn SharedStaff.new(spells: [Spell], routes: [(Text, Text)], max_stretch: Day
 
 // `last` is the day of the group's last move. Of the old employer's spells from `first` to then,
 // counts those outside the group that have a stop notice at most `max_gap` days after `last`, and
-// whose worker is at the new employer on `last`.
+// whose worker is at the new employer on `last`. It skips the positions in `left_out`.
 pub fn SharedStaff.jobs_ending(
   self,
   spells: [Spell],
   group: Group,
+  left_out: [Size],
   first: Int,
   last: Int,
   max_gap: Days,
@@ -54,16 +55,14 @@ pub fn SharedStaff.jobs_ending(
   stops = @stops[group.from][group.to]
   from = stops.partition_point(stop => stop.day < first - @max_stretch)
   until = stops.partition_point(stop => stop.day <= last + max_gap)
+  skipped = Set.of(left_out)
   stops[from..until].count(stop => {
     spell = spells[stop.at]
-    has_day_in(spell, first, last)
+    spell.has_day_in(first, last)
       and group.moves.get(spell.worker)?.leaving != stop.at
+      and not skipped.has(stop.at)
       and is_also_at(spells, stop.at, group.to, last)
   })
-}
-
-fn has_day_in(spell: Spell, first: Int, last: Int) -> Bool {
-  spell.enters() <= last and first <= (spell.last_day() else first)
 }
 
 // Whether the worker of the spell at this position has a job at `employer` on `day`.
@@ -71,7 +70,7 @@ fn is_also_at(spells: [Spell], at: Size, employer: Str, day: Int) -> Bool {
   worker = spells[at].worker
   for spell in spells[spells.partition_point(spell => spell.worker < worker)..] {
     if spell.worker != worker { break }
-    if spell.employer == employer and has_day_in(spell, day, day) { return true }
+    if spell.employer == employer and spell.has_day_in(day, day) { return true }
   }
 
   false

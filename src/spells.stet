@@ -73,6 +73,10 @@ fn exit_day(end: End) -> Int {
   }
 }
 
+pub fn Spell.has_day_in(self, first: Int, last: Int) -> Bool {
+  @enters() <= last and first <= (@last_day() else first)
+}
+
 pub fn Spell.is_hire(self) -> Bool { @start is :hire(_) | :recall(_) }
 
 pub fn Spell.is_departure(self) -> Bool {

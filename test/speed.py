@@ -7,6 +7,7 @@ machine doesn't fail it.
 import csv
 import datetime
 import os
+import random
 import resource
 import subprocess
 
@@ -52,6 +53,19 @@ def spun_off_and_bought(firms):
         yield "start", worker, f"part{worker // 20}", 500
         yield "start", worker, "buyer", 495 if worker == 0 else 510
 
+
+def day_workers(years):
+    """A thousand casual staff each work one day in four, for any of 50 employers."""
+    rng = random.Random(1)
+    for worker in range(1000):
+        for day in range(worker % 4, 365 * years, 4):
+            employer = f"e{rng.randrange(50)}"
+            yield "start", worker, employer, day
+            yield "stop", worker, employer, day
+
+
+table, unrepaired = months("ten years of day workers", day_workers(10))
+assert table == unrepaired
 
 table, _ = months("10,000 spin-offs with one buyer", spun_off_and_bought(10_000))
 assert [table[-1][column] for column in ("hires", "departures")] == ["1", "1"], table[-1]

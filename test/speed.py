@@ -54,18 +54,44 @@ def spun_off_and_bought(firms):
         yield "start", worker, "buyer", 495 if worker == 0 else 510
 
 
-def day_workers(years):
-    """A thousand casual staff each work one day in four, for any of 50 employers."""
-    rng = random.Random(1)
-    for worker in range(1000):
-        for day in range(worker % 4, 365 * years, 4):
-            employer = f"e{rng.randrange(50)}"
+def day_workers(rng, staff, employers, every, longest=1, missing=0.0, main_jobs=0.0):
+    """For ten years, each of the staff takes a job every few days, with any of the employers.
+
+    `longest` is in days. `missing` is the share of the stops that aren't filed, and `main_jobs` is
+    that of the staff who have a steady job as well.
+    """
+    for worker in range(staff):
+        if rng.random() < main_jobs:
+            yield "start", worker, f"main{worker}", -1
+        for day in range(worker % every, 3650, every):
+            employer = f"e{rng.randrange(employers)}"
             yield "start", worker, employer, day
-            yield "stop", worker, employer, day
+            if rng.random() >= missing:
+                yield "stop", worker, employer, day + rng.randrange(longest)
 
 
-table, unrepaired = months("ten years of day workers", day_workers(10))
-assert table == unrepaired
+def check_pool(seed, **shape):
+    """Casual work is never a reorganization, so its groups change no figure."""
+    table, unrepaired = months(f"day workers, {shape}", day_workers(random.Random(seed), **shape))
+    assert table == unrepaired
+
+
+def draw_shape(rng):
+    every = rng.randint(2, 7)
+    return {
+        "staff": 30 * every,
+        "employers": rng.randint(8, 20),
+        "every": every,
+        "longest": rng.randint(1, every),
+        "missing": rng.choice([0.0, 0.02]),
+        "main_jobs": rng.choice([0.0, 0.3]),
+    }
+
+
+for seed in range(5):
+    check_pool(seed, **draw_shape(random.Random(seed)))
+
+check_pool(1, staff=1000, employers=50, every=4)
 
 table, _ = months("10,000 spin-offs with one buyer", spun_off_and_bought(10_000))
 assert [table[-1][column] for column in ("hires", "departures")] == ["1", "1"], table[-1]

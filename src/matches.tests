@@ -197,3 +197,14 @@ test "a handful beside a linked row links nothing, though it's all that the row 
       .join(", ")
     == findings
 }
+
+test "a shared job is left out if a row has stretched its worker's other job to the last move" {
+  var economy = two_firms()
+  economy.start(0, 6, "B", 0)
+  economy.stop(0, 6, "B", 486)
+  economy.start(0, 6, "C", 501)
+  economy.stop(0, 6, "A", 514)
+  economy.move(6, 100, "A", "B", 500)
+  economy.register("B", "C", :spin_off, 501, 501)
+  expect economy.repaired().findings[0].evidence.source_jobs == 94
+}

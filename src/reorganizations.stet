@@ -176,7 +176,8 @@ pub fn recognize(edit history: History, register: Register, criteria: Criteria) 
   routes = find_routes(history.spells, criteria)
   pairs = routes.map(route => (copy route.from, copy route.to))
     + register.rows.map(row => (copy row.from, copy row.to))
-  shared_staff = SharedStaff.new(history.spells, pairs, register.max_stretch(criteria.max_gap))
+  shared_staff =
+    SharedStaff.new(history.spells, pairs, register.max_stretch(criteria.max_gap), criteria)
   var payrolls = payrolls_of(history, pairs)
   Recognized { findings: registered, matches } =
     apply_register(edit history, edit payrolls, shared_staff, register, criteria)

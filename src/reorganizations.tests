@@ -485,3 +485,16 @@ test "a group's turn isn't put off by its workers' later starts" {
   economy.start(0, 2, "C", 530)
   expect economy.findings() == ["A>C spin_off 12", "A>D merger 12"]
 }
+
+test "a shared job is left out, however long after its stop the group's last move can be" {
+  var economy = Economy.new()
+  economy.start(0, 42, "A", 0)
+
+  // The transfer stretches these jobs to day 485, which is the first that the next group counts.
+  economy.stop(0, 12, "A", 471)
+  economy.start(0, 12, "C", 486)
+  economy.move(12, 41, "A", "B", 500)
+  economy.move(41, 42, "A", "B", 531)
+  economy.start(0, 1, "B", 531)
+  expect economy.repaired().findings.map(found => found.evidence.source_jobs) == [42, 41]
+}

@@ -4,7 +4,7 @@ import ./criteria { Criteria }
 import ./flows { Flow, Wave }
 import ./history { Group, Move, can_transfer }
 import ./register { Row }
-import ./spells { Spell }
+import ./spells { Spell, lookbacks }
 
 // These moves are only candidates: one worker may have several. They're in order of day.
 pub data Cluster { from: Text, to: Text, moves: List<Move> }
@@ -112,9 +112,10 @@ pub fn find_routes(spells: [Spell], criteria: Criteria) -> List<Route> {
 
   // Taking one employer at a time keeps only its candidates in memory.
   var routes = List<Route>()
+  earliest = lookbacks(spells, criteria.max_gap, spell => spell.leaves())
   for to, arrivals in spells_by_employer {
     if arrivals.size < criteria.min_group { continue }
-    var by_source = moves_by_source(spells, to, arrivals, criteria.max_gap)
+    var by_source = moves_by_source(spells, earliest, to, arrivals, criteria.max_gap)
     for from, edit moves in by_source {
       if moves.size < criteria.min_group { continue }
       moves.sort_by_int(move => move.day)
@@ -247,8 +248,10 @@ spec fn are_at(spells: [Spell], positions: [Size], employer: Str) -> Bool {
   every at in positions { at < spells.size and spells[at].employer == employer }
 }
 
+// `earliest` has, for each spell, the position of the first that it might continue.
 fn moves_by_source(
   spells: [Spell],
+  earliest: [Size],
   to: Str,
   arrivals: [Size],
   max_gap: Days,
@@ -261,7 +264,7 @@ fn moves_by_source(
   var by_source = Map<Text, List<Move>>()
   for joining in arrivals {
     :hire(day) = spells[joining].start else continue
-    for leaving in reverse 0..joining {
+    for leaving in reverse earliest[joining]..joining {
       if spells[leaving].worker != spells[joining].worker { break }
       if can_continue(spells[leaving], spells[joining], max_gap) {
         by_source.get_or_insert(spells[leaving].employer, []).push(Move { day, leaving, joining })

@@ -2,7 +2,7 @@
 import ./calendar { Day, earliest_day }
 import ./criteria { Criteria }
 import ./reorganizations { Finding }
-import ./spells { Spell }
+import ./spells { Spell, lookbacks }
 
 // Returns the positions of the hires that are recalls. `spells` is in order of worker and then
 // first day.
@@ -11,15 +11,15 @@ pub fn find(spells: [Spell], findings: [Finding], criteria: Criteria) -> List<Si
     .filter(finding => finding.verdict.is_takeover)
     .group_by(finding => copy finding.group.from)
   var recalls = List<Size>()
-  for at in 0..spells.size {
-    if is_recall(spells[at], spells[..at], takeovers, criteria) { recalls.push(at) }
+  for at, from in lookbacks(spells, criteria.max_off_season, last_seen) {
+    if is_recall(spells[at], spells[from..at], takeovers, criteria) { recalls.push(at) }
   }
 
   recalls
 }
 
-// Of the worker's spells at this employer, under this number or an older one, the last to end
-// decides.
+// Of the worker's spells `before` this one at its employer, under this number or an older one, the
+// last to end decides.
 fn is_recall(
   spell: Spell,
   before: [Spell],
@@ -29,7 +29,6 @@ fn is_recall(
   :hire(day) = spell.start else return false
   var latest: Size? = none
   for at, earlier in reverse before {
-    if earlier.worker != spell.worker { break }
     if day - last_seen(earlier) - 1 > criteria.max_off_season { continue }
     if (latest is not some(other) or last_seen(earlier) > last_seen(before[other]))
         and is_return(earlier, spell, takeovers, criteria) {
@@ -72,6 +71,7 @@ fn became(
   criteria: Criteria,
 ) -> Bool {
   if from == to { return true }
+  if not takeovers.has(from) { return false }  // This is the usual case, and needs no search.
 
   // Each of these is a number that the business passed to, and the day when it did.
   var pending: List<(Str, Int)> = [(from, earliest_day - 1)], seen = Set<(Text, Day)>()

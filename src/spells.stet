@@ -142,3 +142,23 @@ pub spec fn is_latest_before(spells: [Spell], spell: Spell, day: Int) -> Bool {
       or not (spell.enters() < other.enters() < day)
   }
 }
+
+// For each spell, the position from which to look for its worker's earlier spells that matter to
+// it. Those before that position were all `last_seen` more than `days` before the eve of its first.
+// `spells` is in order of worker and then first day.
+pub fn lookbacks(spells: [Spell], days: Days, last_seen: fn(Spell) -> Int) -> List<Size> {
+  claim result.size == spells.size
+
+  var positions = List<Size>(), from: Size = 0
+  for at, spell in spells {
+    while from < at
+        and (spells[from].worker != spell.worker
+          or spell.enters() - last_seen(spells[from]) - 1 > days) {
+      from += 1
+    }
+
+    positions.push(from)
+  }
+
+  positions
+}

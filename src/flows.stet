@@ -81,32 +81,38 @@ pub fn Flow.next_wave(self, min_moves: GroupSize) -> Wave? {
   claim if result is some(wave) { wave.starts.last - wave.starts.first < @window }
 
   days = @days[@judged..]
-  var first: Span? = none
+  var first: Span? = none, records = List<Span>()
   loop {
-    span = first_peak(days[..first?.from else days.size], @window, min_moves) else break
-    first = span
+    limit = first?.from else days.size
+    while records.last() is some(record) and record.until > limit { records.pop() }
+    climb(edit records, days[..limit], @window, min_moves)
+    first = some(records.last() else break)
   }
 
   Span { from, until, .. } = try first
   @wave_on(days[from..until])
 }
 
-// The earliest window with `min_moves` that's fuller than all before it, and as full as all that
-// begin within it. A fuller one further on can't cut it short, so the search can end there.
-fn first_peak(days: [Tally], window: Window, min_moves: GroupSize) -> Span? {
-  var best: Span? = none, until: Size = 0, moves = 0
-  for from, tally in days {
-    if best is some(peak) and from >= peak.until { break }
-    while until < days.size and days[until].day < tally.day + window {
+// A record is a window with `min_moves` that's fuller than all before it. This goes on from the
+// last of `records`, until it has one that no window beginning within it beats. That's a wave,
+// since a fuller one further on can't cut it short. Beginning afresh each time would make a growing
+// flow slow.
+fn climb(edit records: List<Span>, days: [Tally], window: Window, min_moves: GroupSize) {
+  start = records.last()?.from else 0
+  var until = start, moves = 0
+  for from in start..days.size {
+    if records.last() is some(record) and from >= record.until { break }
+    while until < days.size and days[until].day < days[from].day + window {
       moves += days[until].moves
       until += 1
     }
 
-    if moves >= min_moves and moves > (best?.moves else 0) { best = Span { from, until, moves } }
-    moves -= tally.moves
-  }
+    if moves >= min_moves and moves > (records.last()?.moves else 0) {
+      records.push(Span { from, until, moves })
+    }
 
-  best
+    moves -= days[from].moves
+  }
 }
 
 // If two days are equally busy, the earlier is the wave's.

@@ -730,6 +730,17 @@ test "groups are found, dated and judged in the order that a slow model says" (c
   expect_judged_in_order(economy_of(crews))
 }
 
+// The flow has each day's movers, and may swell or ebb for longer than a window.
+test "a long flow is cut into the groups that a slow model says" (flow: [Stagger; 24]) {
+  var economy = Economy.new(), moved = 0
+  for day, workers in flow {
+    economy.move(moved, moved + workers, "a", "b", 100 + day)
+    moved += workers
+  }
+
+  expect_judged_in_order(economy)
+}
+
 // A row from a to each other firm covers up to three days of the crews' moves.
 test "the groups beside the register's rows have the jobs that a slow model says" (
   crews: [Crew; 8],

@@ -6,6 +6,7 @@ machine doesn't fail it.
 """
 import csv
 import datetime
+import itertools
 import os
 import random
 import resource
@@ -95,3 +96,23 @@ check_pool(1, staff=1000, employers=50, every=4)
 
 table, _ = months("10,000 spin-offs with one buyer", spun_off_and_bought(10_000))
 assert [table[-1][column] for column in ("hires", "departures")] == ["1", "1"], table[-1]
+
+
+def growing_agency(spin_offs_a_day):
+    """An agency passes ever more trainees to one client, and others get there through new firms.
+
+    Where the first group begins depends on all the later ones, and each spin-off changes those.
+    """
+    workers = itertools.count()
+    for day in range(3650):
+        for worker in itertools.islice(workers, 1 + day // 30):
+            yield "stop", worker, "agency", day
+            yield "start", worker, "client", day + 1
+        for firm in range(spin_offs_a_day):
+            for worker in itertools.islice(workers, 10):
+                yield "stop", worker, "agency", day
+                yield "start", worker, f"firm{day}-{firm}", day + 1
+                yield "start", worker, "client", day + 6
+
+
+months("a growing agency with 18,250 spin-offs", growing_agency(5))

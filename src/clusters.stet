@@ -1,7 +1,7 @@
 // Finds where many moves between the same two employers happen at about the same time.
 import ./calendar { Day, Days, earliest_day }
 import ./criteria { Criteria }
-import ./flows { Flow, Wave }
+import ./flows { Flow, Wave, is_by_day }
 import ./history { Group, Move, can_transfer }
 import ./register { Row }
 import ./spells { Spell, lookbacks }
@@ -68,12 +68,6 @@ spec fn are_moves(spells: [Spell], moves: [Move], from: Str, to: Str) -> Bool {
 pub spec fn are_together(moves: [Move], window: Int) -> Bool {
   every a in moves {
     every b in moves { b.day - a.day < window }
-  }
-}
-
-spec fn is_by_day(moves: [Move]) -> Bool {
-  every j in 0..moves.size {
-    every i in 0..j { moves[i].day <= moves[j].day }
   }
 }
 
@@ -213,6 +207,9 @@ pub fn Agenda.next(edit self, spells: [Spell], criteria: Criteria) -> Cluster? {
 // Drops the moves that this group's transfers have ruled out. That can bring a route's next cluster
 // forward as well as put it back, so it can't wait until the route's turn.
 pub fn Agenda.follow(edit self, linked: Group, spells: [Spell], criteria: Criteria) {
+  claim identical(@routes, old @routes)
+  claim if (old self).is_about(spells, criteria.window) { @is_about(spells, criteria.window) }
+
   var changed = Set<Size>()
   for _, transfer in linked.moves {
     for spell in [transfer.leaving, transfer.joining] {

@@ -15,6 +15,7 @@ pub type Flow {
   // one's.
   repeats: Map<Day, Map<Day, Int>> = Map(),
 }
+  claim are_in_order(@days)
 
 type Tally { day: Day, moves: Int }
 
@@ -29,12 +30,30 @@ pub data Wave { starts: Period, day: Day, workers: Int }
 // A range of positions in a list of days, and how many moves they have.
 type Span { from: Size, until: Size, moves: Int }
 
-// `moves` is in order of day.
+pub spec fn is_by_day(moves: [Move]) -> Bool {
+  every j in 0..moves.size {
+    every i in 0..j { moves[i].day <= moves[j].day }
+  }
+}
+
+spec fn are_in_order(days: [Tally]) -> Bool {
+  every j in 0..days.size {
+    every i in 0..j { days[i].day <= days[j].day }
+  }
+}
+
+spec fn Span.fits(self, days: [Tally], window: Int) -> Bool {
+  @from < @until <= days.size and days[@until - 1].day < days[@from].day + window
+}
+
 pub fn Flow.new(moves: [Move], spells: [Spell], window: Window) -> Flow {
+  proved require is_by_day(moves)
   claim result.window == window
 
   var flow = Flow { window }, latest = Map<Text, Size>()
   for at, move in moves {
+    invariant every tally in flow.days { at > 0 and tally.day <= moves[at - 1].day }
+
     if flow.days.last()?.day != move.day { flow.days.push(Tally { day: move.day, moves: 0 }) }
     previous = latest.put(spells[move.leaving].worker, at)
     if previous is some(earlier) { flow.entries[earlier].next = at }
@@ -83,9 +102,12 @@ pub fn Flow.next_wave(self, min_moves: GroupSize) -> Wave? {
   days = @days[@judged..]
   var first: Span? = none, records = List<Span>()
   loop {
+    invariant every record in records { record.fits(days, @window) }
+    invariant if first is some(span) { span.fits(days, @window) }
+
     limit = first?.from else days.size
     while records.last() is some(record) and record.until > limit { records.pop() }
-    climb(edit records, days[..limit], @window, min_moves)
+    climb(edit records, days, limit, @window, min_moves)
     first = some(records.last() else break)
   }
 
@@ -93,16 +115,33 @@ pub fn Flow.next_wave(self, min_moves: GroupSize) -> Wave? {
   @wave_on(days[from..until])
 }
 
-// A record is a window with `min_moves` that's fuller than all before it. This goes on from the
-// last of `records`, until it has one that no window beginning within it beats. That's a wave,
-// since a fuller one further on can't cut it short. Beginning afresh each time would make a growing
-// flow slow.
-fn climb(edit records: List<Span>, days: [Tally], window: Window, min_moves: GroupSize) {
+// A record is a window before `limit` that has `min_moves`, and is fuller than all before it. This
+// goes on from the last of `records`, until it has one that no window beginning within it beats.
+// That's a wave, since a fuller one further on can't cut it short. Beginning afresh each time would
+// make a growing flow slow.
+fn climb(
+  edit records: List<Span>,
+  days: [Tally],
+  limit: Size,
+  window: Window,
+  min_moves: GroupSize,
+) {
+  proved require are_in_order(days) and limit <= days.size
+  proved require every record in records { record.fits(days, window) }
+  claim every record in records { record.fits(days, window) }
+
   start = records.last()?.from else 0
   var until = start, moves = 0
-  for from in start..days.size {
+  for from in start..limit {
+    invariant every record in records { record.fits(days, window) }
+    invariant until <= days.size
+      and (from >= limit or until == start or days[until - 1].day < days[from].day + window)
+
     if records.last() is some(record) and from >= record.until { break }
-    while until < days.size and days[until].day < days[from].day + window {
+    while until < limit and days[until].day < days[from].day + window {
+      invariant until <= days.size
+        and (until == start or days[until - 1].day < days[from].day + window)
+
       moves += days[until].moves
       until += 1
     }
@@ -117,6 +156,8 @@ fn climb(edit records: List<Span>, days: [Tally], window: Window, min_moves: Gro
 
 // If two days are equally busy, the earlier is the wave's.
 fn Flow.wave_on(self, days: [Tally]) -> Wave {
+  claim result.starts.first == days[0].day and result.starts.last == days[days.size - 1].day
+
   starts = Period { first: days[0].day, last: days[days.size - 1].day }
   var wave = Wave { starts, day: starts.first, workers: 0 }, most = 0
   for Tally { day, moves } in days {

@@ -198,18 +198,25 @@ pub fn recognize(edit history: History, register: Register, criteria: Criteria) 
     invariant every found in matches { found.outcome is :too_few or agenda.avoids(found.row) }
 
     group = first_moves(history, cluster, criteria)
+    prove every found in matches {
+      found.outcome is :too_few
+        or every _, move in group.moves { not found.row.is_about(group.from, group.to, move.day) }
+    }
+
     left_out = moves_beside(group, row_moves, criteria.window)
     evidence = weigh(group, left_out, history, payrolls, shared_staff, criteria)
     verdict = verdicts.classify(evidence, criteria) else continue
     if verdict.is_reorganization {
       link(edit history, edit payrolls, group)
+      prove closes_only_jobs_left_behind(history.spells, [])
       agenda.follow(group, history.spells, criteria)
     }
 
     findings.push(Finding.new(group, verdict, evidence, decided_by: :notices))
   }
 
-  // A group can turn out to be earlier than it looked while it waited for its turn.
+  // The register's groups came first, and a transfer can move a group to a date that's had its
+  // turn.
   findings.sort_by(
     found => (found.day, -found.evidence.workers, found.group.from[..], found.group.to[..])
   )

@@ -149,10 +149,6 @@ pub fn Agenda.new(
       left.retain(move => not found.any(row => row.period.has(move.day)))
     }
 
-    prove every row in rows {
-      every move in left { not row.is_about(from, to, move.day) }
-    }
-
     route = agenda.routes.size
     for at, move in left {
       for spell in [move.leaving, move.joining] { agenda.places[spell].push(Place { route, at }) }

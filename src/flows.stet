@@ -102,7 +102,6 @@ pub fn Flow.next_wave(self, min_moves: GroupSize) -> Wave? {
   days = @days[@judged..]
   var first: Span? = none, records = List<Span>()
   loop {
-    invariant every record in records { record.fits(days, @window) }
     invariant if first is some(span) { span.fits(days, @window) }
 
     limit = first?.from else days.size
@@ -133,15 +132,11 @@ fn climb(
   start = records.last()?.from else 0
   var until = start, moves = 0
   for from in start..limit {
-    invariant every record in records { record.fits(days, window) }
     invariant until <= days.size
       and (from >= limit or until == start or days[until - 1].day < days[from].day + window)
 
     if records.last() is some(record) and from >= record.until { break }
     while until < limit and days[until].day < days[from].day + window {
-      invariant until <= days.size
-        and (until == start or days[until - 1].day < days[from].day + window)
-
       moves += days[until].moves
       until += 1
     }

@@ -221,15 +221,20 @@ months are proved to add up and carry over as they go to be printed.
 transfer or a closure before the groups are judged, which the proofs about those rely on.
 
 **Only tested,** besides the above: which breaks and overlaps are bridged, a group's date and kind, the
-order of the register's rows, recognizing recalls, and which months are reported. Generated economies
-test that renumbering an employer changes no figure, that shared staff who stop with the rest hide no
-merger, that every recall follows a real absence, and that the order of notices changes no history,
-group or ignored notice. Slow models test the pairing of notices, `from_jobs`, one employer's figures, and
-what the register's rows cover and transfer. test/economy.py checks the built program against ten simulated
-years whose truth is known, with a register and without. It hasn't been tried on real notices.
+order in which groups are judged and the register's rows are applied, recognizing recalls, and which months
+are reported. Generated economies test that renumbering an employer changes no figure, that a move has the
+same edges as a renewal, that shared staff who stop with the rest hide no merger, that a true row makes no
+hires if it leaves out a large group or nobody, that every recall follows a real absence, and that the order
+of notices changes no history, group or ignored notice. Slow models test the pairing of notices, the groups'
+windows, dates, order and counts of jobs, one employer's figures, and what the register's rows cover and
+transfer. test/economy.py checks the built program against ten simulated years whose truth is known, with a
+register and without, and test/speed.py times it on day workers and on thousands of spin-offs. It hasn't been
+tried on real notices.
 
-Everything is held in memory: 3.9 million rows took 6 seconds and 1.2 GB. Time grows with the square of
-one worker's spells, so an id that stands for "unknown" adds 6 seconds in 30,000 jobs, and 77 in 100,000.
-A register that names all of that id's employers makes it about six times slower. Each group, and each row
-of the register, also takes a pass over the moves between its two employers, which only shows if there
-are thousands between the same two. A register of 8,000 rows added no time to 5 million notices.
+Everything is held in memory: 3.9 million rows took 6 seconds and 1.2 GB. Ten years of a thousand day
+workers, which is 1.8 million rows and 130,000 groups, took 8 to 11 seconds and 1.5 GB. While a worker has a
+job that's still open, time grows with the square of their later spells. So an id that stands for "unknown"
+adds 6 seconds in 30,000 jobs, and over a minute in 100,000. A register that names all of that id's employers
+makes it several times slower. Each row of the register also takes a pass over the moves between its two
+employers, which only shows if there are thousands between the same two. A register of 8,000 rows added no
+time to 5 million notices.

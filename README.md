@@ -83,9 +83,9 @@ A large group is at least 10 workers (`--min-group`, never below 6) from one emp
 another within 31 days of each other, as on 1 March and 1 April. That's a stretch of 32 days with both ends
 counted, which is what `--window` gives, so its default is 32.
 
-Each has no stop notice, or one that's near the move. It may leave a break of up to 14 days (`--max-gap`), or
-be dated up to 14 days after the new spell's first day. So for a start on 1 April, stops from 17 March to
-15 April link. The same dates would make one job at one employer.
+A worker who moves has no stop notice, or one that's near the move. It may leave a break of up to 14 days
+(`--max-gap`), or be dated up to 14 days after the new spell's first day. So for a start on 1 April, stops from
+17 March to 15 April link. The same dates would make one job at one employer.
 
 The group is an employer's workforce if it holds 80% of its jobs (`--min-share`).
 The old employer's jobs leave out those of shared staff, which stop while the worker is at the new one

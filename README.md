@@ -54,8 +54,9 @@ an employer's table that's refused, or a file that can't be read or written.
   `outcome`. It needs `--register`. The other commands warn if any row is `too_few`.
 
 ## One employer's months
-`months --employer ID` counts that employer's jobs alone, in the same months and columns. All the notices
-are still judged together, and the warnings are about all of them. Here w13 is recalled to the mill's new number:
+`months --employer ID` counts the jobs under that id alone, and none under an earlier or a later number. It has
+the same months and columns. All the notices are still judged together, so the verdicts, the recalls and the
+warnings come from all of them. Here w13 is recalled to the mill's new number:
 
     $ ./realjobs months examples/mill.csv --employer mill-2024 --from 2024-05
     month,opening,hires,departures,closing,recalls

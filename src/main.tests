@@ -854,3 +854,185 @@ test "a row's jobs are left out only for a group on its route, and within a wind
         """)
   })
 }
+
+test "ignored lists what's still repeated once another file's corrections are applied"
+    with scenarios {
+  with_tool(() => {
+    write_file(
+      "notices",
+      header + """
+        n1,0,start,ann,"Mill, Ltd",2024-01-08
+        n2,0,start,ann,"Mill, Ltd",2024-01-22
+        n3,0,start,bob,farm,2024-01-08
+        n4,0,stop,bob,farm,2024-02-29
+        n5,0,stop,bob,farm,2024-03-20
+        n6,0,start,cat,farm,2024-01-08
+        n7,0,start,cat,farm,2024-01-09
+        n8,0,start,dan,farm,2024-01-08
+        n9,0,start,dan,farm,2024-01-10
+        """,
+    )
+    write_file(
+      "fixes",
+      """
+        date,employer,worker,kind,revision,notice
+        2024-03-31,farm,bob,stop,1,n4
+        ,,,cancel,1,n7
+        2024-01-23,farm,dan,start,2,n9
+        """,
+    )
+    expect run_command("ignored fixes notices") == printed("""
+      notice,worker,employer,date,reason
+      n2,ann,"Mill, Ltd",2024-01-22,repeated_start
+      n4,bob,farm,2024-03-31,repeated_stop
+      """)
+  })
+}
+
+test "two files that disagree on a notice's highest revision are refused" with scenarios {
+  with_tool(() => {
+    write_file(
+      "notices",
+      header + "n1,0,start,ann,mill,2024-01-08\nn1,1,start,ann,mill,2024-01-09\n",
+    )
+    write_file("fixes", header + "n1,1,start,ann,mill,2024-01-10\n")
+    conflict = "line 2: notice n1 has another, different row with revision 1"
+    expect run_command("months notices fixes")
+      == CommandResult { exit_code: 1, stderr: "realjobs: fixes: {conflict}\n" }
+  })
+}
+
+test "histories names every way that a spell begins and ends" with scenarios {
+  with_tool(() => {
+    expect rows_of("histories --min-group 6 --max-gap 3", [
+      ("start", 0, 7, "A", "2020-01-01"),
+      ("stop", 0, 5, "A", "2024-03-31"),
+      ("start", 0, 6, "B", "2024-04-01"),
+      ("stop", 8, 8, "A", "2023-09-30"),
+      ("start", 8, 8, "B", "2024-05-06"),
+      ("start", 9, 9, "C", "2024-01-08"),
+      ("start", 9, 9, "C", "2024-01-12"),
+      ("start", 10, 10, "C", "2020-01-01"),
+      ("stop", 10, 10, "C", "2024-01-31"),
+      ("start", 10, 10, "C", "2024-02-05"),
+    ])
+      == [
+        "w00,1,A,2020-01-01,2024-03-31,hire,transfer,2024-03-31",
+        "w00,1,B,2024-04-01,,transfer,open,",
+        "w01,1,A,2020-01-01,2024-03-31,hire,transfer,2024-03-31",
+        "w01,1,B,2024-04-01,,transfer,open,",
+        "w02,1,A,2020-01-01,2024-03-31,hire,transfer,2024-03-31",
+        "w02,1,B,2024-04-01,,transfer,open,",
+        "w03,1,A,2020-01-01,2024-03-31,hire,transfer,2024-03-31",
+        "w03,1,B,2024-04-01,,transfer,open,",
+        "w04,1,A,2020-01-01,2024-03-31,hire,transfer,2024-03-31",
+        "w04,1,B,2024-04-01,,transfer,open,",
+        "w05,1,A,2020-01-01,2024-03-31,hire,transfer,2024-03-31",
+        "w05,1,B,2024-04-01,,transfer,open,",
+        "w06,1,A,2020-01-01,2024-03-31,hire,inferred_from_transfer,",
+        "w06,1,B,2024-04-01,,transfer,open,",
+        "w07,1,A,2020-01-01,2024-03-31,hire,inferred_from_closure,",
+        "w08,1,A,,2023-09-30,unknown,stop,2023-09-30",
+        "w08,2,B,2024-05-06,,recall,open,",
+        "w09,1,C,2024-01-08,2024-01-11,hire,inferred_from_restart,",
+        "w09,2,C,2024-01-12,,hire,open,",
+        "w10,1,C,2020-01-01,2024-01-31,hire,stop,2024-01-31",
+        "w10,2,C,2024-02-05,,hire,open,",
+      ]
+  })
+}
+
+test "--min-share decides each kind of group, on both sides of its threshold" with scenarios {
+  with_tool(() => {
+    expect rows_of("groups --min-share 90", [
+      ("start", 0, 19, "A", "2020-01-01"),
+      ("stop", 0, 17, "A", "2024-03-31"),
+      ("start", 0, 17, "B", "2024-04-01"),
+      ("start", 20, 21, "B", "2024-04-15"),
+      ("start", 30, 49, "C", "2020-01-01"),
+      ("stop", 30, 46, "C", "2024-03-31"),
+      ("start", 30, 46, "D", "2024-04-01"),
+      ("start", 60, 79, "E", "2020-01-01"),
+      ("stop", 60, 77, "E", "2024-03-31"),
+      ("start", 60, 77, "F", "2024-04-01"),
+      ("start", 80, 82, "F", "2024-04-15"),
+      ("start", 90, 109, "G", "2020-01-01"),
+      ("stop", 90, 106, "G", "2024-03-31"),
+      ("start", 90, 106, "H", "2024-04-01"),
+      ("start", 110, 111, "H", "2024-04-15"),
+    ])
+      == [
+        "2024-04-01,A,B,renaming,18,18,20,20,0",
+        "2024-04-01,E,F,merger,18,18,20,21,0",
+        "2024-04-01,C,D,spin_off,17,17,20,17,0",
+        "2024-04-01,G,H,job_changes,17,17,20,19,0",
+      ]
+  })
+}
+
+test "the off-season's options include both of their ends" with scenarios {
+  with_tool(() => {
+    expect rows_of("months --min-off-season 30 --max-off-season 90 --from 2023-12", [
+      ("start", 0, 3, "farm", "2020-01-01"),
+      ("stop", 0, 3, "farm", "2023-12-31"),
+      ("start", 0, 0, "farm", "2024-01-30"),
+      ("start", 1, 1, "farm", "2024-01-31"),
+      ("start", 2, 2, "farm", "2024-03-31"),
+      ("start", 3, 3, "farm", "2024-04-01"),
+    ])
+      == [
+        "2023-12,4,0,4,0,0",
+        "2024-01,0,2,0,2,1",
+        "2024-02,2,0,0,2,0",
+        "2024-03,2,1,0,3,1",
+        "2024-04,3,1,0,4,0",
+      ]
+  })
+}
+
+test "a group takes its turn by its workers' first moves" with scenarios {
+  with_tool(() => {
+    var filings: List<Filing> = [
+      ("start", 0, 23, "A", "2020-01-01"),
+      ("start", 100, 129, "D", "2020-01-01"),
+      ("stop", 0, 1, "C", "2024-04-03"),
+      ("stop", 12, 23, "A", "2024-04-26"),
+      ("start", 12, 23, "D", "2024-04-27"),
+      ("start", 0, 1, "C", "2024-05-01"),
+    ]
+    for worker in 0..12 {
+      filings.push(("start", worker, worker, "C", "2024-04-{(worker + 1).zero_pad(2)}"))
+    }
+
+    expect rows_of("groups", filings) == [
+      "2024-04-01,A,C,spin_off,12,0,24,12,0",
+      "2024-04-27,A,D,merger,12,12,12,42,30",
+    ]
+  })
+}
+
+// Twelve workers come to B on 1 April and go on to C, and one more works at B for five days.
+fn passing_through(last_day: Str, next_day: Str) -> List<Filing> {
+  [
+    ("start", 0, 11, "A", "2020-01-01"),
+    ("stop", 0, 11, "A", "2024-03-31"),
+    ("start", 0, 11, "B", "2024-04-01"),
+    ("start", 12, 12, "B", "2024-04-08"),
+    ("stop", 12, 12, "B", "2024-04-12"),
+    ("stop", 0, 11, "B", last_day),
+    ("start", 0, 11, "C", next_day),
+  ]
+}
+
+test "an employer's transfers cancel out within a month, but not across two" with scenarios {
+  with_tool(() => {
+    command = "months --employer B --from 2024-03 --to 2024-05"
+    expect rows_of(command, passing_through("2024-04-29", "2024-04-30")) == [
+      "2024-03,0,0,0,0,0",
+      "2024-04,0,1,1,0,0",
+      "2024-05,0,0,0,0,0",
+    ]
+    write_filings(passing_through("2024-04-30", "2024-05-01"))
+    expect run_command("{command} filed") == unbalanced("2024-04", "12 jobs into \"B\"")
+  })
+}

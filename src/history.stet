@@ -54,6 +54,16 @@ pub spec fn transfers_out(spells: [Spell], before: Int) -> Int {
   spells.count(spell => spell.end is :transfer(_, _) and spell.leaves() < before)
 }
 
+pub spec fn has_no_transfers(spells: [Spell]) -> Bool {
+  every spell in spells {
+    spell.start is not :transfer(_, _) and spell.end is not :transfer(_, _)
+  }
+}
+
+pub spec fn has_no_closures(spells: [Spell]) -> Bool {
+  every spell in spells { spell.end is not :inferred_from_closure(_) }
+}
+
 pub fn History.new(take spells: List<Spell>, max_gap: Days) -> History {
   proved require all_apart(spells, max_gap) and is_by_worker(spells)
   proved require every spell in spells { spell.includes_its_starts() }

@@ -1,7 +1,7 @@
 // Tells seasonal recalls from other hires.
 import ./calendar { Day, earliest_day }
 import ./criteria { Criteria }
-import ./reorganizations { Finding }
+import ./findings { Finding }
 import ./spells { Spell, lookbacks }
 
 // Returns the positions of the hires that are recalls. `spells` is in order of worker and then

@@ -3,7 +3,13 @@ import ./calendar { Day, Days, Period }
 import ./clusters { Agenda, Cluster, are_together, busiest_day, can_continue, find_routes, is_move }
 import ./coverage { Candidates }
 import ./criteria { Criteria, Window }
-import ./history { Group, History, Move, can_transfer, is_linked, keeps_notices, transfer_count }
+import ./findings {
+  Finding, Recognized, closes_only_jobs_left_behind, follows_register, links_every_reorganization,
+  links_no_busy_employer, links_nothing_else, links_only_workforces, starts_of,
+}
+import ./history {
+  Group, History, Move, can_transfer, has_no_closures, has_no_transfers, keeps_notices,
+}
 import ./matches { Match, deciding_rows, matches_every_row, outcome_of }
 import ./payroll { Payroll }
 import ./register { Register, Row, never_clash }
@@ -11,159 +17,12 @@ import ./shared_staff { SharedStaff }
 import ./spells { Spell, is_by_first_day }
 import ./verdicts { Evidence, Verdict }
 
-pub type Authority = notices | register
-
-// A group, and what was made of it. Its workers started during `starts`, and most on `day`.
-pub data Finding {
-  day: Day,
-  starts: Period,
-  group: Group,
-  verdict: Verdict,
-  evidence: Evidence,
-  decided_by: Authority,
-}
-
-// There's a match for each row of the register.
-pub data Recognized { findings: List<Finding>, matches: List<Match> }
-
-// The kinds are written out, so that a slip in Verdict's table can't change the claims too.
-spec fn Finding.should_link(self) -> Bool { @verdict is :renaming | :merger | :spin_off }
-
-// A renaming, a merger or a spin-off is more than five different workers, and they were all linked.
-pub spec fn links_every_reorganization(spells: [Spell], findings: [Finding]) -> Bool {
-  every finding in findings {
-    if finding.should_link() {
-      is_linked(spells, finding.group) and finding.group.moves.size == finding.evidence.workers > 5
-    }
-  }
-}
-
-// Every transfer is one of those workers', and none is counted in two groups.
-pub spec fn links_nothing_else(spells: [Spell], findings: [Finding]) -> Bool {
-  transfer_count(spells)
-      == findings.sum(finding => if finding.should_link() { finding.evidence.workers } else { 0 })
-    and every at, spell in spells {
-      (spell.start is not :transfer(_, _) or any finding in findings {
-        finding.should_link() and finding.group.joins(spell.worker, at)
-      })
-        and (spell.end is not :transfer(_, _) or any finding in findings {
-          finding.should_link() and finding.group.leaves(spell.worker, at)
-        })
-    }
-}
-
-// Those who link two employers by the notices moved together, and were most of the jobs that were
-// counted at one of them. In a renaming or a merger, that's the old one.
-pub spec fn links_only_workforces(findings: [Finding], window: Int) -> Bool {
-  every finding in findings {
-    if finding.should_link() and finding.decided_by is :notices {
-      Evidence { workers, source_jobs, target_jobs, .. } = finding.evidence
-      are_together(finding.group.moves.values(), window)
-        and (2 * workers > source_jobs
-          or finding.verdict is :spin_off and 2 * workers > target_jobs)
-    }
-  }
-}
-
-pub spec fn Finding.links_on_few_stops(self, criteria: Criteria) -> Bool {
-  @should_link() and @decided_by is :notices and @evidence.reported_stops < criteria.min_group
-}
-
-// The day is more than `max_gap` days after each of the group's moves.
-pub spec fn Finding.is_over_by(self, day: Int, max_gap: Days) -> Bool {
-  every _, move in @group.moves { day > move.day + max_gap }
-}
-
-// If the notices link a group on too few stops, its old employer had nothing more to say after it.
-pub spec fn links_no_busy_employer(
-  spells: [Spell],
-  findings: [Finding],
-  criteria: Criteria,
-) -> Bool {
-  every finding in findings {
-    if finding.links_on_few_stops(criteria) {
-      every spell in spells {
-        spell.employer != finding.group.from
-          or not finding.is_over_by(spell.latest_notice(), criteria.max_gap)
-      }
-    }
-  }
-}
-
-// A job only ends with its employer's number if a renaming or a merger left it behind. One that was
-// transferred in once that had begun wasn't left behind.
-pub spec fn closes_only_jobs_left_behind(spells: [Spell], findings: [Finding]) -> Bool {
-  every spell in spells {
-    spell.end is not :inferred_from_closure(_) or any finding in findings {
-      finding.verdict is :renaming | :merger
-        and finding.group.from == spell.employer
-        and (spell.start is not :transfer(_, _) or spell.enters() < finding.starts.first)
-    }
-  }
-}
-
-// The group is this linked row's: it has the row's employers, kind and workers, in its period.
-spec fn Finding.comes_from(self, found: Match) -> Bool {
-  found.outcome is :linked
-    and @decided_by is :register
-    and (found.row.kind, @verdict) is (:renaming, :renaming)
-      | (:merger, :merger)
-      | (:spin_off, :spin_off)
-    and @group.from == found.row.from
-    and @group.to == found.row.to
-    and @evidence.workers == found.workers
-    and every _, move in @group.moves { found.row.is_about(@group.from, @group.to, move.day) }
-}
-
-spec fn Finding.avoids(self, row: Row) -> Bool {
-  every _, move in @group.moves { not row.is_about(@group.from, @group.to, move.day) }
-}
-
-// Each linked row has a group, and the register decides no other. A group of the notices' has no
-// move on the route and in the period of a row that's linked or kept apart.
-pub spec fn follows_register(findings: [Finding], matches: [Match]) -> Bool {
-  (every found in matches {
-    found.outcome is not :linked or any finding in findings { finding.comes_from(found) }
-  })
-    and every finding in findings {
-      if finding.decided_by is :register {
-        any found in matches { finding.comes_from(found) }
-      } else {
-        every found in matches { found.outcome is :too_few or finding.avoids(found.row) }
-      }
-    }
-}
-
-// Nobody is transferred on an unrelated row's route in its period.
-pub spec fn keeps_unrelated_apart(spells: [Spell], rows: [Row]) -> Bool {
-  every row in rows {
-    every spell in spells {
-      if row.kind is :unrelated and spell.start is :transfer(day, previous) {
-        previous < spells.size and not row.is_about(spells[previous].employer, spell.employer, day)
-      }
-    }
-  }
-}
-
-pub proof fn unrelated_stay_apart(
-  spells: [Spell],
-  findings: [Finding],
-  matches: [Match],
-  rows: [Row],
-) {
-  require never_clash(rows)
-    and matches_every_row(matches, rows)
-    and follows_register(findings, matches)
-  require links_every_reorganization(spells, findings) and links_nothing_else(spells, findings)
-  claim keeps_unrelated_apart(spells, rows)
-}
-
 // The register's rows come first. The other groups are judged in order of time, so each is judged
 // on a history whose past has been repaired.
 pub fn recognize(edit history: History, register: Register, criteria: Criteria) -> Recognized {
   proved require history.max_gap == criteria.max_gap and is_by_first_day(history.spells)
-  proved require links_nothing_else(history.spells, [])
-  proved require closes_only_jobs_left_behind(history.spells, [])
+  proved require has_no_transfers(history.spells)
+  proved require has_no_closures(history.spells)
   claim keeps_notices(old history.spells, history.spells)
   claim links_every_reorganization(history.spells, result.findings)
   claim links_nothing_else(history.spells, result.findings)
@@ -193,7 +52,7 @@ pub fn recognize(edit history: History, register: Register, criteria: Criteria) 
     invariant links_only_workforces(findings, criteria.window)
     invariant links_no_busy_employer(old history.spells, findings, criteria)
     invariant have_every_notice(payrolls, old history.spells)
-    invariant closes_only_jobs_left_behind(history.spells, [])
+    invariant has_no_closures(history.spells)
     invariant follows_register(findings, matches)
     invariant every found in matches { found.outcome is :too_few or agenda.avoids(found.row) }
 
@@ -208,7 +67,7 @@ pub fn recognize(edit history: History, register: Register, criteria: Criteria) 
     verdict = verdicts.classify(evidence, criteria) else continue
     if verdict.is_reorganization {
       link(edit history, edit payrolls, group)
-      prove closes_only_jobs_left_behind(history.spells, [])
+      prove has_no_closures(history.spells)
       agenda.follow(group, history.spells, criteria)
     }
 
@@ -234,13 +93,13 @@ fn apply_register(
   criteria: Criteria,
 ) -> Recognized {
   proved require history.max_gap == criteria.max_gap and is_by_first_day(history.spells)
-  proved require links_nothing_else(history.spells, [])
-  proved require closes_only_jobs_left_behind(history.spells, [])
+  proved require has_no_transfers(history.spells)
+  proved require has_no_closures(history.spells)
   proved require have_every_notice(payrolls, history.spells)
   claim history.max_gap == criteria.max_gap and keeps_notices(old history.spells, history.spells)
   claim links_every_reorganization(history.spells, result.findings)
   claim links_nothing_else(history.spells, result.findings)
-  claim closes_only_jobs_left_behind(history.spells, [])
+  claim has_no_closures(history.spells)
   claim have_every_notice(payrolls, old history.spells)
   claim matches_every_row(result.matches, register.rows)
   claim follows_register(result.findings, result.matches)
@@ -254,7 +113,7 @@ fn apply_register(
     invariant candidates.is_about(history.spells)
     invariant links_every_reorganization(history.spells, findings)
     invariant links_nothing_else(history.spells, findings)
-    invariant closes_only_jobs_left_behind(history.spells, [])
+    invariant has_no_closures(history.spells)
     invariant have_every_notice(payrolls, old history.spells)
     invariant matches_every_row(matches, register.rows[..at])
     invariant follows_register(findings, matches)
@@ -289,20 +148,6 @@ fn link(edit history: History, edit payrolls: Map<Text, Payroll>, group: Group) 
   for _, move in group.moves { source.remove(history.spells[move.leaving]) }
   history.link(group)
   for _, move in group.moves { source.add(history.spells[move.leaving]) }
-}
-
-fn Finding.new(
-  take group: Group,
-  verdict: Verdict,
-  evidence: Evidence,
-  decided_by: Authority,
-) -> Finding {
-  day = busiest_day(group.moves.values())
-  Finding { day, starts: starts_of(group), group, verdict, evidence, decided_by }
-}
-
-fn starts_of(group: Group) -> Period {
-  Period.around(group.moves.map((_, move) => move.day)) else panic("a group has moves")
 }
 
 // Returns the last day of each employer that was taken over, and never heard from again.

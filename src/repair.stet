@@ -1,15 +1,16 @@
 // Turns notices into repaired histories, by taking each step in its order.
 import ./criteria { Criteria }
+import ./findings {
+  Finding, Recognized, closes_only_jobs_left_behind, follows_register, keeps_unrelated_apart,
+  links_every_reorganization, links_nothing_else, links_only_workforces, unrelated_stay_apart,
+}
 import ./history { History, keeps_notices }
 import ./matches { Match, matches_every_row }
 import ./notices { Notice }
 import ./pairing { Ignored, Paired, is_backed_by }
 import ./recalls
 import ./register { Register }
-import ./reorganizations {
-  Finding, Recognized, closes_only_jobs_left_behind, follows_register, keeps_unrelated_apart,
-  links_every_reorganization, links_nothing_else, links_only_workforces,
-}
+import ./reorganizations
 import ./spells { Spell }
 
 pub data Repaired {
@@ -69,6 +70,6 @@ pub fn repair(
     history.mark_recall(at)
   }
 
-  proof reorganizations.unrelated_stay_apart(history.spells, findings, matches, register.rows)
+  proof unrelated_stay_apart(history.spells, findings, matches, register.rows)
   Repaired { history, findings, matches, ignored }
 }

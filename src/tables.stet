@@ -4,10 +4,10 @@ import io
 import time { YearMonth }
 import ./calendar { Day, date_text }
 import ./counts { Counts, carries_over, is_balanced }
+import ./findings { Finding }
 import ./history { History }
 import ./matches { Match }
 import ./pairing { Flaw, Ignored }
-import ./reorganizations { Finding }
 import ./spells { End, Start }
 
 pub fn write_histories(history: History, add: fn([u8]) fails io.Error) {

@@ -2,11 +2,12 @@
 import ./calendar { Day, Days, Period }
 import ./clusters { are_together, busiest_day }
 import ./criteria { Criteria }
+import ./evidence { Evidence }
 import ./history { Group, is_linked, transfer_count }
 import ./matches { Match, matches_every_row }
 import ./register { Row, never_clash }
 import ./spells { Spell }
-import ./verdicts { Evidence, Verdict }
+import ./verdicts { Verdict }
 
 pub type Authority = notices | register
 
@@ -27,11 +28,7 @@ pub fn Finding.new(
   decided_by: Authority,
 ) -> Finding {
   day = busiest_day(group.moves.values())
-  Finding { day, starts: starts_of(group), group, verdict, evidence, decided_by }
-}
-
-pub fn starts_of(group: Group) -> Period {
-  Period.around(group.moves.map((_, move) => move.day)) else panic("a group has moves")
+  Finding { day, starts: group.starts(), group, verdict, evidence, decided_by }
 }
 
 // There's a match for each row of the register.
@@ -68,10 +65,9 @@ pub spec fn links_nothing_else(spells: [Spell], findings: [Finding]) -> Bool {
 pub spec fn links_only_workforces(findings: [Finding], window: Int) -> Bool {
   every finding in findings {
     if finding.should_link() and finding.decided_by is :notices {
-      Evidence { workers, source_jobs, target_jobs, .. } = finding.evidence
+      Evidence { workers, from_jobs, to_jobs, .. } = finding.evidence
       are_together(finding.group.moves.values(), window)
-        and (2 * workers > source_jobs
-          or finding.verdict is :spin_off and 2 * workers > target_jobs)
+        and (2 * workers > from_jobs or finding.verdict is :spin_off and 2 * workers > to_jobs)
     }
   }
 }

@@ -171,7 +171,7 @@ test "a row's from_jobs has its own jobs once each, however long before the move
   economy.stop(6, 7, "A", 484)
   economy.start(0, 6, "B", 500)
   economy.register("A", "B", :spin_off, 400, 500)
-  expect economy.repaired().findings[0].evidence.source_jobs == 99
+  expect economy.repaired().findings[0].evidence.from_jobs == 99
 }
 
 test "a shared job that a row has stretched far past its stop notice is still left out" {
@@ -182,7 +182,7 @@ test "a shared job that a row has stretched far past its stop notice is still le
   economy.move(30, 100, "A", "B", 500)
   economy.register("A", "C", :spin_off, 121, 486)
   expect economy.findings() == ["A>C spin_off 30", "A>B merger 70"]
-  expect economy.repaired().findings[1].evidence.source_jobs == 70
+  expect economy.repaired().findings[1].evidence.from_jobs == 70
 }
 
 test "a handful beside a linked row links nothing, though it's all that the row left" {
@@ -206,5 +206,5 @@ test "a shared job is left out if a row has stretched its worker's other job to 
   economy.stop(0, 6, "A", 514)
   economy.move(6, 100, "A", "B", 500)
   economy.register("B", "C", :spin_off, 501, 501)
-  expect economy.repaired().findings[0].evidence.source_jobs == 94
+  expect economy.repaired().findings[0].evidence.from_jobs == 94
 }

@@ -1,8 +1,9 @@
 import ./calendar { Period }
 import ./economy { Economy }
+import ./evidence { Evidence }
 import ./history { Group }
 import ./notices { Kind }
-import ./verdicts { Evidence, Verdict }
+import ./verdicts { Verdict }
 
 fn recalled(economy: Economy) -> List<Text> {
   economy.repaired().history.spells

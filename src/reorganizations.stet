@@ -3,9 +3,10 @@ import ./calendar { Day, Days, Period }
 import ./clusters { Agenda, Cluster, are_together, busiest_day, can_continue, find_routes, is_move }
 import ./coverage { Candidates }
 import ./criteria { Criteria, Window }
+import ./evidence { weigh }
 import ./findings {
   Finding, Recognized, closes_only_jobs_left_behind, follows_register, links_every_reorganization,
-  links_no_busy_employer, links_nothing_else, links_only_workforces, starts_of,
+  links_no_busy_employer, links_nothing_else, links_only_workforces,
 }
 import ./history {
   Group, History, Move, can_transfer, has_no_closures, has_no_transfers, keeps_notices,
@@ -13,9 +14,9 @@ import ./history {
 import ./matches { Match, deciding_rows, matches_every_row, outcome_of }
 import ./payroll { Payroll }
 import ./register { Register, Row, never_clash }
-import ./shared_staff { SharedStaff }
 import ./spells { Spell, is_by_first_day }
-import ./verdicts { Evidence, Verdict }
+import ./verdicts
+import ./workforces { Workforces }
 
 // The register's rows come first. The other groups are judged in order of time, so each is judged
 // on a history whose past has been repaired.
@@ -35,11 +36,10 @@ pub fn recognize(edit history: History, register: Register, criteria: Criteria) 
   routes = find_routes(history.spells, criteria)
   pairs = routes.map(route => (copy route.from, copy route.to))
     + register.rows.map(row => (copy row.from, copy row.to))
-  shared_staff =
-    SharedStaff.new(history.spells, pairs, register.max_stretch(criteria.max_gap), criteria)
-  var payrolls = payrolls_of(history, pairs)
+  var workforces =
+    Workforces.new(history.spells, pairs, register.max_stretch(criteria.max_gap), criteria)
   Recognized { findings: registered, matches } =
-    apply_register(edit history, edit payrolls, shared_staff, register, criteria)
+    apply_register(edit history, edit workforces, register, criteria)
 
   var agenda = Agenda.new(routes, deciding_rows(matches), history.spells, criteria)
   row_moves = moves_by_route(registered)
@@ -51,7 +51,7 @@ pub fn recognize(edit history: History, register: Register, criteria: Criteria) 
     invariant links_nothing_else(history.spells, findings)
     invariant links_only_workforces(findings, criteria.window)
     invariant links_no_busy_employer(old history.spells, findings, criteria)
-    invariant have_every_notice(payrolls, old history.spells)
+    invariant workforces.have_every_notice(old history.spells)
     invariant has_no_closures(history.spells)
     invariant follows_register(findings, matches)
     invariant every found in matches { found.outcome is :too_few or agenda.avoids(found.row) }
@@ -62,11 +62,11 @@ pub fn recognize(edit history: History, register: Register, criteria: Criteria) 
         or every _, move in group.moves { not found.row.is_about(group.from, group.to, move.day) }
     }
 
-    left_out = moves_beside(group, row_moves, criteria.window)
-    evidence = weigh(group, left_out, history, payrolls, shared_staff, criteria)
+    beside = moves_beside(group, row_moves, criteria.window)
+    evidence = weigh(group, beside, history.spells, workforces, criteria.max_gap)
     verdict = verdicts.classify(evidence, criteria) else continue
     if verdict.is_reorganization {
-      link(edit history, edit payrolls, group)
+      workforces.link(edit history, group)
       prove has_no_closures(history.spells)
       agenda.follow(group, history.spells, criteria)
     }
@@ -81,26 +81,25 @@ pub fn recognize(edit history: History, register: Register, criteria: Criteria) 
   )
 
   // This comes last, since a job that one group leaves behind may belong to another.
-  history.close(closures(history.spells, findings, payrolls, criteria))
+  history.close(closures(history.spells, findings, workforces.payrolls, criteria))
   Recognized { findings, matches }
 }
 
 fn apply_register(
   edit history: History,
-  edit payrolls: Map<Text, Payroll>,
-  shared_staff: SharedStaff,
+  edit workforces: Workforces,
   register: Register,
   criteria: Criteria,
 ) -> Recognized {
   proved require history.max_gap == criteria.max_gap and is_by_first_day(history.spells)
   proved require has_no_transfers(history.spells)
   proved require has_no_closures(history.spells)
-  proved require have_every_notice(payrolls, history.spells)
+  proved require workforces.have_every_notice(history.spells)
   claim history.max_gap == criteria.max_gap and keeps_notices(old history.spells, history.spells)
   claim links_every_reorganization(history.spells, result.findings)
   claim links_nothing_else(history.spells, result.findings)
   claim has_no_closures(history.spells)
-  claim have_every_notice(payrolls, old history.spells)
+  claim workforces.have_every_notice(old history.spells)
   claim matches_every_row(result.matches, register.rows)
   claim follows_register(result.findings, result.matches)
   claim every finding in result.findings { finding.decided_by is :register }
@@ -114,7 +113,7 @@ fn apply_register(
     invariant links_every_reorganization(history.spells, findings)
     invariant links_nothing_else(history.spells, findings)
     invariant has_no_closures(history.spells)
-    invariant have_every_notice(payrolls, old history.spells)
+    invariant workforces.have_every_notice(old history.spells)
     invariant matches_every_row(matches, register.rows[..at])
     invariant follows_register(findings, matches)
     invariant every finding in findings { finding.decided_by is :register }
@@ -124,30 +123,13 @@ fn apply_register(
     outcome = outcome_of(row.kind, group.moves.size)
     matches.push(Match { row, workers: group.moves.size, outcome })
     if outcome is :linked and row.kind.verdict is some(verdict) {
-      evidence = weigh(group, left_out: [], history, payrolls, shared_staff, criteria)
-      link(edit history, edit payrolls, group)
+      evidence = weigh(group, registered: [], history.spells, workforces, criteria.max_gap)
+      workforces.link(edit history, group)
       findings.push(Finding.new(group, verdict, evidence, decided_by: :register))
     }
   }
 
   Recognized { findings, matches }
-}
-
-// The old employer's payroll follows its spells' new endings.
-fn link(edit history: History, edit payrolls: Map<Text, Payroll>, group: Group) {
-  proved require group.moves.size > 5
-  proved require every worker, move in group.moves {
-    can_transfer(history.spells, worker, group.from, group.to, move, history.max_gap)
-  }
-
-  claim every employer, payroll in payrolls {
-    (old payrolls).get(employer) is some(before) and before.latest_notice <= payroll.latest_notice
-  }
-
-  edit source = payrolls[group.from]
-  for _, move in group.moves { source.remove(history.spells[move.leaving]) }
-  history.link(group)
-  for _, move in group.moves { source.add(history.spells[move.leaving]) }
 }
 
 // Returns the last day of each employer that was taken over, and never heard from again.
@@ -207,25 +189,6 @@ fn latest_arrivals(spells: [Spell]) -> Map<Text, Day> {
   arrivals
 }
 
-spec fn have_every_notice(payrolls: Map<Text, Payroll>, spells: [Spell]) -> Bool {
-  every spell in spells {
-    payrolls.get(spell.employer) is not some(payroll)
-      or spell.latest_notice() <= payroll.latest_notice
-  }
-}
-
-fn payrolls_of(history: History, routes: [(Text, Text)]) -> Map<Text, Payroll> {
-  claim have_every_notice(result, history.spells)
-
-  employers = routes.flat_map(((from, to)) => [copy from, copy to])
-  var payrolls = Map.of(employers, employer => (copy employer, Payroll.new()))
-  for spell in history.spells {
-    if edit payrolls.get(spell.employer) is some(payroll) { payroll.add(spell) }
-  }
-
-  payrolls
-}
-
 // Takes each worker's first move.
 fn first_moves(history: History, cluster: Cluster, criteria: Criteria) -> Group {
   proved require cluster.can_transfer(history.spells, criteria.max_gap)
@@ -267,73 +230,4 @@ fn moves_beside(
   from = moves.partition_point(move => move.day <= day - window)
   until = moves.partition_point(move => move.day < day + window)
   copy moves[from..until]
-}
-
-// Neither spell of a move in `left_out` is among the employers' jobs.
-fn weigh(
-  group: Group,
-  left_out: [Move],
-  history: History,
-  payrolls: Map<Text, Payroll>,
-  shared_staff: SharedStaff,
-  criteria: Criteria,
-) -> Evidence {
-  spells = history.spells
-  Period { first, last } = starts_of(group)
-  (since, until) = (first - 1 - criteria.max_gap, last + criteria.max_gap)
-  old_spells = left_out.map(move => move.leaving)
-  new_spells = left_out.map(move => move.joining)
-
-  // Only a row of the register can have workers who stopped this long before they moved.
-  on_leave = group.moves.count((_, move) => spells[move.leaving].leaves() < since)
-
-  // Jobs are counted over a stretch of days. On any one day, the last few to leave a firm that's
-  // closing, or the first few to join one that's opening, could pass for its whole workforce.
-  Evidence {
-    workers: group.moves.size,
-    reported_stops: group.moves.count((_, move) => spells[move.leaving].end is :stop(_)),
-    stops_elsewhere: group.moves.count(
-      (_, move) => has_only_another_stop(spells, move, criteria.max_gap)
-    ),
-    brief_jobs: group.moves.count(
-      (_, move) => is_brief_job(spells, move.joining, criteria.max_gap)
-    ),
-    source_jobs: jobs_during(payrolls[group.from], spells, old_spells, since, last)
-      + on_leave
-      - shared_staff.jobs_ending(spells, group, old_spells, since, last, criteria.max_gap),
-    target_jobs: jobs_during(payrolls[group.to], spells, new_spells, first, until),
-    target_jobs_before: jobs_during(payrolls[group.to], spells, new_spells, first - 1, first - 1),
-    source_carries_on: payrolls[group.from].has_notice_after(until),
-  }
-}
-
-// The payroll's spells from `first` to `last`, other than those at the positions in `left_out`.
-fn jobs_during(payroll: Payroll, spells: [Spell], left_out: [Size], first: Int, last: Int) -> Size {
-  payroll.jobs_during(first, last) - left_out.count(at => spells[at].has_day_in(first, last))
-}
-
-// Whether the move has no stop notice, while the new spell could continue another job that has one.
-fn has_only_another_stop(spells: [Spell], move: Move, max_gap: Days) -> Bool {
-  if spells[move.leaving].end is :stop(_) { return false }
-  joining = spells[move.joining]
-  for _, other in reverse spells[..move.joining] {
-    if other.worker != joining.worker { break }
-    if other.end is :stop(_) and can_continue(other, joining, max_gap) { return true }
-  }
-
-  false
-}
-
-// Whether the spell stops within `max_gap` days, and its worker doesn't move on from it. One that
-// has been transferred already doesn't end in a stop.
-fn is_brief_job(spells: [Spell], at: Size, max_gap: Days) -> Bool {
-  spell = spells[at]
-  :stop(last_day) = spell.end else return false
-  if last_day - spell.enters() > max_gap { return false }
-  for later in spells[at + 1..] {
-    if later.worker != spell.worker { break }
-    if can_continue(spell, later, max_gap) { return false }
-  }
-
-  true
 }

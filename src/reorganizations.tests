@@ -1,4 +1,5 @@
 import ./economy { Economy }
+import ./evidence { Evidence }
 import ./notices { Kind }
 import ./repair
 import ./spells { End }
@@ -245,23 +246,23 @@ fn evidence_with(kind: Kind, employer: Str, day: Day) -> Evidence {
 }
 
 test "the old employer's jobs are counted from max_gap days before the move's eve to its end" {
-  expect evidence_with(:stop, "A", 484).source_jobs == 100
-  expect evidence_with(:stop, "A", 485).source_jobs == 101
-  expect evidence_with(:start, "A", 510).source_jobs == 101
-  expect evidence_with(:start, "A", 511).source_jobs == 100
+  expect evidence_with(:stop, "A", 484).from_jobs == 100
+  expect evidence_with(:stop, "A", 485).from_jobs == 101
+  expect evidence_with(:start, "A", 510).from_jobs == 101
+  expect evidence_with(:start, "A", 511).from_jobs == 100
 }
 
 test "the new employer's jobs are counted from the first move to max_gap days after the last" {
-  expect evidence_with(:stop, "C", 499).target_jobs == 100
-  expect evidence_with(:stop, "C", 500).target_jobs == 101
-  expect evidence_with(:start, "C", 524).target_jobs == 101
-  expect evidence_with(:start, "C", 525).target_jobs == 100
+  expect evidence_with(:stop, "C", 499).to_jobs == 100
+  expect evidence_with(:stop, "C", 500).to_jobs == 101
+  expect evidence_with(:start, "C", 524).to_jobs == 101
+  expect evidence_with(:start, "C", 525).to_jobs == 100
 }
 
 test "the new employer's earlier jobs are counted on the eve of the first move" {
-  expect evidence_with(:stop, "C", 498).target_jobs_before == 0
-  expect evidence_with(each(Kind.all), "C", 499).target_jobs_before == 1
-  expect evidence_with(:start, "C", 500).target_jobs_before == 0
+  expect evidence_with(:stop, "C", 498).to_jobs_before == 0
+  expect evidence_with(each(Kind.all), "C", 499).to_jobs_before == 1
+  expect evidence_with(:start, "C", 500).to_jobs_before == 0
 }
 
 test "the old number is given up unless it's heard from over max_gap days after the last move" {
@@ -392,7 +393,7 @@ test "staff who work for the buyer already don't hide a merger, and each loses o
 }
 
 test "a job that has already been transferred is left out only if it has a stop notice" {
-  (stops, source_jobs) = each((10, 32), (12, 30))
+  (stops, from_jobs) = each((10, 32), (12, 30))
   var economy = Economy.new()
   economy.start(0, 42, "A", 0)
   economy.start(0, 12, "B", 0)
@@ -402,7 +403,7 @@ test "a job that has already been transferred is left out only if it has a stop 
   economy.start(0, 12, "C", 486)
   economy.move(12, 42, "A", "B", 500)
   expect economy.findings() == ["A>C spin_off 12", "A>B merger 30"]
-  expect economy.repaired().findings[1].evidence.source_jobs == source_jobs
+  expect economy.repaired().findings[1].evidence.from_jobs == from_jobs
 }
 
 test "staff who take second jobs together link nothing, while their employer goes on filing stops" {
@@ -463,7 +464,7 @@ test "a mover's earlier job at the old employer is left out, as it isn't in the 
   var economy = staggered_move()
   economy.stop(99, 100, "A", 485)
   economy.start(99, 100, "A", 501)
-  expect economy.repaired().findings[0].evidence.source_jobs == 100
+  expect economy.repaired().findings[0].evidence.from_jobs == 100
 }
 
 test "a late stop notice doesn't keep a number in use, if its job was transferred in time" {
@@ -496,5 +497,5 @@ test "a shared job is left out, however long after its stop the group's last mov
   economy.move(12, 41, "A", "B", 500)
   economy.move(41, 42, "A", "B", 531)
   economy.start(0, 1, "B", 531)
-  expect economy.repaired().findings.map(found => found.evidence.source_jobs) == [42, 41]
+  expect economy.repaired().findings.map(found => found.evidence.from_jobs) == [42, 41]
 }

@@ -302,7 +302,7 @@ test "the old employer's jobs are counted, but for those that end as their worke
   spells = pairing.pair(economy.notices, tight.max_gap).spells
   Finding { starts, group, evidence, .. } = repair(economy.notices, tight).findings[0]
 
-  var source_jobs = 0
+  var from_jobs = 0
   for at, spell in spells {
     is_in_group = group.moves.any((_, move) => move.leaving == at)
     has_stopped = spell.end is :stop(day) and day <= starts.last + tight.max_gap
@@ -313,11 +313,11 @@ test "the old employer's jobs are counted, but for those that end as their worke
         and spell.enters() <= starts.last
         and spell.leaves() >= starts.first - 1 - tight.max_gap
         and (is_in_group or not has_stopped or not is_at_target) {
-      source_jobs += 1
+      from_jobs += 1
     }
   }
 
-  expect evidence.source_jobs == source_jobs
+  expect evidence.from_jobs == from_jobs
 }
 
 type Brief = Int where 0 <= it <= 3
@@ -473,7 +473,7 @@ test "the rows cover, transfer and keep apart what a slow model says" (
           and found.group.to == row.to
           and row.period.has(found.day)
       ) else panic("a linked row has a group")
-      expect finding.evidence.source_jobs
+      expect finding.evidence.from_jobs
         == model_from_jobs(row.from, row.to, spells, earliest.values())
     }
 
@@ -712,7 +712,7 @@ fn expect_judged_in_order(economy: Economy) {
       )
       expect found.map(finding => Set.of(finding.group.moves.values())) == [Set.of(group.moves)]
       evidence = found[0].evidence
-      expect (evidence.source_jobs, evidence.target_jobs, evidence.target_jobs_before)
+      expect (evidence.from_jobs, evidence.to_jobs, evidence.to_jobs_before)
         == model_jobs(group, spells, registered)
       if found[0].verdict.is_reorganization { model_transfer(edit spells, group.moves) }
     }

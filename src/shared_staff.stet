@@ -2,7 +2,6 @@
 // old one just stop.
 import ./calendar { Days }
 import ./criteria { Criteria }
-import ./history { Group }
 import ./spells { Spell }
 
 // An employer may lose many groups, and its workers may have long careers. This spares each group a
@@ -78,31 +77,31 @@ fn SharedStaff.add_career(edit self, spells: [Spell], from: Size, until: Size, m
   }
 }
 
-// `last` is the day of the group's last move. Of the old employer's spells from `first` to then,
-// counts those outside the group that have a stop notice at most `max_gap` days after `last`, and
-// whose worker is at the new employer on `last`. It skips the positions in `left_out`.
+// `last` is the day of a group's last move. Of the old employer's spells from `first` to then,
+// returns the positions of those that have a stop notice at most `max_gap` days after `last`, and
+// whose worker is at the new employer on `last`.
 pub fn SharedStaff.jobs_ending(
   self,
   spells: [Spell],
-  group: Group,
-  left_out: [Size],
+  from: Str,
+  to: Str,
   first: Int,
   last: Int,
   max_gap: Days,
-) -> Size {
+) -> Set<Size> {
   require last - first <= @max_span
 
-  stops = @stops[group.from][group.to]
-  from = stops.partition_point(stop => stop.day < first - @max_stretch)
+  stops = @stops[from][to]
+  earliest = stops.partition_point(stop => stop.day < first - @max_stretch)
   until = stops.partition_point(stop => stop.day <= last + max_gap)
-  skipped = Set.of(left_out)
-  stops[from..until].count(stop => {
-    spell = spells[stop.at]
-    spell.has_day_in(first, last)
-      and @is_employed(spells, stop.other, last)
-      and group.moves.get(spell.worker)?.leaving != stop.at
-      and not skipped.has(stop.at)
-  })
+  var jobs = Set<Size>()
+  for stop in stops[earliest..until] {
+    if spells[stop.at].has_day_in(first, last) and @is_employed(spells, stop.other, last) {
+      jobs.add(stop.at)
+    }
+  }
+
+  jobs
 }
 
 // Whether the spell at `latest`, or an earlier one of its worker's at its employer, includes `day`.

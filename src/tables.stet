@@ -49,9 +49,9 @@ pub fn write_groups(findings: [Finding], has_register: Bool, add: fn([u8]) fails
       verdict.name,
       "{evidence.workers}",
       "{evidence.reported_stops}",
-      "{evidence.source_jobs}",
-      "{evidence.target_jobs}",
-      "{evidence.target_jobs_before}",
+      "{evidence.from_jobs}",
+      "{evidence.to_jobs}",
+      "{evidence.to_jobs_before}",
     ]
     if has_register { cells.push(decided_by.name) }
     add(row(cells))

@@ -1,13 +1,13 @@
-fn verdict_on(workers: Size, source_jobs: Size, target_jobs: Size, before: Size = 0) -> Verdict? {
+fn verdict_on(workers: Size, from_jobs: Size, to_jobs: Size, before: Size = 0) -> Verdict? {
   evidence = Evidence {
     workers,
     reported_stops: workers,
     stops_elsewhere: 0,
     brief_jobs: 0,
-    source_jobs,
-    target_jobs,
-    target_jobs_before: before,
-    source_carries_on: true,
+    from_jobs,
+    to_jobs,
+    to_jobs_before: before,
+    from_carries_on: true,
   }
 
   classify(evidence, Criteria {})

@@ -2,7 +2,7 @@
 import ./calendar { Day, Days, earliest_day }
 import ./criteria { Criteria }
 import ./flows { Flow, Wave, is_by_day }
-import ./history { Group, Move, can_transfer }
+import ./history { Group, History, Move, can_transfer }
 import ./register { Row }
 import ./spells { Spell, lookbacks }
 
@@ -272,4 +272,22 @@ fn moves_by_source(
 pub fn busiest_day(moves: [Move]) -> Day {
   days = moves.chunks_by(move => move.day)
   (days.min_by(day => -day.size) else panic("there are moves"))[0].day
+}
+
+// Takes each worker's first move.
+pub fn first_moves(history: History, cluster: Cluster, criteria: Criteria) -> Group {
+  proved require cluster.can_transfer(history.spells, criteria.max_gap)
+  claim every worker, move in result.moves {
+    can_transfer(history.spells, worker, result.from, result.to, move, criteria.max_gap)
+  }
+
+  claim every _, move in result.moves { cluster.moves.has(move) }
+
+  var moves = Map<Text, Move>()
+  for move in cluster.moves {
+    worker = history.spells[move.leaving].worker
+    if not moves.has(worker) { moves[worker] = move }
+  }
+
+  Group { from: cluster.from, to: cluster.to, moves }
 }

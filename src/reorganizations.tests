@@ -1,3 +1,5 @@
+import ./calendar { Day }
+import ./criteria { Criteria }
 import ./economy { Economy }
 import ./evidence { Evidence }
 import ./notices { Kind }

@@ -1,20 +1,11 @@
 // Finds where many moves between the same two employers happen at about the same time.
-import ./calendar { Day, Days, earliest_day }
+import ./calendar { Day, Days }
 import ./criteria { Criteria }
 import ./flows { Flow, Wave, is_by_day }
-import ./history { Group, History, Move, can_transfer }
+import ./history { can_transfer }
+import ./moves { Group, Move, are_together, can_continue, is_move }
 import ./register { Row }
 import ./spells { Spell, lookbacks }
-
-// These moves are only candidates: one worker may have several. They're in order of day.
-pub data Cluster { from: Text, to: Text, moves: List<Move> }
-
-pub spec fn Cluster.can_transfer(self, spells: [Spell], max_gap: Days) -> Bool {
-  every move in @moves {
-    move.leaving < spells.size
-      and can_transfer(spells, spells[move.leaving].worker, @from, @to, move, max_gap)
-  }
-}
 
 // The clusters that are still to be judged. Each transfer rules out other moves from and to its
 // spells, so a cluster isn't settled until its turn comes.
@@ -34,41 +25,8 @@ type Turn { day: Day, workers: Int, route: Size }
 // The position of a route, and of a move in it.
 type Place { route: Size, at: Size }
 
-// Whether a worker's spell `joining` could be the same job as their spell `leaving`.
-pub fn can_continue(leaving: Spell, joining: Spell, max_gap: Days) -> Bool {
-  :hire(day) = joining.start else return false
-  if leaving.employer == joining.employer or day <= max(leaving.latest_start(), earliest_day) {
-    return false
-  }
-
-  match leaving.end {
-    // The edges are a renewal's. A job that's over before the old one is was only a second job.
-    :stop(last_day) =>
-      last_day - max_gap <= day <= last_day + 1 + max_gap and joining.leaves() >= last_day
-    // With no stop notice, the job may have ended at any time. The group's verdict decides.
-    :open => true
-    :inferred_from_restart(last_day) => day <= last_day + 1
-    :inferred_from_closure(_) | :transfer(_, _) => false
-  }
-}
-
-// The move is from one of a worker's spells to a later one, on the day when that one begins.
-pub spec fn is_move(spells: [Spell], move: Move, from: Str, to: Str) -> Bool {
-  move.leaving < move.joining < spells.size
-    and spells[move.leaving].worker == spells[move.joining].worker
-    and spells[move.leaving].employer == from
-    and spells[move.joining].employer == to
-    and spells[move.joining].enters() == move.day
-}
-
 spec fn are_moves(spells: [Spell], moves: [Move], from: Str, to: Str) -> Bool {
   every move in moves { is_move(spells, move, from, to) }
-}
-
-pub spec fn are_together(moves: [Move], window: Int) -> Bool {
-  every a in moves {
-    every b in moves { b.day - a.day < window }
-  }
 }
 
 spec fn Route.is_about(self, spells: [Spell]) -> Bool {
@@ -144,7 +102,7 @@ pub fn Agenda.new(
   by_route = rows.group_by(row => (copy row.from, copy row.to))
   var agenda = Agenda { routes: [], flows: [], turns: Heap(), places: List.filled(spells.size, []) }
   for Route { from, to, moves } in take routes {
-    var left = moves.filter(move => is_possible(move, spells, criteria.max_gap))
+    var left = moves.filter(move => move.is_possible(spells, criteria.max_gap))
     if by_route.get((from, to)) is some(found) {
       left.retain(move => not found.any(row => row.period.has(move.day)))
     }
@@ -162,15 +120,15 @@ pub fn Agenda.new(
   agenda
 }
 
-// Takes the earliest cluster, or the one of those with the most workers. Its moves are all still
+// Takes the earliest group, or the one of those with the most workers. Its moves are all still
 // possible in `spells`.
-pub fn Agenda.next(edit self, spells: [Spell], criteria: Criteria) -> Cluster? {
+pub fn Agenda.next(edit self, spells: [Spell], criteria: Criteria) -> Group? {
   proved require @is_about(spells, criteria.window)
   claim @is_about(spells, criteria.window)
-  claim if result is some(cluster) { are_together(cluster.moves, criteria.window) }
-  claim if result is some(cluster) {
-    every move in cluster.moves {
-      is_move(spells, move, cluster.from, cluster.to)
+  claim if result is some(group) { are_together(group.moves.values(), criteria.window) }
+  claim if result is some(group) {
+    every worker, move in group.moves {
+      can_transfer(spells, worker, group.from, group.to, move, criteria.max_gap)
         and can_continue(spells[move.leaving], spells[move.joining], criteria.max_gap)
     }
   }
@@ -178,8 +136,8 @@ pub fn Agenda.next(edit self, spells: [Spell], criteria: Criteria) -> Cluster? {
   claim every row: Row {
     if (old self).avoids(row) {
       @avoids(row)
-        and if result is some(cluster) {
-          every move in cluster.moves { not row.is_about(cluster.from, cluster.to, move.day) }
+        and if result is some(group) {
+          every _, move in group.moves { not row.is_about(group.from, group.to, move.day) }
         }
     }
   }
@@ -193,8 +151,8 @@ pub fn Agenda.next(edit self, spells: [Spell], criteria: Criteria) -> Cluster? {
     Route { from, to, moves } = @routes[turn.route]
     first = moves.partition_point(move => move.day < wave.starts.first)
     until = moves.partition_point(move => move.day <= wave.starts.last)
-    possible = moves[first..until].filter(move => is_possible(move, spells, criteria.max_gap))
-    return Cluster { from, to, moves: possible }
+    possible = moves[first..until].filter(move => move.is_possible(spells, criteria.max_gap))
+    return Group.new(from, to, possible, spells)
   }
 
   none
@@ -210,7 +168,7 @@ pub fn Agenda.follow(edit self, linked: Group, spells: [Spell], criteria: Criter
   for _, transfer in linked.moves {
     for spell in [transfer.leaving, transfer.joining] {
       for Place { route, at } in @places[spell] {
-        if is_possible(@routes[route].moves[at], spells, criteria.max_gap) { continue }
+        if @routes[route].moves[at].is_possible(spells, criteria.max_gap) { continue }
         @flows[route].rule_out(at)
         changed.add(route)
       }
@@ -231,10 +189,6 @@ fn Turn.new(wave: Wave, route: Size) -> Turn {
 
 fn comes_first(a: Turn, b: Turn) -> Bool {
   (a.day, -a.workers, a.route) < (b.day, -b.workers, b.route)
-}
-
-fn is_possible(move: Move, spells: [Spell], max_gap: Days) -> Bool {
-  can_continue(spells[move.leaving], spells[move.joining], max_gap)
 }
 
 spec fn are_at(spells: [Spell], positions: [Size], employer: Str) -> Bool {
@@ -266,28 +220,4 @@ fn moves_by_source(
   }
 
   by_source
-}
-
-// `moves` is in order of day, and isn't empty. If there's a tie, it's the earliest.
-pub fn busiest_day(moves: [Move]) -> Day {
-  days = moves.chunks_by(move => move.day)
-  (days.min_by(day => -day.size) else panic("there are moves"))[0].day
-}
-
-// Takes each worker's first move.
-pub fn first_moves(history: History, cluster: Cluster, criteria: Criteria) -> Group {
-  proved require cluster.can_transfer(history.spells, criteria.max_gap)
-  claim every worker, move in result.moves {
-    can_transfer(history.spells, worker, result.from, result.to, move, criteria.max_gap)
-  }
-
-  claim every _, move in result.moves { cluster.moves.has(move) }
-
-  var moves = Map<Text, Move>()
-  for move in cluster.moves {
-    worker = history.spells[move.leaving].worker
-    if not moves.has(worker) { moves[worker] = move }
-  }
-
-  Group { from: cluster.from, to: cluster.to, moves }
 }

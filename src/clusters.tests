@@ -1,27 +1,3 @@
-import ./spells { End, Start }
-
-fn continues(end: End, day: Day, new_end: End = :open) -> Bool {
-  leaving = Spell { worker: "ann", employer: "A", start: :hire(0), end }
-  joining = Spell { worker: "ann", employer: "B", start: :hire(day), end: new_end }
-  can_continue(leaving, joining, max_gap: 14)
-}
-
-test "a move may have a gap or an overlap of up to max_gap days" {
-  expect continues(:stop(100), each(86, 87, 100, 101, 115))
-  expect not continues(:stop(100), 85) and not continues(:stop(100), 116)
-}
-
-test "a job that starts no later than another, or ends before it, doesn't continue it" {
-  expect not continues(:stop(5), 0)
-  expect not continues(:stop(100), 95, :stop(99)) and continues(:stop(100), 95, :stop(100))
-}
-
-test "a job with no stop notice can be continued until the worker starts it again" {
-  expect continues(:open, 5000)
-  expect continues(:inferred_from_restart(100), each(1, 101))
-  expect not continues(:inferred_from_restart(100), 102)
-}
-
 // One worker moves from A to B on each of the days. Returns each cluster's day and size.
 fn clusters_of(days: [Day]) -> List<(Int, Int)> {
   var spells = List<Spell>()
@@ -32,8 +8,8 @@ fn clusters_of(days: [Day]) -> List<(Int, Int)> {
 
   var agenda = Agenda.new(find_routes(spells, Criteria {}), [], spells, Criteria {})
   var found = List<(Int, Int)>()
-  while agenda.next(spells, Criteria {}) is some(cluster) {
-    found.push((busiest_day(cluster.moves), cluster.moves.size))
+  while agenda.next(spells, Criteria {}) is some(group) {
+    found.push((group.date(), group.moves.size))
   }
 
   found

@@ -1,7 +1,7 @@
 // Finds the moves that each row of the register covers.
 import ./calendar { Days, latest_day, max_days }
-import ./clusters { Cluster, can_continue, is_move }
-import ./history { Move }
+import ./history { can_transfer }
+import ./moves { Move, can_continue, is_move }
 import ./register { Register, Row }
 import ./spells { Spell, is_by_first_day, is_by_worker, is_latest_before }
 
@@ -73,16 +73,18 @@ fn moves_from(spells: [Spell], leaving: Size) -> List<Move> {
 }
 
 // The moves that one of the register's rows covers, of those that are still possible in `spells`.
-pub fn Candidates.covered_by(self, row: Row, spells: [Spell], max_gap: Days) -> Cluster {
+pub fn Candidates.covered_by(self, row: Row, spells: [Spell], max_gap: Days) -> List<Move> {
   proved require @is_about(spells)
-  claim result.from == row.from and result.to == row.to and result.can_transfer(spells, max_gap)
-  claim every move in result.moves { row.period.first <= move.day <= row.period.last }
+  claim every move in result {
+    move.leaving < spells.size
+      and can_transfer(spells, spells[move.leaving].worker, row.from, row.to, move, max_gap)
+  }
 
-  var moves = @moves[row.from][row.to].filter(
+  claim every move in result { row.period.first <= move.day <= row.period.last }
+
+  @moves[row.from][row.to].filter(
     move => row.period.has(move.day) and is_possible(row, spells, move, max_gap)
   )
-  moves.sort_by_int(move => move.day)
-  Cluster { from: row.from, to: row.to, moves }
 }
 
 // A stop notice in the row's period may be any distance from the new start.

@@ -8,7 +8,7 @@ const sale = Row { from: "A", to: "B", kind: :spin_off, period: Period { first: 
 fn covered(economy: Economy) -> List<(Int, Int)> {
   spells = pairing.pair(economy.notices, max_gap: 14).spells
   Candidates.new(spells, register_of([sale]))
-    .covered_by(sale, spells, max_gap: 14).moves
+    .covered_by(sale, spells, max_gap: 14)
     .map(move => (spells[move.leaving].enters(), Int(move.day)))
 }
 

@@ -1,7 +1,6 @@
 // Gathers the numbers that a group is judged by.
-import ./calendar { Days, Period }
-import ./clusters { can_continue }
-import ./history { Group, Move }
+import ./calendar { Days }
+import ./moves { Group, Move, can_continue }
 import ./spells { Spell }
 import ./workforces { Workforces }
 

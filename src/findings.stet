@@ -1,10 +1,10 @@
 // What was made of each group, and the rules that the findings and the repaired spells obey.
 import ./calendar { Day, Days, Period }
-import ./clusters { are_together, busiest_day }
 import ./criteria { Criteria }
 import ./evidence { Evidence }
-import ./history { Group, is_linked, transfer_count }
+import ./history { is_linked, transfer_count }
 import ./matches { Match, matches_every_row }
+import ./moves { Group, are_together }
 import ./register { Row, never_clash }
 import ./spells { Spell }
 import ./verdicts { Verdict }
@@ -27,8 +27,7 @@ pub fn Finding.new(
   evidence: Evidence,
   decided_by: Authority,
 ) -> Finding {
-  day = busiest_day(group.moves.values())
-  Finding { day, starts: group.starts(), group, verdict, evidence, decided_by }
+  Finding { day: group.date(), starts: group.starts(), group, verdict, evidence, decided_by }
 }
 
 // There's a match for each row of the register.

@@ -1,7 +1,7 @@
 // Finds the waves among the moves between two employers, and dates them.
 import ./calendar { Day, Period }
 import ./criteria { GroupSize, Window }
-import ./history { Move }
+import ./moves { Move }
 import ./spells { Spell }
 
 // The moves between two employers, counted by day. Thousands of transfers may each rule out a few

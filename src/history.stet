@@ -1,20 +1,10 @@
 // Everyone's spells. Only this module can change them, so that a transfer always has both its ends.
-import ./calendar { Day, Days, Period, earliest_day }
+import ./calendar { Day, Days, earliest_day }
+import ./moves { Group, Move }
 import ./spells { Spell, all_apart, is_by_worker, is_latest_before }
 
 // So few workers moving together never link two employers, whatever the options say.
 pub const handful = 5
-
-// A worker leaves one spell, and joins another on `day`. Spells are named by their positions.
-pub data Move { day: Day, leaving: Size, joining: Size }
-
-// Workers who move together. The moves are kept by worker, so nobody counts twice.
-pub data Group { from: Text, to: Text, moves: Map<Text, Move> }
-
-// The days from the group's first move to its last.
-pub fn Group.starts(self) -> Period {
-  Period.around(@moves.map((_, move) => move.day)) else panic("a group has moves")
-}
 
 // `max_gap` is the one that the spells were paired with.
 pub type History { pub readonly spells: List<Spell>, pub readonly max_gap: ProofOnly<Days> }
@@ -134,14 +124,6 @@ pub spec fn is_linked(spells: [Spell], group: Group) -> Bool {
       and is_at(spells[move.leaving], worker, group.from)
       and is_at(spells[move.joining], worker, group.to)
   }
-}
-
-pub spec fn Group.leaves(self, worker: Text, at: Int) -> Bool {
-  @moves.get(worker) is some(move) and move.leaving == at
-}
-
-pub spec fn Group.joins(self, worker: Text, at: Int) -> Bool {
-  @moves.get(worker) is some(move) and move.joining == at
 }
 
 pub spec fn transfer_count(spells: [Spell]) -> Int {

@@ -1,7 +1,7 @@
 import ./calendar { Period }
 import ./economy { Economy }
 import ./evidence { Evidence }
-import ./history { Group }
+import ./moves { Group }
 import ./notices { Kind }
 import ./verdicts { Verdict }
 

@@ -1,13 +1,13 @@
 // Links the groups that the register's rows confirm, before the notices decide any.
-import ./clusters { busiest_day, first_moves }
 import ./coverage { Candidates }
 import ./criteria { Criteria, Window }
 import ./evidence { weigh }
 import ./findings {
   Finding, Recognized, follows_register, links_every_reorganization, links_nothing_else,
 }
-import ./history { Group, History, Move, has_no_closures, has_no_transfers, keeps_notices }
+import ./history { History, has_no_closures, has_no_transfers, keeps_notices }
 import ./matches { Match, matches_every_row, outcome_of }
+import ./moves { Group, Move }
 import ./register { Register }
 import ./spells { is_by_first_day }
 import ./workforces { Workforces }
@@ -45,8 +45,8 @@ pub fn apply_register(
     invariant follows_register(findings, matches)
     invariant every finding in findings { finding.decided_by is :register }
 
-    cluster = candidates.covered_by(row, history.spells, criteria.max_gap)
-    group = first_moves(history, cluster, criteria)
+    covered = candidates.covered_by(row, history.spells, criteria.max_gap)
+    group = Group.new(row.from, row.to, covered, history.spells)
     outcome = outcome_of(row.kind, group.moves.size)
     matches.push(Match { row, workers: group.moves.size, outcome })
     if outcome is :linked and row.kind.verdict is some(verdict) {
@@ -76,7 +76,7 @@ pub fn RegisteredMoves.new(findings: [Finding]) -> RegisteredMoves {
 // part of a move, and the jobs in that part mustn't count against the rest.
 pub fn RegisteredMoves.beside(self, group: Group, window: Window) -> List<Move> {
   moves = @by_route.get((group.from, group.to)) else return []
-  day = busiest_day(group.moves.values())
+  day = group.date()
   from = moves.partition_point(move => move.day <= day - window)
   until = moves.partition_point(move => move.day < day + window)
   copy moves[from..until]

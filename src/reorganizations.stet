@@ -1,6 +1,6 @@
 // Judges each large group of movers, and links the employers if it was a reorganization.
 import ./closures
-import ./clusters { Agenda, find_routes, first_moves }
+import ./clusters { Agenda, find_routes }
 import ./criteria { Criteria }
 import ./evidence { weigh }
 import ./findings {
@@ -41,7 +41,7 @@ pub fn recognize(edit history: History, register: Register, criteria: Criteria) 
   var agenda = Agenda.new(routes, deciding_rows(matches), history.spells, criteria)
   row_moves = RegisteredMoves.new(registered)
   var findings = registered
-  while agenda.next(history.spells, criteria) is some(cluster) {
+  while agenda.next(history.spells, criteria) is some(group) {
     invariant agenda.is_about(history.spells, criteria.window)
     invariant keeps_notices(old history.spells, history.spells)
     invariant links_every_reorganization(history.spells, findings)
@@ -53,7 +53,6 @@ pub fn recognize(edit history: History, register: Register, criteria: Criteria) 
     invariant follows_register(findings, matches)
     invariant every found in matches { found.outcome is :too_few or agenda.avoids(found.row) }
 
-    group = first_moves(history, cluster, criteria)
     prove every found in matches {
       found.outcome is :too_few
         or every _, move in group.moves { not found.row.is_about(group.from, group.to, move.day) }

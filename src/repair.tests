@@ -4,7 +4,7 @@ import time { YearMonth }
 import ./calendar { Day, Days, Period, earliest_day, latest_day }
 import ./counts { Counts, Unbalanced }
 import ./economy { Economy, register_of }
-import ./history { Move }
+import ./moves { Move }
 import ./notices { Kind }
 import ./register { Row }
 import ./spells { End, Spell }

@@ -4,7 +4,8 @@
 // closing, or the first few to join one that's opening, could pass for its whole workforce.
 import ./calendar { Days, Period }
 import ./criteria { Criteria }
-import ./history { Group, History, Move, can_transfer }
+import ./history { History, can_transfer }
+import ./moves { Group, Move }
 import ./payroll { Payroll }
 import ./shared_staff { SharedStaff }
 import ./spells { Spell }

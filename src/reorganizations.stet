@@ -1,6 +1,6 @@
 // Judges each large group of movers, and links the employers if it was a reorganization.
+import ./agenda { Agenda }
 import ./closures
-import ./clusters { Agenda, find_routes }
 import ./criteria { Criteria }
 import ./evidence { weigh }
 import ./findings {
@@ -11,6 +11,7 @@ import ./history { History, has_no_closures, has_no_transfers, keeps_notices }
 import ./matches { deciding_rows, matches_every_row }
 import ./register { Register }
 import ./register_groups { RegisteredMoves, apply_register }
+import ./routes { find_routes }
 import ./spells { is_by_first_day }
 import ./verdicts
 import ./workforces { Workforces }

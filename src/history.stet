@@ -176,6 +176,7 @@ pub fn History.link(edit self, group: Group) {
   }
 }
 
+// Every transfer in `before` is still there, unchanged. `after` may have more.
 pub spec fn keeps_transfers(before: [Spell], after: [Spell]) -> Bool {
   before.size == after.size and every at, spell in before {
     is_at(after[at], spell.worker, spell.employer)
@@ -184,12 +185,13 @@ pub spec fn keeps_transfers(before: [Spell], after: [Spell]) -> Bool {
   }
 }
 
+// One direction says that no transfer was lost, and the other that none was made.
+pub spec fn has_same_transfers(before: [Spell], after: [Spell]) -> Bool {
+  keeps_transfers(before, after) and keeps_transfers(after, before)
+}
+
 fn History.transfer(edit self, worker: Str, from: Str, to: Str, move: Move) {
   proved require can_transfer(@spells, worker, from, to, move, @max_gap)
-  require from != to and move.day > earliest_day
-  require is_at(@spells[move.leaving], worker, from) and is_at(@spells[move.joining], worker, to)
-  require @spells[move.leaving].end is not :transfer(_, _)
-  require @spells[move.joining].start == :hire(move.day)
   claim is_transfer(@spells, move)
   claim transfer_count(@spells) == transfer_count(old @spells) + 1
   claim every at, spell in old @spells {
@@ -208,7 +210,7 @@ fn is_at(spell: Spell, worker: Str, employer: Str) -> Bool {
 
 // Ends the open spells at each of these employers, on its given day or else their latest start.
 pub fn History.close(edit self, last_days: Map<Text, Day>) {
-  claim keeps_transfers(old @spells, @spells) and keeps_transfers(@spells, old @spells)
+  claim has_same_transfers(old @spells, @spells)
   claim transfer_count(@spells) == transfer_count(old @spells)
   claim every at, spell in old @spells {
     (spell.end is :open and last_days.has(spell.employer)) or @spells[at] == spell
@@ -222,7 +224,7 @@ pub fn History.close(edit self, last_days: Map<Text, Day>) {
 }
 
 pub fn History.mark_recall(edit self, at: Size) {
-  claim keeps_transfers(old @spells, @spells) and keeps_transfers(@spells, old @spells)
+  claim has_same_transfers(old @spells, @spells)
   claim transfer_count(@spells) == transfer_count(old @spells)
   claim every other, spell in old @spells { @spells[other].end == spell.end }
 

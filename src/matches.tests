@@ -208,3 +208,18 @@ test "a shared job is left out if a row has stretched its worker's other job to 
   economy.register("B", "C", :spin_off, 501, 501)
   expect economy.repaired().findings[0].evidence.from_jobs == 94
 }
+
+test "a shared job is left out if one row stretches it to the first of another's spread-out moves" {
+  var economy = two_firms()
+
+  // The first row stretches these jobs to day 485, which is the first that the second counts.
+  economy.stop(0, 6, "A", 121)
+  economy.start(0, 6, "C", 486)
+  economy.register("A", "C", :spin_off, 121, 486)
+  economy.move(6, 11, "A", "B", 500)
+  economy.move(11, 12, "A", "B", 865)
+  economy.register("A", "B", :spin_off, 500, 865)
+  economy.start(0, 1, "B", 866)
+  economy.start(1, 2, "B", 865)
+  expect economy.repaired().findings.map(found => found.evidence.from_jobs) == [100, 99]
+}

@@ -38,7 +38,8 @@ pub spec fn never_clash(rows: [Row]) -> Bool {
 
 pub fn Register.empty() -> Register { Register { rows: [] } }
 
-// No transfer stretches a spell further past its stop notice than this.
+// No linking row's period ends more than this many days after it begins. So no transfer stretches a
+// spell further past its stop notice, since it bridges either a short break or part of a period.
 pub fn Register.max_stretch(self, max_gap: Days) -> Days {
   var days = max_gap
   for Row { kind, period, .. } in @rows {

@@ -13,7 +13,7 @@ pub type SharedStaff {
   // For each spell, its worker's one before at that employer, if that's recent.
   previous: List<Size?>,
   max_stretch: Days,  // A transfer can stretch a spell this far past its stop notice.
-  max_span: Int,  // The most days from `first` to `last` that any group asks `jobs_ending` about.
+  max_span: Int,      // The most that `last - first` can be in `jobs_ending`.
 }
 
 // The day of a stop notice, the position of its spell, and that of the worker's last spell at the
@@ -28,11 +28,17 @@ pub fn SharedStaff.new(
   max_stretch: Days,
   criteria: Criteria,
 ) -> SharedStaff {
+  // A group's last move is at most this long after its first, since they're in one window or in one
+  // row's period.
+  max_spread = max(criteria.window - 1, max_stretch)
+
+  // Its jobs are counted from `max_gap` days before the eve of its first move until its last.
+  max_span = criteria.max_gap + 1 + max_spread
   var staff = SharedStaff {
     stops: Map(),
     previous: List.filled(spells.size, none),
     max_stretch,
-    max_span: criteria.max_gap + 1 + max(criteria.window - 1, max_stretch),
+    max_span,
   }
 
   for (from, to) in routes { staff.stops.get_or_insert(from, Map())[to] = [] }
@@ -51,8 +57,12 @@ pub fn SharedStaff.new(
 }
 
 // A stop can only matter to a group whose last move is from `max_gap` days before it until
-// `max_stretch + max_span` days after it. `nearby` has the worker's latest spell at each employer
-// that could include one of those days.
+// `max_stretch + max_span` days after it. `max_span` may include `max_stretch` too, because two
+// rows can be involved: one stretches the job to the first day that's counted, and the other's
+// group has its moves spread over a whole period.
+//
+// `nearby` has the worker's latest spell at each employer that could include one of those days, if
+// a transfer stretched it too.
 fn SharedStaff.add_career(edit self, spells: [Spell], from: Size, until: Size, max_gap: Days) {
   var stops = List<(Int, Size)>()
   for at in from..until {

@@ -27,6 +27,8 @@ pub fn weigh(
   workforces: Workforces,
   max_gap: Days,
 ) -> Evidence {
+  claim result.workers == group.moves.size
+
   starts = group.starts()
   (eve, until) = (starts.first - 1, starts.last + max_gap)
   Evidence {

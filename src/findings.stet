@@ -109,7 +109,7 @@ pub spec fn closes_only_jobs_left_behind(spells: [Spell], findings: [Finding]) -
 }
 
 // The group is this linked row's: it has the row's employers, kind and workers, in its period.
-spec fn Finding.comes_from(self, found: Match) -> Bool {
+pub spec fn Finding.comes_from(self, found: Match) -> Bool {
   found.outcome is :linked
     and @decided_by is :register
     and (found.row.kind, @verdict) is (:renaming, :renaming)

@@ -47,12 +47,14 @@ pub fn apply_register(
 
     covered = candidates.covered_by(row, history.spells, criteria.max_gap)
     group = Group.new(row.from, row.to, covered, history.spells)
+    prove every _, move in group.moves { row.is_about(group.from, group.to, move.day) }
     outcome = outcome_of(row.kind, group.moves.size)
     matches.push(Match { row, workers: group.moves.size, outcome })
     if outcome is :linked and row.kind.verdict is some(verdict) {
       evidence = weigh(group, registered: [], history.spells, workforces, criteria.max_gap)
       workforces.link(edit history, group)
       findings.push(Finding.new(group, verdict, evidence, decided_by: :register))
+      prove findings[findings.size - 1].comes_from(matches[at])
     }
   }
 

@@ -64,7 +64,7 @@ pub fn recognize(edit history: History, register: Register, criteria: Criteria) 
     verdict = verdicts.classify(evidence, criteria) else continue
     if verdict.is_reorganization {
       workforces.link(edit history, group)
-      prove has_no_closures(history.spells)
+      prove agenda.is_about(history.spells, criteria.window)
       agenda.follow(group, history.spells, criteria)
     }
 

@@ -2,6 +2,7 @@
 // old one just stop.
 import ./calendar { Days }
 import ./criteria { Criteria }
+import ./moves { Group }
 import ./spells { Spell }
 
 // An employer may lose many groups, and its workers may have long careers. This spares each group a
@@ -87,31 +88,27 @@ fn SharedStaff.add_career(edit self, spells: [Spell], from: Size, until: Size, m
   }
 }
 
-// `last` is the day of a group's last move. Of the old employer's spells from `first` to then,
+// `last` is the day of the group's last move. Of the old employer's spells from `first` to then,
 // returns the positions of those that have a stop notice at most `max_gap` days after `last`, and
-// whose worker is at the new employer on `last`.
+// whose worker is at the new employer on `last`. The group's own may be among them.
 pub fn SharedStaff.jobs_ending(
   self,
   spells: [Spell],
-  from: Str,
-  to: Str,
+  group: Group,
   first: Int,
   last: Int,
   max_gap: Days,
-) -> Set<Size> {
+) -> List<Size> {
   require last - first <= @max_span
 
-  stops = @stops[from][to]
-  earliest = stops.partition_point(stop => stop.day < first - @max_stretch)
+  stops = @stops[group.from][group.to]
+  from = stops.partition_point(stop => stop.day < first - @max_stretch)
   until = stops.partition_point(stop => stop.day <= last + max_gap)
-  var jobs = Set<Size>()
-  for stop in stops[earliest..until] {
-    if spells[stop.at].has_day_in(first, last) and @is_employed(spells, stop.other, last) {
-      jobs.add(stop.at)
-    }
-  }
-
-  jobs
+  stops[from..until]
+    .filter(
+      stop => spells[stop.at].has_day_in(first, last) and @is_employed(spells, stop.other, last)
+    )
+    .map(stop => stop.at)
 }
 
 // Whether the spell at `latest`, or an earlier one of its worker's at its employer, includes `day`.

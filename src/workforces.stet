@@ -72,9 +72,9 @@ pub fn Workforces.from_jobs(
   registered: [Move],
 ) -> Size {
   (first, last) = (starts.first - 1 - @max_gap, starts.last)
-  var apart = @shared_staff.jobs_ending(spells, group.from, group.to, first, last, @max_gap)
-  for _, move in group.moves { apart.add(move.leaving) }
-  for move in registered { apart.add(move.leaving) }
+  shared_jobs = @shared_staff.jobs_ending(spells, group, first, last, @max_gap)
+  own = group.moves.map((_, move) => move.leaving)
+  apart = Set.of(own + shared_jobs + registered.map(move => move.leaving))
   group.moves.size + @jobs_during(spells, group.from, first, last, apart)
 }
 

@@ -7,9 +7,9 @@ import ./register { Register, Row }
 import ./repair { Repaired }
 import ./spells { End }
 
-pub type Economy { pub notices: List<Notice>, pub rows: List<Row> = [] }
+pub data Economy { criteria: Criteria, notices: List<Notice> = [], rows: List<Row> = [] }
 
-pub fn Economy.new() -> Economy { Economy { notices: [] } }
+pub fn Economy.new(criteria: Criteria = Criteria {}) -> Economy { Economy { criteria } }
 
 // Files the same notice for each worker whose number is in `from..until`.
 pub fn Economy.file(edit self, kind: Kind, from: Int, until: Int, employer: Str, day: Day) {
@@ -49,9 +49,7 @@ pub fn register_of(rows: [Row]) -> Register {
   Register.read("register", text) catch e { panic("{e.message()}") }
 }
 
-pub fn Economy.repaired(self) -> Repaired {
-  repair.repair(@notices, Criteria {}, register_of(@rows))
-}
+pub fn Economy.repaired(self) -> Repaired { repair.repair(@notices, @criteria, register_of(@rows)) }
 
 // Describes each large group, as in "A>B merger 12".
 pub fn Economy.findings(self) -> List<Text> {
@@ -78,4 +76,21 @@ pub fn Economy.ends_at(self, employer: Str) -> List<End> {
 pub fn Economy.flows(self) -> (Int, Int) {
   total = counts.count(@repaired().history, [Period { first: 1, last: latest_day }])[0]
   (total.hires, total.departures)
+}
+
+// Workers 0 to 99 are at A, and 100 to 199 at B.
+pub fn two_firms() -> Economy {
+  var economy = Economy.new()
+  economy.start(0, 100, "A", 0)
+  economy.start(100, 200, "B", 0)
+  economy
+}
+
+// A's workers move to C from day 500 to day 510, and most on day 505.
+pub fn staggered_move() -> Economy {
+  var economy = two_firms()
+  economy.move(0, 20, "A", "C", 500)
+  economy.move(20, 80, "A", "C", 505)
+  economy.move(80, 100, "A", "C", 510)
+  economy
 }

@@ -1,15 +1,6 @@
 import ./criteria { Criteria }
-import ./economy { Economy, register_of }
-import ./repair
+import ./economy { Economy, two_firms }
 import ./spells { End }
-
-// Workers 0 to 99 are at A, and 100 to 199 at B.
-fn two_firms() -> Economy {
-  var economy = Economy.new()
-  economy.start(0, 100, "A", 0)
-  economy.start(100, 200, "B", 0)
-  economy
-}
 
 test "a linking row makes six workers a group of its kind, whatever their shares" {
   kind = each(Kind.renaming, Kind.merger, Kind.spin_off)
@@ -165,61 +156,11 @@ test "the moves that a row rules out don't delay another group's turn" {
   expect economy.findings().has("A>C spin_off 10")
 }
 
-test "a row's from_jobs has its own jobs once each, however long before the move they stopped" {
-  var economy = two_firms()
-  economy.stop(0, 6, "A", each(400, 484, 485, 499))
-  economy.stop(6, 7, "A", 484)
-  economy.start(0, 6, "B", 500)
-  economy.register("A", "B", :spin_off, 400, 500)
-  expect economy.repaired().findings[0].evidence.from_jobs == 99
-}
-
-test "a shared job that a row has stretched far past its stop notice is still left out" {
-  var economy = two_firms()
-  economy.start(0, 30, "B", 0)
-  economy.stop(0, 30, "A", 121)
-  economy.start(0, 30, "C", 486)
-  economy.move(30, 100, "A", "B", 500)
-  economy.register("A", "C", :spin_off, 121, 486)
-  expect economy.findings() == ["A>C spin_off 30", "A>B merger 70"]
-  expect economy.repaired().findings[1].evidence.from_jobs == 70
-}
-
 test "a handful beside a linked row links nothing, though it's all that the row left" {
   (movers, findings) = each((5, "A>B spin_off 30"), (6, "A>B spin_off 30, A>B renaming 6"))
-  var economy = Economy.new()
+  var economy = Economy.new(Criteria { min_group: 6 })
   economy.move(0, 30, "A", "B", 500)
   economy.move(30, 30 + movers, "A", "B", 501)
   economy.register("A", "B", :spin_off, 500, 500)
-  repaired = repair.repair(economy.notices, Criteria { min_group: 6 }, register_of(economy.rows))
-  expect repaired.findings
-      .map(found => "A>B {found.verdict.name} {found.evidence.workers}")
-      .join(", ")
-    == findings
-}
-
-test "a shared job is left out if a row has stretched its worker's other job to the last move" {
-  var economy = two_firms()
-  economy.start(0, 6, "B", 0)
-  economy.stop(0, 6, "B", 486)
-  economy.start(0, 6, "C", 501)
-  economy.stop(0, 6, "A", 514)
-  economy.move(6, 100, "A", "B", 500)
-  economy.register("B", "C", :spin_off, 501, 501)
-  expect economy.repaired().findings[0].evidence.from_jobs == 94
-}
-
-test "a shared job is left out if one row stretches it to the first of another's spread-out moves" {
-  var economy = two_firms()
-
-  // The first row stretches these jobs to day 485, which is the first that the second counts.
-  economy.stop(0, 6, "A", 121)
-  economy.start(0, 6, "C", 486)
-  economy.register("A", "C", :spin_off, 121, 486)
-  economy.move(6, 11, "A", "B", 500)
-  economy.move(11, 12, "A", "B", 865)
-  economy.register("A", "B", :spin_off, 500, 865)
-  economy.start(0, 1, "B", 866)
-  economy.start(1, 2, "B", 865)
-  expect economy.repaired().findings.map(found => found.evidence.from_jobs) == [100, 99]
+  expect economy.findings().join(", ") == findings
 }

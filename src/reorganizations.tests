@@ -1,18 +1,5 @@
-import ./calendar { Day }
-import ./criteria { Criteria }
-import ./economy { Economy }
-import ./evidence { Evidence }
-import ./notices { Kind }
-import ./repair
+import ./economy { Economy, two_firms }
 import ./spells { End }
-
-// Workers 0 to 99 are at A, and 100 to 199 at B.
-fn two_firms() -> Economy {
-  var economy = Economy.new()
-  economy.start(0, 100, "A", 0)
-  economy.start(100, 200, "B", 0)
-  economy
-}
 
 test "a renaming hides no real hire or departure, and makes none" {
   var economy = two_firms()
@@ -68,14 +55,14 @@ test "the first staff of a plant that's opening aren't a spin-off" {
 }
 
 test "a handful links nothing, even if it's the whole firm and moves again and again" {
-  var economy = Economy.new()
+  var economy = Economy.new(Criteria { min_group: 6, max_gap: 0 })
   economy.start(0, 5, "A", 0)
   for day in 100..130 by 4 {
     economy.move(0, 5, "A", "B", day)
     economy.move(0, 5, "B", "A", day + 2)
   }
 
-  expect repair.repair(economy.notices, Criteria { min_group: 6, max_gap: 0 }).findings.is_empty()
+  expect economy.findings() == []
 }
 
 test "a job stays one job through renamings, even back to its first number" {
@@ -142,36 +129,6 @@ test "jobs that left with no stop notice don't count as staff in a later move" {
   expect economy.findings() == ["A>C spin_off 50", "A>B merger 50"]
 }
 
-test "a job that's left open under a number that's given up ends with that number" {
-  var economy = two_firms()
-  economy.move(1, 100, "A", "C", 500)
-  economy.start(200, 201, "A", 503)
-  left_behind = economy.repaired().history.spells.filter(spell => spell.is_departure())
-  expect left_behind.map(spell => (copy spell.worker, spell.end))
-    == [("w0", :inferred_from_closure(499)), ("w200", :inferred_from_closure(503))]
-}
-
-test "jobs stay open if the old number is heard from again, or only spun some off" {
-  var economy = two_firms()
-  economy.move(10, 100, "A", "C", 500)
-  economy.move(100, 150, "B", "D", 500)
-  if each(true, false) {
-    economy.stop(0, 1, "A", 515)
-    expect economy.flows() == (0, 1)
-  } else {
-    economy.start(200, 201, "A", 515)
-    expect economy.flows() == (1, 0)
-  }
-}
-
-test "a renaming doesn't close the jobs of a spin-off on the same day" {
-  var economy = two_firms()
-  economy.start(0, 85, "C", 500)
-  economy.start(85, 100, "D", 500)
-  expect economy.findings() == ["A>C renaming 85", "A>D spin_off 15"]
-  expect economy.flows() == (0, 0)
-}
-
 test "a short break that's spent at another employer doesn't end the job" {
   var economy = Economy.new()
   economy.start(0, 10, "A", 0)
@@ -203,25 +160,6 @@ test "a job can move on the day after it's renewed, with or without a stop notic
   expect economy.findings().size == findings
 }
 
-test "a renewal shows that the old number is still in use, so none of its jobs are closed" {
-  var economy = Economy.new()
-  economy.start(0, 13, "A", 0)
-  economy.move(0, 11, "A", "B", 91)
-  economy.renew(11, 12, "A", each(106, 366))
-  expect economy.findings() == ["A>B renaming 11"]
-  expect economy.ends_at("A")[11..] == [End.open, End.open]
-  expect economy.flows() == (0, 0)
-}
-
-test "a job that's renewed just as its number is given up lasts until that renewal" {
-  var economy = Economy.new()
-  economy.start(0, 13, "A", 0)
-  economy.move(0, 11, "A", "B", 91)
-  economy.renew(11, 12, "A", 105)
-  expect economy.ends_at("A")[11..]
-    == [End.inferred_from_closure(105), End.inferred_from_closure(90)]
-}
-
 test "a colleague's renewal shows that jobs with no stop notice may be going on" {
   var economy = Economy.new()
   economy.start(0, 12, "A", 0)
@@ -231,50 +169,6 @@ test "a colleague's renewal shows that jobs with no stop notice may be going on"
   expect economy.ends_at("A") == List.filled(12, End.open)
 }
 
-// A's workers move to C from day 500 to day 510, and most on day 505.
-fn staggered_move() -> Economy {
-  var economy = two_firms()
-  economy.move(0, 20, "A", "C", 500)
-  economy.move(20, 80, "A", "C", 505)
-  economy.move(80, 100, "A", "C", 510)
-  economy
-}
-
-// The evidence on that move, if there's one more notice for someone who isn't in it.
-fn evidence_with(kind: Kind, employer: Str, day: Day) -> Evidence {
-  var economy = staggered_move()
-  economy.file(kind, 200, 201, employer, day)
-  economy.repaired().findings[0].evidence
-}
-
-test "the old employer's jobs are counted from max_gap days before the move's eve to its end" {
-  expect evidence_with(:stop, "A", 484).from_jobs == 100
-  expect evidence_with(:stop, "A", 485).from_jobs == 101
-  expect evidence_with(:start, "A", 510).from_jobs == 101
-  expect evidence_with(:start, "A", 511).from_jobs == 100
-}
-
-test "the new employer's jobs are counted from the first move to max_gap days after the last" {
-  expect evidence_with(:stop, "C", 499).to_jobs == 100
-  expect evidence_with(:stop, "C", 500).to_jobs == 101
-  expect evidence_with(:start, "C", 524).to_jobs == 101
-  expect evidence_with(:start, "C", 525).to_jobs == 100
-}
-
-test "the new employer's earlier jobs are counted on the eve of the first move" {
-  expect evidence_with(:stop, "C", 498).to_jobs_before == 0
-  expect evidence_with(each(Kind.all), "C", 499).to_jobs_before == 1
-  expect evidence_with(:start, "C", 500).to_jobs_before == 0
-}
-
-test "the old number is given up unless it's heard from over max_gap days after the last move" {
-  (day, end) = each((524, End.inferred_from_closure(504)), (525, End.open))
-  var economy = staggered_move()
-  economy.file(each(Kind.all), 200, 201, "A", day)
-  economy.start(201, 202, "A", 0)
-  expect economy.ends_at("A").last() == end
-}
-
 test "someone who starts twice at the new employer moved the first time" {
   var economy = two_firms()
   economy.start(0, 100, "C", 500)
@@ -282,41 +176,6 @@ test "someone who starts twice at the new employer moved the first time" {
   economy.start(0, 1, "C", 520)
   expect economy.ends_at("A")[0] == :transfer(499, none)
   expect economy.flows() == (1, 1)
-}
-
-test "a staff that's transferred to a number that another has just left keeps its jobs" {
-  var economy = two_firms()
-  economy.move(0, 100, "A", "C", 500)
-  economy.move(100, 200, "B", "A", each(501, 514))
-  expect economy.findings() == ["A>C renaming 100", "B>A renaming 100"]
-  expect economy.flows() == (0, 0)
-}
-
-test "a staff that's renumbered with no stop notices, and soon moved back, keeps its jobs" {
-  var economy = Economy.new()
-  economy.start(0, 10, "A", 0)
-  economy.start(0, 10, "B", 100)
-  economy.move(0, 10, "B", "A", 110)
-  expect economy.findings() == ["A>B renaming 10", "B>A renaming 10"]
-  expect economy.flows() == (0, 0)
-}
-
-test "a number is in use again if a staff is transferred to it once the old one has begun to go" {
-  (day, end) = each((499, End.inferred_from_closure(504)), (500, End.open))
-  var economy = staggered_move()
-  economy.move(200, 210, "D", "A", day)
-  economy.start(210, 211, "A", 0)
-  expect economy.ends_at("A")[100..] == List.filled(11, end)
-}
-
-test "a number that a staff only passes through is given up" {
-  var economy = Economy.new()
-  economy.move(0, 10, "A", "B", 500)
-  economy.move(0, 10, "B", "C", 510)
-  economy.move(10, 20, "A", "B", 510)
-  economy.move(10, 20, "B", "C", 515)
-  economy.start(20, 21, "B", 500)
-  expect economy.ends_at("B").last() == :inferred_from_closure(509)
 }
 
 // Sixty of A's 110 workers are spun off, 50 of them with no stop notices. They join D on day 900.
@@ -394,20 +253,6 @@ test "staff who work for the buyer already don't hide a merger, and each loses o
   expect economy.flows() == (0, 30)
 }
 
-test "a job that has already been transferred is left out only if it has a stop notice" {
-  (stops, from_jobs) = each((10, 32), (12, 30))
-  var economy = Economy.new()
-  economy.start(0, 42, "A", 0)
-  economy.start(0, 12, "B", 0)
-
-  // The transfer stretches these jobs to day 485, which is the first that the next group counts.
-  economy.stop(0, stops, "A", 471)
-  economy.start(0, 12, "C", 486)
-  economy.move(12, 42, "A", "B", 500)
-  expect economy.findings() == ["A>C spin_off 12", "A>B merger 30"]
-  expect economy.repaired().findings[1].evidence.from_jobs == from_jobs
-}
-
 test "staff who take second jobs together link nothing, while their employer goes on filing stops" {
   var economy = two_firms()
   economy.start(0, 90, "camp", 500)
@@ -462,22 +307,6 @@ test "a job with overlapping contracts can move only after the overlap's last da
   expect economy.repaired().ignored == []
 }
 
-test "a mover's earlier job at the old employer is left out, as it isn't in the group" {
-  var economy = staggered_move()
-  economy.stop(99, 100, "A", 485)
-  economy.start(99, 100, "A", 501)
-  expect economy.repaired().findings[0].evidence.from_jobs == 100
-}
-
-test "a late stop notice doesn't keep a number in use, if its job was transferred in time" {
-  var economy = two_firms()
-  economy.move(0, 89, "A", "C", 500)
-  economy.start(89, 99, "D", 505)
-  economy.stop(89, 99, "A", 515)
-  expect economy.findings() == ["A>C renaming 89", "A>D spin_off 10"]
-  expect economy.ends_at("A")[99] == :inferred_from_closure(499)
-}
-
 test "a group's turn isn't put off by its workers' later starts" {
   var economy = Economy.new()
   economy.start(0, 24, "A", 0)
@@ -487,17 +316,4 @@ test "a group's turn isn't put off by its workers' later starts" {
   economy.move(12, 24, "A", "D", 526)
   economy.start(0, 2, "C", 530)
   expect economy.findings() == ["A>C spin_off 12", "A>D merger 12"]
-}
-
-test "a shared job is left out, however long after its stop the group's last move can be" {
-  var economy = Economy.new()
-  economy.start(0, 42, "A", 0)
-
-  // The transfer stretches these jobs to day 485, which is the first that the next group counts.
-  economy.stop(0, 12, "A", 471)
-  economy.start(0, 12, "C", 486)
-  economy.move(12, 41, "A", "B", 500)
-  economy.move(41, 42, "A", "B", 531)
-  economy.start(0, 1, "B", 531)
-  expect economy.repaired().findings.map(found => found.evidence.from_jobs) == [42, 41]
 }

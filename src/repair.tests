@@ -364,7 +364,7 @@ type Deal {
 
 // The rows that a register would be refused for are left out, but their moves still happen.
 fn with_deals(events: [Event], deals: [Deal], era: Era) -> (List<Notice>, Register) {
-  var economy = Economy { notices: notices_of(events, era) }
+  var economy = Economy { criteria: tight, notices: notices_of(events, era) }
   for Deal { from, to, kind, movers, stop, start, ends } in deals {
     economy.stop(0, movers, from.name, era.origin + stop)
     economy.start(0, 12, to.name, era.origin + start)

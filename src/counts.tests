@@ -1,5 +1,6 @@
 import ./calendar { Day, earliest_day, latest_day }
 import ./economy { Economy }
+import ./generated { Deal, Era, Event, with_deals }
 import ./spells { End, Start }
 
 fn counts_of(start: Start, end: End, first: Day, last: Day) -> (Int, Int, Int, Int) {
@@ -58,4 +59,16 @@ fn passing_through(leaving_day: Day) -> Economy {
 test "transfers cancel out within a period, but not across two" {
   expect rows_at(passing_through(199), "B") == [(0, 0, 0, 0), (0, 1, 1, 0), (0, 0, 0, 0)]
   expect rows_at(passing_through(200), "B") fails Unbalanced { at: 1, net_transfers: 12 }
+}
+
+test "if the notices name only one employer, its counts are the whole counts" (
+  events: List<Event>,
+  deals: List<Deal>,
+  era: Era,
+) {
+  set_time_limit(120s)
+  var economy = with_deals(events, deals, era)
+  economy.notices.retain(notice => notice.employer == "a")
+  history = economy.repaired().history
+  expect count_employer(history, "a", era.days()) == count(history, era.days())
 }

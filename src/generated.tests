@@ -82,3 +82,5 @@ pub fn with_deals(events: [Event], deals: [Deal], era: Era) -> Economy {
 
   economy
 }
+
+pub type Headcount = Int where 0 <= it <= 20

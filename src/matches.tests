@@ -1,5 +1,6 @@
 import ./criteria { Criteria }
 import ./economy { Economy, two_firms }
+import ./generated { Deal, Era, Event, Headcount, with_deals }
 import ./spells { End }
 
 test "a linking row makes six workers a group of its kind, whatever their shares" {
@@ -163,4 +164,45 @@ test "a handful beside a linked row links nothing, though it's all that the row 
   economy.move(30, 30 + movers, "A", "B", 501)
   economy.register("A", "B", :spin_off, 500, 500)
   expect economy.findings().join(", ") == findings
+}
+
+test "rows that cover too few change nothing" (events: List<Event>, deals: List<Deal>, era: Era) {
+  set_time_limit(120s)
+  economy = with_deals(events, deals, era)
+  repaired = economy.repaired()
+  rows =
+    repaired.matches.filter(found => found.outcome is not :too_few).map(found => copy found.row)
+  without = Economy { ..economy, rows }.repaired()
+  expect without.history.spells == repaired.history.spells
+  expect without.findings == repaired.findings
+}
+
+type DayOfWindow = Int where 0 <= it <= 31
+
+// All of A moves to B within a window, a batch at a time, and the row's period has some of the
+// days.
+test "a true row makes no hires, unless fewer than min_group workers start outside its period" (
+  batches: [(Headcount, DayOfWindow); 4],
+  ends: (DayOfWindow, DayOfWindow),
+  files_stops: Bool,
+) {
+  (first, last) = (min(ends.0, ends.1), max(ends.0, ends.1))
+  var economy = Economy.new(), staff = 0, outside = 0
+  for (workers, day) in batches {
+    economy.start(staff, staff + workers, "A", 0)
+    economy.start(staff, staff + workers, "B", 500 + day)
+    if files_stops { economy.stop(staff, staff + workers, "A", 499 + day) }
+    staff += workers
+    if day < first or day > last { outside += workers }
+  }
+
+  economy.register("A", "B", :renaming, 500 + first, 500 + last)
+  is_linked = staff - outside > 5
+  left = if is_linked { outside } else { staff }
+  unlinked = if left < 10 { left } else { 0 }
+  (hires, departures) = economy.flows()
+  expect hires == unlinked
+
+  // With no stop notice, an unlinked worker's old job ends only if A is closed.
+  if files_stops or unlinked == 0 { expect departures == unlinked }
 }

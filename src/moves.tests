@@ -1,3 +1,6 @@
+import ./counts
+import ./criteria { Criteria }
+import ./economy { Economy }
 import ./spells { End }
 
 fn continues(end: End, day: Day, new_end: End = :open) -> Bool {
@@ -46,4 +49,31 @@ test "a group has each worker's first move, and is dated by the busiest day of t
   }
 
   expect days.min_by(day => (-days.count(other => other == day), day)) == Int(group.date())
+}
+
+type Leeway = Int where 0 <= it <= 15
+
+// Twelve workers' contracts stop on day 500, and their next ones begin before or after that.
+// Returns their hires and departures around then.
+fn flows_at_handover(next_employer: Str, start: Day, max_gap: Days, has_row: Bool) -> (Int, Int) {
+  var economy = Economy.new(Criteria { max_gap })
+  economy.start(0, 12, "A", 0)
+  economy.stop(0, 12, "A", 500)
+  economy.start(0, 12, next_employer, start)
+  economy.stop(0, 12, next_employer, 1000)
+  if has_row { economy.register("A", "B", :renaming, start, start) }
+  history = economy.repaired().history
+  total = counts.count(history, [Period { first: 400, last: 600 }])[0]
+  (total.hires, total.departures)
+}
+
+test "dates that make one job at one employer make one across a renaming, and no others do" (
+  max_gap: Leeway,
+  has_row: Bool,
+) {
+  for start in 480..=520 {
+    is_one_job = flows_at_handover("A", start, max_gap, has_row) == (0, 0)
+    expect flows_at_handover("B", start, max_gap, has_row)
+      == if is_one_job { (0, 0) } else { (12, 12) }
+  }
 }

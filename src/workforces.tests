@@ -1,7 +1,11 @@
 import ./calendar { Day }
 import ./economy { Economy, staggered_move, two_firms }
 import ./evidence { Evidence }
+import ./findings { Finding }
+import ./generated { Firm, Headcount, tight }
+import ./model
 import ./notices { Kind }
+import ./pairing
 
 // The evidence on the staggered move, if there's one more notice for someone who isn't in it.
 fn evidence_with(kind: Kind, employer: Str, day: Day) -> Evidence {
@@ -108,4 +112,45 @@ test "a shared job is left out if one row stretches it to the first of another's
   economy.start(0, 1, "B", 866)
   economy.start(1, 2, "B", 865)
   expect economy.repaired().findings.map(found => found.evidence.from_jobs) == [100, 99]
+}
+
+type Slack = Int where -14 <= it <= 14
+
+// A is bought by B. Those who work at both just stop at A, each on a day of their own.
+test "however many staff a buyer shares, a large group is a merger and a handful links nothing" (
+  movers: Headcount,
+  shared_stops: List<Slack>,
+) {
+  var economy = Economy.new()
+  economy.start(0, movers, "A", 0)
+  economy.move(0, movers, "A", "B", 500)
+  economy.start(30, 50, "B", 0)
+  for at, slack in shared_stops {
+    for firm in ["A", "B"] { economy.start(100 + at, 101 + at, firm, 0) }
+    economy.stop(100 + at, 101 + at, "A", 500 + slack)
+  }
+
+  if movers >= 10 {
+    expect economy.findings() == ["A>B merger {movers}"]
+    expect economy.flows() == (0, shared_stops.size)
+  } else {
+    expect economy.findings() == []
+    expect economy.flows() == (movers, movers + shared_stops.size)
+  }
+}
+
+type Bystander = Int where 20 <= it <= 22
+type NearDay = Int where 0 <= it <= 12
+
+// Twenty people move from a to b on days 7 and 8. Three others have any notices around then.
+test "the old employer's jobs are counted, but for those that end as their worker is at the new one" (
+  events: List<(Kind, Bystander, Firm, NearDay)>,
+) {
+  var economy = Economy.new(tight)
+  economy.move(0, 10, "a", "b", 7)
+  economy.move(10, 20, "a", "b", 8)
+  for (kind, worker, firm, day) in events { economy.file(kind, worker, worker + 1, firm.name, day) }
+  spells = pairing.pair(economy.notices, tight.max_gap).spells
+  Finding { group, evidence, .. } = economy.repaired().findings[0]
+  expect evidence.from_jobs == model.from_jobs("a", "b", spells, group.moves.values())
 }

@@ -8,7 +8,7 @@ test "a job that's left open under a number that's given up ends with that numbe
   economy.start(200, 201, "A", 503)
   left_behind = economy.repaired().history.spells.filter(spell => spell.is_departure())
   expect left_behind.map(spell => (copy spell.worker, spell.end))
-    == [("w0", :inferred_from_closure(499)), ("w200", :inferred_from_closure(503))]
+    == [("w00", :inferred_from_closure(499)), ("w200", :inferred_from_closure(503))]
 }
 
 test "jobs stay open if the old number is heard from again, or only spun some off" {

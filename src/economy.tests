@@ -14,7 +14,8 @@ pub fn Economy.new(criteria: Criteria = Criteria {}) -> Economy { Economy { crit
 // Files the same notice for each worker whose number is in `from..until`.
 pub fn Economy.file(edit self, kind: Kind, from: Int, until: Int, employer: Str, day: Day) {
   for number in from..until {
-    @notices.push(Notice { id: "n{@notices.size}", kind, worker: "w{number}", employer, day })
+    worker = "w{number.zero_pad(2)}"
+    @notices.push(Notice { id: "n{@notices.size}", kind, worker, employer, day })
   }
 }
 

@@ -19,7 +19,7 @@ test "a return after 60 to 400 days away is a recall, and still a hire" {
     economy.start(worker, worker + 1, "farm", 101 + days_away)
   }
 
-  expect recalled(economy) == ["w1", "w2"]
+  expect recalled(economy) == ["w01", "w02"]
   expect economy.flows() == (4, 4)
 }
 
@@ -28,7 +28,7 @@ test "only the same employer recalls, and a job elsewhere in between doesn't mat
   economy.stop(0, 2, "farm", 100)
   economy.start(0, 2, "lifts", 200)
   economy.start(1, 2, "farm", 300)
-  expect recalled(economy) == ["w1"]
+  expect recalled(economy) == ["w01"]
 }
 
 test "the off-season is measured from the latest spell" {
@@ -45,7 +45,7 @@ test "with no stop notice, a start a year after the last one is a recall" {
   economy.start(0, 2, "farm", 0)
   economy.start(0, 1, "farm", 367)
   economy.start(1, 2, "farm", 2000)
-  expect recalled(economy) == ["w0"]
+  expect recalled(economy) == ["w00"]
 }
 
 test "with no stop notice, the off-season is measured from the latest renewal" {
@@ -54,7 +54,7 @@ test "with no stop notice, the off-season is measured from the latest renewal" {
   economy.renew(0, 2, "farm", 300)
   economy.start(0, 1, "farm", 330)
   economy.start(1, 2, "farm", 665)
-  expect recalled(economy) == ["w1"]
+  expect recalled(economy) == ["w01"]
 }
 
 test "a recall follows renamings and mergers in the off-season, but no spin-off" {
@@ -70,7 +70,7 @@ test "a recall follows renamings and mergers in the off-season, but no spin-off"
   economy.start(2, 3, "group", 200)  // This is before the merger.
   expect economy.findings()
     == ["farm>shop spin_off 10", "farm>estate renaming 37", "estate>group merger 37"]
-  expect recalled(economy) == ["w0"]
+  expect recalled(economy) == ["w00"]
 }
 
 test "numbers that take each other over don't send the search in circles" {
@@ -98,7 +98,7 @@ test "a takeover is in the off-season if it's within max_gap days of being so" {
     economy.start(worker, worker + 1, "estate", returned)
   }
 
-  expect recalled(economy) == ["w0", "w2"]
+  expect recalled(economy) == ["w00", "w02"]
 }
 
 test "a job under the old number that hasn't ended yet doesn't hide a recall" {
@@ -107,7 +107,7 @@ test "a job under the old number that hasn't ended yet doesn't hide a recall" {
   economy.start(0, 1, "farm", 350)
   economy.start(0, 1, "estate", 490)
   economy.stop(0, 1, "farm", 520)
-  expect recalled(economy) == ["w0"]
+  expect recalled(economy) == ["w00"]
 }
 
 test "someone who was transferred to a spin-off, and comes back, had no off-season" {
@@ -127,7 +127,7 @@ test "a recall follows each buyer of an employer that was taken over in parts" {
   economy.start(0, 1, "estate", 600)
   economy.start(1, 2, "dairy", 600)
   expect economy.findings() == ["farm>estate renaming 85", "farm>dairy renaming 15"]
-  expect recalled(economy) == ["w0", "w1"]
+  expect recalled(economy) == ["w00", "w01"]
 }
 
 test "an employer that takes a number on the day when it's left doesn't follow its old holder" {
@@ -138,7 +138,7 @@ test "an employer that takes a number on the day when it's left doesn't follow i
   economy.start(0, 1, "estate", 600)
   economy.start(1, 2, "group", 600)
   expect economy.findings() == ["estate>group renaming 100", "farm>estate merger 10"]
-  expect recalled(economy) == ["w0"]
+  expect recalled(economy) == ["w00"]
 }
 
 test "a job that was transferred away lasted until then, so an older off-season doesn't count" {
@@ -207,7 +207,7 @@ test "someone who is back already isn't recalled again under the new number" {
   economy.start(0, 1, "farm", 400)
   economy.start(0, 1, "estate", 540)
   economy.stop(0, 1, "farm", 545)
-  expect recalled(economy) == ["w0"]
+  expect recalled(economy) == ["w00"]
 }
 
 type Place = farm | estate
@@ -219,7 +219,7 @@ test "each recall has a departure of its own, and none soon follows a stop at th
 ) {
   var economy = farm_sold()
   for (kind, place, month) in events { economy.file(kind, 0, 1, place.name, month * 30) }
-  spells = economy.repaired().history.spells.filter(spell => spell.worker == "w0")
+  spells = economy.repaired().history.spells.filter(spell => spell.worker == "w00")
   for spell in spells {
     :recall(day) = spell.start else continue
     expect spells.count(other => other.start is :recall(_) and other.enters() <= day)

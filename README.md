@@ -153,15 +153,24 @@ can't share a day.
 that's sold needs `spin_off`.
 
 ## Limits
-The notices can't decide everything, and the program doesn't guess further.
+The notices can't decide everything, and the program doesn't guess further. It gives no warning of these.
 - A crew that alternates between two employers looks like renamings, and is never hired or recalled,
   unless the register has an `unrelated` row for each direction.
 - Ordinary job changers in a linked row's period are transferred too, so make it no longer than the move.
+- A linking row with a long period can also erase seasons, by joining one season's job to the next. If the
+  staff passed through a number that the row skips, their jobs are counted twice for that time.
+- An `unrelated` row with a mistyped id does nothing. Only `matches` shows it, as a row with no workers.
+- Old jobs with no stop notice pile up at their employer, and can hide its merger. Stops with no start count
+  as jobs since before the records, so they can undo an earlier spin-off to that employer.
+- If a group has no stop notices, one late stop at the old number leaves it `unconfirmed`, and its jobs are
+  counted twice from then on.
+- Seasonal stops just before a renaming can make it a `spin_off`, and those workers' returns are then no recalls.
 - An old number that's silent, however briefly, is taken as given up. At the end of the records, that
   can make second jobs look like a reorganization.
 - Jobs that a takeover left behind can still move later, even by years.
 - One early mover can change a verdict, since jobs are counted from a group's first move.
-- An overlap shows only once both contracts have stopped. Until then, it can look like a job's end.
+- An overlap shows only once both contracts have stopped. Until then, it can look like a job's end. One
+  contract that's still open breaks the whole chain of overlaps before it, and not only the last.
 - A placeholder id for unknown workers counts as one person.
 
 ## How sure it is

@@ -1,10 +1,38 @@
 # realjobs
 
-When a company changes its registration number, its payroll notices say that it dismissed and rehired
-everyone. `realjobs` builds job spells from such notices, recognizes renamings, mergers and spin-offs
-by the groups of workers who move together, and counts the real hires, departures and seasonal recalls.
+`realjobs` is for statisticians who count jobs from payroll notices. It reads the notices that employers file
+when a job starts or stops, and prints each month's real hires, departures and seasonal recalls.
 
-Build it with `stet build -o realjobs`. In examples/mill.csv, a mill takes a new number on 1 April:
+When a company changes its registration number, its notices say that it dismissed and rehired everyone,
+which inflates those figures. `realjobs` recognizes renamings, mergers and spin-offs by the groups of workers
+who move together, and counts their jobs as carrying on.
+
+## Counting the months
+Build the program, and give `months` a file of notices:
+
+    $ stet build -o realjobs
+
+    $ cat examples/farm.csv
+    notice,revision,kind,worker,employer,date
+    n1,0,start,ann,farm,2024-01-08
+    n2,0,start,bob,farm,2024-01-15
+    n3,0,stop,bob,farm,2024-03-29
+    n3,1,stop,bob,farm,2024-02-29
+    n4,0,start,bob,farm,2024-05-06
+
+    $ ./realjobs months examples/farm.csv
+    month,opening,hires,departures,closing,recalls
+    2024-01,0,2,0,2,0
+    2024-02,2,0,1,1,0
+    2024-03,1,0,0,1,0
+    2024-04,1,0,0,1,0
+    2024-05,1,1,0,2,1
+
+Ann and Bob are hired in January. Bob's stop notice was corrected, so he departs in February and not in March.
+His return in May is a hire, and it's also a seasonal recall.
+
+In examples/mill.csv, a mill takes a new number on 1 April, and eleven workers start under it. `groups` shows
+that this was a renaming, so `months` has no hires in April. `histories` shows how each job was repaired.
 
     $ ./realjobs groups examples/mill.csv
     date,from,to,kind,workers,reported_stops,from_jobs,to_jobs,to_jobs_before
@@ -42,15 +70,17 @@ months. A job with no notice at all can't be seen, so its employer looks smaller
 Each command prints one CSV table. The exit code is 1 for a bad header or row, and 2 for a bad option,
 an employer's table that's refused, or a file that can't be read or written.
 
-- **`months`**: opening jobs, hires, departures, closing jobs, and how many of the hires were recalls.
-- **`histories`**: each spell's `worker`, `job`, `employer`, `first_day`, `last_day`, how it `began`
-  and `ended`, and its `reported_stop`. Spells that a transfer joins have the same job number. An
-  ending with no stop notice is `inferred_from_transfer`, `inferred_from_restart` (the worker started
-  there again) or `inferred_from_closure` (the employer's number was given up).
-- **`groups`**: each large group, its kind, and the numbers that decided it. With `--register`, it has the
+- **`months`** prints each month's opening jobs, hires, departures and closing jobs, and how many of the hires
+  were recalls. `--from` and `--to` choose the first month and the last.
+- **`histories`** prints each spell's `worker`, `job`, `employer`, `first_day` and `last_day`, how it `began`
+  and `ended`, and its `reported_stop`. A spell is one worker's time at one employer. When a reorganization
+  *transfers* a job from one spell to another, both have the same job number. An ending with no stop notice is
+  `inferred_from_transfer`, `inferred_from_restart` (the worker started there again) or
+  `inferred_from_closure` (the employer's number was given up).
+- **`groups`** prints each large group, its kind, and the numbers that decided it. With `--register`, it has the
   linked rows' groups too, and a last column `decided_by`, which is `register` or `notices`.
-- **`ignored`**: repeated starts and stops, which change no spell. The other commands warn if there are any.
-- **`matches`**: each row of the register in the order applied, how many `workers` it covered, and its
+- **`ignored`** lists repeated starts and stops, which change no spell. The other commands warn if there are any.
+- **`matches`** lists each row of the register in the order applied, how many `workers` it covered, and its
   `outcome`. It needs `--register`. The other commands warn if any row is `too_few`.
 
 ## One employer's months
@@ -75,9 +105,13 @@ It prints no table, and exits with 2, in two cases:
   numbers. The message gives the month and the net number of jobs. Use `--to` and `--from` for the months
   on either side, and `histories` for that one.
 
-## How spells are built
-A spell is one worker's time at one employer. Contracts that follow each other are one spell if the
-break or the overlap between them is at most 14 days (`--max-gap`).
+## How spells and recalls are found
+A worker's contracts at one employer are one spell if the break or the overlap between them is at most
+14 days (`--max-gap`).
+
+A recall is a return after 60 to 400 days (`--min-off-season`, `--max-off-season`) to the same employer, or to
+one that it was renamed or merged into meanwhile. If the earlier job has no stop notice, those days are counted
+from its latest start. So starts on 1 January and 1 April, with no stop between, make a recall with no day away.
 
 ## How groups are judged
 A large group is at least 10 workers (`--min-group`, never below 6) from one employer who start at
@@ -107,8 +141,7 @@ Any one of these is such a sign:
 - More than half of the new jobs are brief: they stop at most `--max-gap` days after their first day,
   and no move to another employer follows. So a staff that only passes through a number is still linked.
 
-A recall is a return after 60 to 400 days (`--min-off-season`, `--max-off-season`) to the same
-employer, or to one that it was renamed or merged into meanwhile. NOTES.md has the finer rules.
+NOTES.md has the finer rules for spells, groups and recalls.
 
 ## The business register
 Every command takes `--register FILE`, whose rows confirm or reject links. In examples/sale.csv, a mill
@@ -174,9 +207,14 @@ The notices can't decide everything, and the program doesn't guess further. It g
 - A placeholder id for unknown workers counts as one person.
 
 ## How sure it is
-**Proved,** for any notices, register and options, on every run that finishes.
+Some rules are proved by Stet's compiler, a few are checked as the program runs, and the rest are only tested.
+The program hasn't been tried on real notices.
 
-Notices and spells
+### What's proved
+These hold for any notices, register and options, on every run that finishes. They're about the steps between
+reading and printing, except that the months are also proved to add up and carry over as they go to be printed.
+
+**Notices and spells**
 - Only each notice's highest revision counts, in whatever order the rows came. Two different rows with that
   revision are refused.
 - Every notice that counts is listed as ignored, or is dated within a repaired spell of that worker at
@@ -186,19 +224,14 @@ Notices and spells
 - A worker's spells at one employer never overlap, and nor do those with the same job number, however
   far a transfer stretches or cuts them.
 
-Which starts become hires, which stops become departures, and which notices are ignored are only tested. So
-is the day of an ending that's inferred from a restart or a closure.
-
-Monthly figures
+**Monthly figures**
 - Each month's opening jobs plus hires minus departures equal its closing jobs, and the next month
   opens with those. Each figure is an exact count of the spells in the repaired histories.
 - With `--employer`, each figure is an exact count of that employer's spells. A known employer's table is
   refused just when its transfers in and out differ in number in one of the months.
 - If the notices name only one employer, its figures are the whole table's.
 
-Trimming the id, refusing an unknown one, and the month and the number in the message are only tested.
-
-Reorganizations
+**Reorganizations**
 - In a renaming, a merger or a spin-off, every worker of the group is transferred: the old spell ends the
   day before the new one begins, with no departure and no hire. Nobody else is transferred, and the
   transfers number exactly those groups' `workers`.
@@ -211,40 +244,50 @@ Reorganizations
 - A job is only `inferred_from_closure` at an employer that was renamed or merged into another, and never
   if it was transferred to that employer once the renaming or merger had begun.
 
-Finding the groups, and counting `from_jobs`, `to_jobs` and `reported_stops`, are only tested. So are the
-`--min-share` threshold, the other signs of second jobs, and that a closed employer had fallen silent.
-
-The register
+**The register**
 - A `renaming`, `merger` or `spin_off` row is `linked` just when its `workers` are six or more. It then has
   a group of its kind and employers, with that many workers, who start in its period and are all
   transferred. The register decides no other group.
 - Nobody is transferred from an `unrelated` row's `from` to its `to` in its period.
 - A group that the notices decide has no move in the direction and period of an `unrelated` or `linked` row.
 
-Finding the moves that a row covers is only tested.
+### What's checked on every run
+The program stops with an error if any of these doesn't hold.
+- One employer's rows add up.
+- Only a hire is marked as a recall.
+- No spell has a transfer or a closure before the groups are judged, which the proofs about those rely on.
+- Each group of the notices' takes its turn by its own date and number of workers.
 
-All of these proofs are about the steps between reading and printing. Reading the options and the files,
-passing results from one step to the next, and printing them are only tested. The exception is that the
-months are proved to add up and carry over as they go to be printed.
+### What's only tested
+No proof covers these jobs:
+- **Input and output:** reading the options and the files, passing results from one step to the next, choosing
+  the months, and printing. For `--employer`, that includes trimming the id, refusing an unknown one, and the
+  month and the number in the message.
+- **Spells:** deciding which starts are hires, which stops are departures, which notices are ignored, which breaks
+  and overlaps are bridged, and on what day an ending is inferred from a restart or a closure.
+- **Groups:** finding them, dating them, judging them in order, counting `from_jobs`, `to_jobs` and
+  `reported_stops`, and deciding their kind by `--min-share` and the other signs of second jobs.
+- **Closures:** seeing that a closed employer had fallen silent.
+- **The register:** finding the moves that a row covers, and applying the rows in order.
+- **Recalls:** telling them from other hires.
 
-**Checked on every run:** one employer's rows add up, only a hire is marked as a recall, and no spell has a
-transfer or a closure before the groups are judged, which the proofs about those rely on.
+Besides cases that are written by hand, there are three kinds of test.
+- Slow models check the pairing of notices, the groups' windows, dates, order and counts of jobs, one employer's
+  figures, and what the register's rows cover and transfer.
+- Generated economies check that:
+  - Renumbering an employer changes no figure, and a move has the same edges as a renewal.
+  - Shared staff who stop with the rest hide no merger.
+  - A true row makes no hires if it leaves out a large group or nobody.
+  - Each recall has an earlier departure of its own, which may be an inferred one, and none comes fewer than
+    60 days after a stop notice ended the worker's spell at that employer.
+  - The order of the notices changes no history, group or ignored notice.
+- Two scripts run the built program. test/economy.py checks it against ten simulated years whose truth is known,
+  with a register and without, and test/speed.py times it on day workers and on thousands of spin-offs.
 
-**Only tested,** besides the above: which breaks and overlaps are bridged, a group's date and kind, the
-order in which groups are judged and the register's rows are applied, recognizing recalls, and which months
-are reported. Generated economies test that renumbering an employer changes no figure, that a move has the
-same edges as a renewal, that shared staff who stop with the rest hide no merger, that a true row makes no
-hires if it leaves out a large group or nobody, that every recall follows a real absence, and that the order
-of notices changes no history, group or ignored notice. Slow models test the pairing of notices, the groups'
-windows, dates, order and counts of jobs, one employer's figures, and what the register's rows cover and
-transfer. test/economy.py checks the built program against ten simulated years whose truth is known, with a
-register and without, and test/speed.py times it on day workers and on thousands of spin-offs. It hasn't been
-tried on real notices.
+To run the proofs and the tests, use `stet prove` and `stet test --scripts`.
 
-Everything is held in memory: 3.9 million rows took 6 seconds and 1.2 GB. Ten years of a thousand day
-workers, which is 1.8 million rows and 130,000 groups, took 8 to 11 seconds and 1.5 GB. While a worker has a
-job that's still open, time grows with the square of their later spells. So an id that stands for "unknown"
-adds 6 seconds in 30,000 jobs, and over a minute in 100,000. A register that names all of that id's employers
-makes it several times slower. Each row of the register also takes a pass over the moves between its two
-employers, which only shows if there are thousands between the same two. A register of 8,000 rows added no
-time to 5 million notices.
+## Speed
+Everything is held in memory. Four million ordinary rows take 6 to 15 seconds and 1.2 GB, and ten years of a
+thousand day workers (1.8 million rows) take about 10 seconds and 1.5 GB. While a worker has an open job, time
+grows with the square of their later spells, so a placeholder id with 100,000 jobs takes over a minute.
+A register slows a run if it names the employers of such workers, or has thousands of rows for one pair.

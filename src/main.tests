@@ -25,6 +25,7 @@ const notices_csv = """
   5,0,start,cat,farm,2024-03-01
   """
 
+const farm: [u8] = embed "../examples/farm.csv"
 pub const mill: [u8] = embed "../examples/mill.csv"
 pub const sale: [u8] = embed "../examples/sale.csv"
 pub const sale_register: [u8] = embed "../examples/register.csv"
@@ -137,6 +138,20 @@ test "the help says how --window counts, and gives its default" with scenarios {
         and line.contains("both ends")
         and line.contains("32 by default")
     )
+  })
+}
+
+test "the first example in README.md" with scenarios {
+  with_tool(() => {
+    write_file("farm", farm)
+    expect run_command("months farm") == printed("""
+      {months_header}
+      2024-01,0,2,0,2,0
+      2024-02,2,0,1,1,0
+      2024-03,1,0,0,1,0
+      2024-04,1,0,0,1,0
+      2024-05,1,1,0,2,1
+      """)
   })
 }
 

@@ -48,6 +48,14 @@ test "with no stop notice, a start a year after the last one is a recall" {
   expect recalled(economy) == ["w00"]
 }
 
+test "with no stop notice, a recall needs no day away" {
+  var economy = Economy.new()
+  economy.start(0, 1, "farm", 0)
+  economy.start(0, 1, "farm", 91)
+  expect recalled(economy) == ["w00"]
+  expect economy.ends_at("farm")[0] == :inferred_from_restart(90)
+}
+
 test "with no stop notice, the off-season is measured from the latest renewal" {
   var economy = Economy.new()
   economy.start(0, 2, "farm", 0)

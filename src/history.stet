@@ -204,7 +204,7 @@ fn History.transfer(edit self, worker: Str, from: Str, to: Str, move: Move) {
   @spells[move.joining].start = :transfer(move.day, move.leaving)
 }
 
-fn is_at(spell: Spell, worker: Str, employer: Str) -> Bool {
+spec fn is_at(spell: Spell, worker: Str, employer: Str) -> Bool {
   spell.worker == worker and spell.employer == employer
 }
 

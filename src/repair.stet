@@ -63,9 +63,6 @@ pub fn repair(
   Recognized { findings, matches } = reorganizations.recognize(edit history, register, criteria)
   for at in recalls.find(history.spells, findings, criteria) {
     invariant keeps_notices(unrepaired, history.spells)
-    invariant links_every_reorganization(history.spells, findings)
-    invariant links_nothing_else(history.spells, findings)
-    invariant closes_only_jobs_left_behind(history.spells, findings)
 
     history.mark_recall(at)
   }

@@ -4,7 +4,9 @@
 // closing, or the first few to join one that's opening, could pass for its whole workforce.
 import ./calendar { Days, Period }
 import ./criteria { Criteria }
-import ./history { History, can_transfer, has_no_closures, keeps_notices }
+import ./history {
+  History, can_transfer, has_no_closures, is_linked, keeps_notices, keeps_transfers, transfer_count,
+}
 import ./moves { Group, Move }
 import ./payroll { Payroll }
 import ./shared_staff { SharedStaff }
@@ -49,6 +51,8 @@ pub fn Workforces.link(edit self, edit history: History, group: Group) {
     can_transfer(history.spells, worker, group.from, group.to, move, history.max_gap)
   }
 
+  claim is_linked(history.spells, group) and keeps_transfers(old history.spells, history.spells)
+  claim transfer_count(history.spells) == transfer_count(old history.spells) + group.moves.size
   claim keeps_notices(old history.spells, history.spells)
   claim if has_no_closures(old history.spells) { has_no_closures(history.spells) }
   claim every employer, payroll in @payrolls {
